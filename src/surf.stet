@@ -1,0 +1,89 @@
+// Works out a beach's hourly wave heights from the swells offshore and its exposure to them.
+import json { Json }
+import ./hours { Hour }
+import ./swells { Bearing, Metres, Period, Reading, Region, SwellData }
+
+pub type Height = Metres where it >= 0
+
+pub type Ratio = Decimal(2)
+pub type Share = Ratio where 0 <= it <= 10  // A reef can focus a swell, so this may be above 1.
+
+// The share of a swell's height that reaches a beach, from each point of the compass.
+pub data Exposure {
+  n: Share = 0,
+  ne: Share = 0,
+  e: Share = 0,
+  se: Share = 0,
+  s: Share = 0,
+  sw: Share = 0,
+  w: Share = 0,
+  nw: Share = 0,
+}
+
+// What was computed for one beach at one hour. The swell that's strongest there comes first.
+pub data Surf { at: Hour, height: Height, swells: List<Reading> }
+
+pub Exposure is Json
+pub Surf is Json
+
+// One beach's computed forecast.
+pub type Calculation {
+  pub readonly computed_at: Moment,
+  pub readonly exposure: Exposure,
+  pub readonly start: Hour,
+  pub readonly hours: List<Surf>,
+}
+  claim every index, surf in @hours { surf.at.number == @start.number + index }
+
+pub fn calculate(model: SwellData, region: Region, exposure: Exposure) -> Calculation {
+  claim result.computed_at == model.computed_at
+  claim result.start == model.start and result.hours.size == model.hours
+
+  var hours = List<Surf>()
+  for index in 0..model.hours {
+    at = Hour { number: model.start.number + index }
+    readings = swells.readings_at(region, at)
+      .sorted_by(reading => (-exposure.energy_of(reading), reading.name[..]))
+    hours.push(Surf { at, height: exposure.height_of(readings), swells: readings })
+  }
+
+  Calculation { computed_at: model.computed_at, exposure, start: model.start, hours }
+}
+
+pub spec fn Calculation.covers(self, hour: Hour) -> Bool {
+  @start.number <= hour.number < @start.number + @hours.size
+}
+
+pub fn Calculation.at(self, hour: Hour) -> read Surf? { @hours.get(hour.number - @start.number) }
+
+// Returns the swell that's behind this surf, or none if the beach is flat.
+pub fn Surf.main_swell(self) -> read Reading? {
+  if @height == 0 { none } else { @swells.first() }
+}
+
+// Swells add up by their energy, and not by their height. The result is to the nearest 0.1 m.
+pub fn Exposure.height_of(self, readings: [Reading]) -> Height {
+  centimetres = readings.sum(reading => @energy_of(reading)).isqrt()
+  Metres.units((centimetres + 5) / 10 * 10)
+}
+
+// A swell of this period breaks at the height that reaches the beach. A longer one breaks higher.
+const neutral_period: Period = 10
+
+const degrees_per_point = 45
+const whole_share: Share = 1
+
+// Returns the square of the height, in centimetres, at which this swell alone would break.
+fn Exposure.energy_of(self, reading: Reading) -> Int {
+  centimetres = reading.height.units * @share_from(reading.direction).units / whole_share.units
+  centimetres * centimetres * reading.period.units / neutral_period.units
+}
+
+// Interpolates between the two nearest points of the compass.
+fn Exposure.share_from(self, direction: Bearing) -> Share {
+  points = [@n, @ne, @e, @se, @s, @sw, @w, @nw]
+  before = points[direction / degrees_per_point % points.size]
+  after = points[(direction / degrees_per_point + 1) % points.size]
+  past = direction % degrees_per_point
+  (before * (degrees_per_point - past) + after * past).div(degrees_per_point, :half_up)
+}

@@ -1,0 +1,47 @@
+import ./samples { calculation, southerly }
+
+fn Calculation.heights(self) -> List<Height> { @hours.map(surf => surf.height) }
+
+test "the beach is flat before a swell arrives and after it's over" {
+  expect calculation([("a", southerly(12, [1, 2]))]).heights() == [0, 0, 1, 2, 0, 0]
+  expect calculation([("a", southerly(9, [1, 2]))]).heights() == [2, 0, 0, 0, 0, 0]
+}
+
+test "heights are rounded to a tenth of a metre" {
+  expect calculation([("a", southerly(10, [1.24, 1.25]))], count: 2).heights() == [1.2, 1.3]
+}
+
+test "swells add up by energy, and the strongest is behind the surf" {
+  hours = calculation([("a", southerly(10, [3, 4])), ("b", southerly(10, [4, 3]))]).hours
+  expect hours[0].height == 5 and hours[0].main_swell()?.name == "b"
+  expect hours[1].height == 5 and hours[1].main_swell()?.name == "a"
+}
+
+test "a longer period breaks higher" {
+  long = swells.Swell { ..southerly(10, [2]), period: 14.4 }
+  expect calculation([("a", long)], count: 1).heights() == [2.4]
+}
+
+test "a swell that can't reach the beach isn't behind anything" {
+  surf = calculation([("a", southerly(10, [3]))], exposure: Exposure { n: 1 }).hours[0]
+  expect surf.height == 0 and surf.main_swell() is none
+}
+
+test "exposure is interpolated, across north too" {
+  exposure = Exposure { n: 0.9, ne: 0.45 }
+  expect exposure.share_from(each(0, 360)) == 0.9
+  expect exposure.share_from(10) == 0.8
+  expect exposure.share_from(350) == 0.7
+  expect exposure.share_from(each(90, 180, 315)) == 0
+}
+
+test "matches the formula in floating point" (exposure: Exposure, readings: List<Reading>) {
+  var energy = 0.0
+  for reading in readings {
+    metres = F64(reading.height.units * exposure.share_from(reading.direction).units / 100) / 100.0
+    energy += metres * metres * F64(reading.period.units) / 1000.0
+  }
+
+  // Rounding to a tenth accounts for 5 cm, and working in whole centimetres for one more.
+  expect (F64(exposure.height_of(readings).units) / 100.0 - energy.sqrt()).abs() <= 0.06
+}
