@@ -30,6 +30,7 @@ pub Surf is Json
 pub type Calculation {
   pub readonly computed_at: Moment,
   pub readonly exposure: Exposure,
+  pub readonly arrivals: Map<Text, Hour>,  // of each swell in the region, by its name
   pub readonly start: Hour,
   pub readonly hours: List<Surf>,
 }
@@ -47,7 +48,8 @@ pub fn calculate(model: SwellData, region: Region, exposure: Exposure) -> Calcul
     hours.push(Surf { at, height: exposure.height_of(readings), swells: readings })
   }
 
-  Calculation { computed_at: model.computed_at, exposure, start: model.start, hours }
+  arrivals = Map.of_pairs(region.map((name, swell) => (name, swell.arrives)))
+  Calculation { computed_at: model.computed_at, exposure, arrivals, start: model.start, hours }
 }
 
 pub spec fn Calculation.covers(self, hour: Hour) -> Bool {

@@ -1,0 +1,84 @@
+// Decides what a new calculation means for one forecaster's correction.
+import json { Json }
+import ./hours { Hour, HourNumber }
+import ./surf { Calculation, Exposure, Height, Surf }
+import ./swells { Bearing, Reading, Seconds }
+
+pub data Correction {
+  at: Hour,
+  // This is the height that was typed, and not a difference, so applying it again changes nothing.
+  height: Height,
+  // The computed hour that was corrected, or none if there wasn't one. It's never updated, so that
+  // small changes in the swell add up, and a delay is always measured from the same point.
+  made_for: Surf?,
+}
+
+// Why a correction is no longer live.
+pub table Reason    | explanation: Str {
+  swell_gone        | "its swell is no longer forecast for that hour"
+  height_changed    | "its swell's height has changed"
+  period_changed    | "its swell's period has changed"
+  direction_changed | "its swell's direction has changed"
+  surf_changed      | "the swells now add up to a different height"
+  outside_forecast  | "it now falls outside the forecast"
+  hour_taken        | "it would move onto another correction"
+  swell_unknown     | "there's no record of the swell that it was made for"
+  hour_passed       | "its hour has passed"
+  changed_by_hand   | "a forecaster changed or removed it"
+}
+
+pub Correction is Json
+pub Reason is Json
+
+pub type Fate = live(Hour) | outdated(Reason) | expired
+
+pub fn Correction.fate(self, calculation: Calculation, now: Hour) -> Fate {
+  number = HourNumber.of(@destination(calculation)) else return :outdated(:outside_forecast)
+  hour = Hour { number }
+  surf = calculation.at(hour) else {
+    return if hour.number < now.number { :expired } else { :outdated(:outside_forecast) }
+  }
+
+  made_for = @made_for else return :outdated(:swell_unknown)
+  if real_change(made_for, surf, calculation.exposure) is some(reason) { return :outdated(reason) }
+  :live(hour)
+}
+
+// Returns the number of the hour at which this belongs now, which is never an earlier one.
+fn Correction.destination(self, calculation: Calculation) -> Int {
+  made_for = @made_for else return @at.number
+  swell = made_for.main_swell() else return @at.number
+  arrives = calculation.arrivals.get(swell.name) else return @at.number
+  delay = arrives.number - swell.arrives.number
+  max(@at.number, made_for.at.number + delay)
+}
+
+// Returns how the swell has really changed, or none if it hasn't.
+fn real_change(before: Surf, after: Surf, exposure: Exposure) -> Reason? {
+  if before.main_swell() is some(was) {
+    swell = after.swells.first_where(reading => reading.name == was.name) else return :swell_gone
+    if not is_similar(was.height, swell.height) { return :height_changed }
+    if (swell.period - was.period).abs() > period_tolerance { return :period_changed }
+    if angle_between(was.direction, swell.direction) > direction_tolerance {
+      return :direction_changed
+    }
+  }
+
+  // Both heights use today's exposure, because tuning a beach isn't a change in the swell.
+  if is_similar(exposure.height_of(before.swells), after.height) { none } else { :surf_changed }
+}
+
+const height_tolerance: Height = 0.2
+const height_tolerance_percent = 20
+const period_tolerance: Seconds = 2
+const direction_tolerance = 20
+
+fn is_similar(before: Height, after: Height) -> Bool {
+  difference = (after - before).abs()
+  difference <= height_tolerance or difference * 100 <= before * height_tolerance_percent
+}
+
+fn angle_between(a: Bearing, b: Bearing) -> Int {
+  difference = (a - b).abs()
+  min(difference, 360 - difference)
+}

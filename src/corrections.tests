@@ -1,0 +1,86 @@
+import ./samples { calculation, hour, southerly }
+import ./swells { Swell }
+
+const swell = southerly(11, [1, 2, 1])
+
+// A forecaster has raised the swell's peak, at hour 12, from 2 m to 2.5 m.
+fn raised_peak() -> Correction {
+  Correction { at: hour(12), height: 2.5, made_for: calculation([("a", swell)]).hours[2] }
+}
+
+fn fate_with(named: [(Str, Swell)]) -> Fate { raised_peak().fate(calculation(named), hour(0)) }
+
+test "a correction is kept up to each limit, and outdated past it" {
+  expect fate_with([("a", southerly(11, [1, each(1.6, 2, 2.4), 1]))]) == :live(hour(12))
+  expect fate_with([("a", Swell { ..swell, period: each(8, 12) })]) == :live(hour(12))
+  expect fate_with([("a", Swell { ..swell, direction: each(160, 200) })]) == :live(hour(12))
+
+  expect fate_with([("a", southerly(11, [1, each(1.59, 2.41), 1]))]) == :outdated(:height_changed)
+  expect fate_with([("a", Swell { ..swell, period: each(7.9, 12.1) })])
+    == :outdated(:period_changed)
+  expect fate_with([("a", Swell { ..swell, direction: each(159, 201) })])
+    == :outdated(:direction_changed)
+}
+
+test is_similar {
+  0.3, 0.5  => true
+  0.3, 0.51 => false
+  0, 0.2    => true
+}
+
+test angle_between {
+  350, 10 => 20
+  0, 360  => 0
+  90, 270 => 180
+}
+
+test "it's outdated when its swell goes, or a large one joins it" {
+  expect fate_with([]) == :outdated(:swell_gone)
+  expect fate_with([("b", swell)]) == :outdated(:swell_gone)
+  expect fate_with([("a", swell), ("b", southerly(12, [2]))]) == :outdated(:surf_changed)
+  expect fate_with([("a", swell), ("b", southerly(12, [0.5]))]) == :live(hour(12))
+}
+
+test "it moves with a later swell, unless that has changed too or leaves the forecast" {
+  expect fate_with([("a", southerly(14, [1, 2, 1]))]) == :live(hour(15))
+  expect fate_with([("a", southerly(14, [1, 3, 1]))]) == :outdated(:height_changed)
+  expect fate_with([("a", southerly(15, [1, 2, 1]))]) == :outdated(:outside_forecast)
+}
+
+test "it doesn't follow an earlier swell" {
+  expect fate_with([("a", southerly(10, [1, 2, 1]))]) == :outdated(:height_changed)
+  expect fate_with([("a", southerly(10, [1, 2, 2]))]) == :live(hour(12))
+}
+
+test "one delay moves it once" {
+  moved = Correction { ..raised_peak(), at: hour(13) }
+  expect moved.fate(calculation([("a", southerly(12, [2, 2, 2]))]), hour(0)) == :live(hour(13))
+}
+
+test "it expires only when it's off the forecast and its hour is over" {
+  later = calculation([("a", swell)], start: 13)
+  expect raised_peak().fate(later, hour(13)) == :expired
+  expect raised_peak().fate(later, hour(12)) == :outdated(:outside_forecast)
+  expect raised_peak().fate(calculation([("a", swell)]), hour(13)) == :live(hour(12))
+}
+
+test "it follows a late swell out of an hour that has passed" {
+  later = calculation([("a", southerly(14, [1, 2, 1]))], start: 13)
+  expect raised_peak().fate(later, hour(13)) == :live(hour(15))
+}
+
+test "a correction to a flat hour lasts until a swell comes" {
+  flat = Correction { at: hour(12), height: 0.5, made_for: calculation([]).hours[2] }
+  expect flat.fate(calculation([]), hour(0)) == :live(hour(12))
+  expect flat.fate(calculation([("a", swell)]), hour(0)) == :outdated(:surf_changed)
+}
+
+test "tuning the beach's exposure doesn't outdate it" {
+  tuned = calculation([("a", swell)], exposure: Exposure { s: 0.5 })
+  expect raised_peak().fate(tuned, hour(0)) == :live(hour(12))
+}
+
+test "it's outdated if nothing says what it was made for" {
+  unknown = Correction { at: hour(12), height: 2.5, made_for: none }
+  expect unknown.fate(calculation([("a", swell)]), hour(0)) == :outdated(:swell_unknown)
+}
