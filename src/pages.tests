@@ -1,0 +1,104 @@
+import ./samples { calculation, hour, southerly }
+import ./swells { SwellHeight }
+
+// Refreshes the page with one swell, which peaks an hour after it arrives.
+fn Page.with_swell(self, arrives: Int, peak: SwellHeight = 2, now: Int = 0) -> Page {
+  @refreshed(calculation([("a", southerly(arrives, [1, peak, 1]))]), hour(now))
+}
+
+// The swell peaks at 2 m at hour 12, where a forecaster has typed this height.
+fn corrected_page(height: Height = 2.5) -> Page {
+  var page = Page {}.with_swell(11)
+  page.heights[hour(12)] = height
+  page
+}
+
+fn about_peak(reason: Reason) -> Notice { Notice { at: hour(12), height: 2.5, reason } }
+
+fn Page.ended(self) -> [Notice] { (@last_upload else panic("it was refreshed")).ended }
+
+test "a kept correction doesn't grow" {
+  page = corrected_page().with_swell(11, 2.1).with_swell(11, 2.2)
+  expect page.heights.values() == [0, 1, 2.5, 1, 0, 0]
+}
+
+test "a correction outlasts a computed height that matches it" {
+  page = corrected_page(2.2).with_swell(11, 2.2).with_swell(11, 2)
+  expect page.heights.values() == [0, 1, 2.2, 1, 0, 0]
+}
+
+test "small changes add up to a real one" {
+  page = corrected_page().with_swell(11, 2.3).with_swell(11, 2.6)
+  expect page.heights.values() == [0, 1, 2.6, 1, 0, 0]
+  expect page.outdated == [about_peak(:height_changed)]
+}
+
+test "a correction moves once for each delay, and leaves nothing behind" {
+  page = corrected_page().with_swell(12).with_swell(12)
+  expect page.heights.values() == [0, 0, 1, 2.5, 1, 0]
+  expect page.with_swell(13).heights.values() == [0, 0, 0, 1, 2.5, 1]
+}
+
+test "a run of corrections moves together" {
+  var page = corrected_page()
+  page.heights[hour(11)] = 1.3
+  page.heights[hour(13)] = 1.4
+  expect page.with_swell(12).heights.values() == [0, 0, 1.3, 2.5, 1.4, 0]
+}
+
+test "a correction that would move onto another is flagged" {
+  // Swell c vanishes as a meets b, so each correction still has the surf that it was made for.
+  other = southerly(14, [1])
+  apart = calculation([("a", southerly(12, [1])), ("b", other), ("c", southerly(12, [1, 1, 1]))])
+  var page = Page {}.refreshed(apart, hour(0))
+  page.heights[hour(12)] = 2.5
+  page.heights[hour(14)] = 4
+  page = page.refreshed(calculation([("a", southerly(14, [1])), ("b", other)]), hour(0))
+  expect page.heights.values() == [0, 0, 0, 0, 4, 0]
+  expect page.outdated == [about_peak(:hour_taken)]
+}
+
+test "a flag stays until its hour is over" {
+  page = corrected_page().with_swell(11, 3).with_swell(11, 3, now: 12)
+  expect page.outdated == [about_peak(:height_changed)]
+
+  later = page.with_swell(11, 3, now: 13)
+  expect later.outdated.is_empty() and later.ended() == [about_peak(:hour_passed)]
+}
+
+test "a forecaster withdraws a correction by typing the computed height, or deleting the hour" {
+  var page = corrected_page().with_swell(11)
+  if each(true, false) {
+    page.heights[hour(12)] = 2
+  } else {
+    _ = page.heights.swap_remove(hour(12))
+  }
+
+  page = page.with_swell(11, 2.1)
+  expect page.heights.values() == [0, 1, 2.1, 1, 0, 0]
+  expect page.ended() == [about_peak(:changed_by_hand)]
+}
+
+test "a correction that's changed is judged by the swell at the time of the change" {
+  var page = corrected_page().with_swell(11, 2.3)
+  page.heights[hour(12)] = 3
+  expect page.with_swell(11, 2.6).heights.values() == [0, 1, 3, 1, 0, 0]
+}
+
+test "a height that was never uploaded is flagged" {
+  page = Page { heights: Map.of_pairs([(hour(12), Height(2.5))]) }.with_swell(11)
+  expect page.heights.values() == [0, 1, 2, 1, 0, 0]
+  expect page.outdated == [about_peak(:swell_unknown)]
+}
+
+test "warnings and the site's own fields are written back as they came" {
+  member =
+    each(`"warnings":["Rip ⚠",{"by":"Jo","level":1.50}]`, `"warnings":null`, `"cam":{"id":7}`)
+  expect json.encode(json.decode<Page>("\{{member}\}").with_swell(11)).contains(member)
+}
+
+test "a page that has an hour twice is refused, however it's spelled" {
+  again = each("2027-03-01T12:00:00Z", "2027-03-01T23:00:00+11:00")
+  text = `{"heights":{"2027-03-01T12:00:00Z":1,"AGAIN":2}}`.replace("AGAIN", again)
+  expect json.decode<Page>(text) fails json.Error { .. }
+}
