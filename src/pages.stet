@@ -76,7 +76,7 @@ fn Page.correction_at(self, at: Hour, height: Height) -> Correction? {
     return known
   }
 
-  computed = upload.hours.first_where(surf => surf.at == at)
+  computed: read Surf? = upload.hours.first_where(surf => surf.at == at)
   if computed?.height == height { none } else { Correction { at, height, made_for: computed } }
 }
 

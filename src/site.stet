@@ -1,0 +1,55 @@
+// The live site's API, which has one page for each beach.
+import error
+import json
+import web
+import ./pages { Page }
+
+pub type Site { api: web.Client }
+
+// A page as it was read. Only `fetch` makes one, so its tag is always that of this very page.
+pub type Snapshot {
+  beach: Text,
+  pub readonly page: Page,
+  etag: Text?,  // none if the beach has no page yet
+}
+
+pub fn from_env() -> Site {
+  api = web.from_env(url: "SITE_URL", bearer: "SITE_TOKEN")
+
+  // Every save is conditional, so it's safe to send again after any server error.
+  Site { api: web.Client { ..api, retry: web.Retry { statuses: [429, 500, 502, 503, 504] } } }
+}
+
+// A beach that the site doesn't have is given an empty page.
+pub fn Site.fetch(self, beach: Str) -> Snapshot {
+  call = web.Request { headers: [("cache-control", "no-cache")], max_body: json.max_size }
+  response = @api.request("/beaches/{beach}", call) catch error.Error { cause: :missing, .. } {
+    return Snapshot { beach, page: Page {}, etag: none }
+  }
+
+  // A weak tag or a * would let a save through after an edit.
+  etag = response.header("etag") else ""
+  if not etag.starts_with("\"") {
+    fail error.other("the site sent no strong ETag, so the page can't be saved safely")
+  }
+
+  Snapshot { beach, page: response.parse_json<Page>(), etag }
+}
+
+// Replaces the page, or returns false if it's no longer the one that was seen.
+pub fn Site.save(self, seen: Snapshot, page: Page) -> Bool {
+  condition: (Str, Str) = if seen.etag is some(etag) {
+    ("if-match", etag)
+  } else {
+    ("if-none-match", "*")
+  }
+
+  body = json.encode(page)
+  call = web.Request { method: "PUT", headers: [condition], body: :json(body) }
+  _ = @api.request("/beaches/{seen.beach}", call) catch e {
+    if e.code == "412" and e.had_no_effect() { return false }
+    fail e
+  }
+
+  true
+}
