@@ -201,3 +201,26 @@ test "a site that fails isn't taken for one with no page" {
     expect ran.exit_code == 1 and ran.stdout.starts_with("bondi: NOT SAVED: ")
   })
 }
+
+// ## The review list
+
+test "the review list follows a correction as it's kept, moved and outdated" {
+  with_corrected_site(() => {
+    expect run(2).stdout.lines()
+      == ["bondi: saved", "  2027-03-01T12:00:00Z  2.50 m  kept      its swell is much the same"]
+    expect run(3, arrives: 12).stdout.lines() == ["bondi: saved", moved_line]
+
+    flag = "  2027-03-01T13:00:00Z  2.50 m  OUTDATED  its swell's height has changed"
+    expect run(4, arrives: 12, peak: 3).stdout.lines() == ["bondi: saved", flag]
+    expect run(4, arrives: 12, peak: 3).stdout.lines() == ["bondi: already up to date", flag]
+    expect run(5, arrives: 12, peak: 3).stdout.lines() == ["bondi: saved", flag]
+
+    scenarios.wait(5h)
+    expect run(6).stdout.lines()
+      == ["bondi: saved", "  2027-03-01T13:00:00Z  2.50 m  ended     its hour has passed"]
+    expect run(7).stdout == "bondi: saved\n"
+  })
+}
+
+const moved_line =
+  "  2027-03-01T13:00:00Z  2.50 m  moved     made for 2027-03-01T12:00:00Z, but its swell is later"
