@@ -1,4 +1,5 @@
 // These tests run the real main against a fake site. Each begins on 2027-03-01 at 09:00 UTC.
+import sim
 import server/scenarios {
   CommandResult, FakeResponse, PeerRequest, Peers, peer_address, run_command, set_peer, write_file,
 }
@@ -16,9 +17,12 @@ data Stored { body: Text, version: Int }
 fn Stored.etag(self) -> Text { "\"{@version}\"" }
 fn Stored.page(self) -> Page { json.try_decode<Page>(@body) else panic("the page is valid") }
 
+type Mishap = edited_first(at: Int, height: Height) | reply_lost | refused(status: Int)
+
 shared type FakeSite {
   stored: Map<Text, Stored> = Map(),
   etag_substitute: (Text, Text)? = none,  // a header that's sent in place of the ETag
+  mishaps: List<Mishap> = [],             // for the next saves, in order
 }
 
 FakeSite is Peers {
@@ -30,7 +34,15 @@ FakeSite is Peers {
         header: (Text, Text) = @etag_substitute else ("etag", stored.etag())
         FakeResponse { headers: [header], body: stored.body }
       }
-      ["PUT", "beaches", beach] => @put(beach, request)
+      ["PUT", "beaches", beach] if @mishaps.is_empty() => @put(beach, request)
+      ["PUT", "beaches", beach] => match @mishaps.remove(0) {
+        :edited_first(at, height) => {
+          @correct(at, height)
+          @put(beach, request)
+        }
+        :reply_lost => FakeResponse { ..@put(beach, request), status: 0 }
+        :refused(status) => FakeResponse { status }
+      }
       else => FakeResponse { status: 400 }
     }
   }
@@ -60,6 +72,8 @@ fn FakeSite.heights(self) -> List<Height> { @page("bondi").heights.values() }
 fn FakeSite.store(edit self, beach: Str, body: Str) {
   @stored[beach] = Stored { body, version: (@stored.get(beach)?.version else 0) + 1 }
 }
+
+fn FakeSite.plan(edit self, mishap: Mishap, times: Int = 1) { @mishaps.grow_by(times, mishap) }
 
 fn FakeSite.substitute_etag(edit self, name: Str, value: Str) { @etag_substitute = (name, value) }
 
@@ -224,3 +238,87 @@ test "the review list follows a correction as it's kept, moved and outdated" {
 
 const moved_line =
   "  2027-03-01T13:00:00Z  2.50 m  moved     made for 2027-03-01T12:00:00Z, but its swell is later"
+
+// ## Races and failures
+
+test "an edit between the read and the save is kept" {
+  with_corrected_site(() => {
+    Peers.plan(:edited_first(13, 1.5))
+    expect run(2, arrives: 12).exit_code == 0
+    expect Peers.heights() == [0, 0, 1, 2.5, 1.5, 0]
+  })
+}
+
+test "a page that's created between the read and the save isn't overwritten" {
+  with_site(() => {
+    Peers.plan(:edited_first(13, 1.5))
+    expect run(1).stdout.contains("1.50 m  OUTDATED")
+  })
+}
+
+test "it gives up on a page that keeps changing" {
+  with_corrected_site(() => {
+    Peers.plan(:edited_first(13, 1.5), times: 5)
+    expect run(2) == CommandResult {
+      exit_code: 1,
+      stdout: "bondi: NOT SAVED: someone else kept changing the page\n",
+    }
+  })
+}
+
+test "a save whose reply is lost is confirmed by reading the page" {
+  with_corrected_site(() => {
+    Peers.plan(:reply_lost)
+    expect run(2, arrives: 12).stdout.lines() == ["bondi: saved", moved_line]
+    expect Peers.heights() == [0, 0, 1, 2.5, 1, 0]
+  })
+}
+
+test "a refused save is told apart from one that's in doubt" {
+  with_corrected_site(() => {
+    Peers.plan(:refused(403))
+    expect run(2).stdout.starts_with("bondi: NOT SAVED: ")
+
+    Peers.plan(:refused(500))
+    Peers.plan(:refused(403), times: 2)
+    ran = run(2)
+    expect ran.exit_code == 1 and ran.stdout.starts_with("bondi: NOT CONFIRMED")
+  })
+}
+
+test "whatever fails, the report is true, and running again moves a correction once" {
+  with_corrected_site(() => {
+    write_file("late", swell_data(2, arrives: 12))
+    first = simulate(() => run_command("late beaches"))
+    scenarios.wait(1m)
+    if first.stdout.contains("NOT SAVED") { expect Peers.heights() == [0, 1, 2.5, 1, 0, 0] }
+    if first.exit_code == 0 { expect Peers.heights() == [0, 0, 1, 2.5, 1, 0] }
+
+    again = run(2, arrives: 12)
+    expect again.exit_code == 0 and again.stdout.lines()[1..] == [moved_line]
+    expect Peers.heights() == [0, 0, 1, 2.5, 1, 0]
+  })
+}
+
+test "two runs and a forecaster can act at once on a flaky site" {
+  with_corrected_site(() => {
+    write_file("older", swell_data(2, peak: 2.1))
+    write_file("newer", swell_data(3, peak: 2.2))
+    set_peer("site", :flaky(30))
+    _ = simulate(only: [], () => tasks.map_index(3, actor => {
+      if actor == 0 {
+        _ = tasks.sleep(1ms * Sim.below(20))
+        Peers.correct(13, 1.5)
+      } else {
+        _ = run_command(if actor == 1 { "older beaches" } else { "newer beaches" })
+      }
+    }))
+
+    set_peer("site", :ok)
+    expect run_command("newer beaches").exit_code == 0
+    scenarios.wait(1m)  // A save that's still on its way arrives.
+    expect Peers.heights() == [0, 1, 2.5, 1.5, 0, 0]
+    expect Peers.page("bondi").last_upload?.computed_at == moment(3)
+    expect Peers.page("bondi").warnings?.text() == `["Strong rip at 13"]`
+  })
+}

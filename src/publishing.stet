@@ -11,17 +11,35 @@ pub type Outcome =
   | not_saved(reason: Text)
   | unconfirmed(reason: Text)  // A save was sent, and may have taken effect.
 
-pub fn publish(live_site: Site, beach: Str, calculation: Calculation, now: Hour) -> Outcome {
-  seen = live_site.fetch(beach) catch e { return :not_saved(e.operator_message()) }
-  if outcome_without_saving(seen.page, calculation) is some(outcome) { return outcome }
+const max_rounds = 5
 
-  page = seen.page.refreshed(calculation, now)
-  is_saved = live_site.save(seen, page) catch e {
-    reason = e.operator_message()
-    return if e.had_no_effect() { :not_saved(reason) } else { :unconfirmed(reason) }
+// Each round starts again from the live page. That picks up an edit that beat the last save, and
+// shows whether a save whose reply was lost took effect.
+pub fn publish(live_site: Site, beach: Str, calculation: Calculation, now: Hour) -> Outcome {
+  var may_have_saved = false, reason = ""
+  for _ in 0..max_rounds {
+    seen = live_site.fetch(beach) catch e {
+      reason = e.operator_message()
+      break
+    }
+
+    if outcome_without_saving(seen.page, calculation) is some(outcome) {
+      return if may_have_saved and outcome is :up_to_date(ours) { :saved(ours) } else { outcome }
+    }
+
+    page = seen.page.refreshed(calculation, now)
+    is_saved = live_site.save(seen, page) catch e {
+      reason = e.operator_message()
+      if e.had_no_effect() { break }
+      may_have_saved = true
+      continue
+    }
+
+    if is_saved { return :saved(page) }
+    reason = "someone else kept changing the page"
   }
 
-  if is_saved { :saved(page) } else { :not_saved("someone else changed the page") }
+  if may_have_saved { :unconfirmed(reason) } else { :not_saved(reason) }
 }
 
 // Returns none if the calculation is newer than the page's, and so should be saved.
