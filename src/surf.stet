@@ -65,7 +65,8 @@ pub fn Surf.main_swell(self) -> read Reading? {
 
 // Swells add up by their energy, and not by their height. The result is to the nearest 0.1 m.
 pub fn Exposure.height_of(self, readings: [Reading]) -> Height {
-  centimetres = readings.sum(reading => @energy_of(reading)).isqrt()
+  energy = readings.sum(reading => i128(@energy_of(reading)))
+  centimetres = Int(energy / neutral_period.units).isqrt()
   Metres.units((centimetres + 5) / 10 * 10)
 }
 
@@ -75,10 +76,10 @@ const neutral_period: Period = 10
 const degrees_per_point = 45
 const whole_share: Share = 1
 
-// Returns the square of the height, in centimetres, at which this swell alone would break.
+// The energy that a swell brings to the beach goes with its period and the square of its height.
 fn Exposure.energy_of(self, reading: Reading) -> Int {
   centimetres = reading.height.units * @share_from(reading.direction).units / whole_share.units
-  centimetres * centimetres * reading.period.units / neutral_period.units
+  centimetres * centimetres * reading.period.units
 }
 
 // Interpolates between the two nearest points of the compass.

@@ -35,6 +35,11 @@ test "exposure is interpolated, across north too" {
   expect exposure.share_from(each(90, 180, 315)) == 0
 }
 
+test "many faint swells aren't each rounded away" {
+  faint = Reading { name: "", arrives: samples.hour(0), direction: 0, period: 0.03, height: 1 }
+  expect Exposure { n: 0.14 }.height_of(List.filled(62, faint)) == 0.1
+}
+
 test "matches the formula in floating point" (exposure: Exposure, readings: List<Reading>) {
   var energy = 0.0
   for reading in readings {
