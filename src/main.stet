@@ -13,6 +13,9 @@ import ./site
 import ./surf { Exposure }
 import ./swells { SwellData }
 
+// The rules on `Site.save` cover every write, since there's no other way to reach the site.
+claim never uses network except [site.Site.fetch, site.Site.save]
+
 // Publishes new surf forecasts, and keeps forecasters' corrections. SITE_URL is the site's address,
 // and SITE_TOKEN is its token.
 data Options {

@@ -32,14 +32,37 @@ pub Page is Json
 pub Upload is Json
 pub Notice is Json
 
+// The page has a height for each hour that was computed, with no gaps, and for no other.
+pub spec fn Page.has_every_hour(self) -> Bool {
+  upload = @last_upload else return false
+  first = upload.hours.first() else return false
+  every hour: Hour {
+    @heights.has(hour) == (0 <= hour.number - first.at.number < upload.hours.size)
+  }
+}
+
+pub spec fn Page.is_newer_than(self, other: Page) -> Bool {
+  upload = @last_upload else return false
+  replaced = other.last_upload else return true
+  upload.computed_at > replaced.computed_at
+}
+
 // Returns the page that should replace this one.
 pub fn Page.refreshed(self, calculation: Calculation, now: Hour) -> Page {
+  claim every hour: Hour { result.heights.has(hour) == calculation.covers(hour) }
+  claim identical(result.warnings, @warnings) and identical(result.rest, @rest)
+  claim result.last_upload is some(saved)
+    and saved.computed_at == calculation.computed_at
+    and saved.hours == calculation.hours
+
   var live = List<Correction>()
   var outdated = @outdated.filter(flag => flag.at.number >= now.number)
   var ended = @withdrawn_corrections() + @passed_flags(now)
 
   // The latest go first, so that a correction never loses its hour to one that moves further.
   for correction in @corrections().sorted_by(each => -each.at.number) {
+    invariant every placed in live { calculation.covers(placed.at) }
+
     match correction.fate(calculation, now) {
       :live(hour) if live.any(other => other.at == hour) => {
         outdated.push(notice(correction, :hour_taken))
@@ -98,6 +121,9 @@ fn notice(correction: Correction, reason: Reason) -> Notice {
 }
 
 fn corrected_heights(calculation: Calculation, live: [Correction]) -> Map<Hour, Height> {
+  proved require every correction in live { calculation.covers(correction.at) }
+  claim every hour: Hour { result.has(hour) == calculation.covers(hour) }
+
   var heights = Map<Hour, Height>()
   for surf in calculation.hours { heights[surf.at] = surf.height }
   for correction in live { heights[correction.at] = correction.height }

@@ -38,6 +38,12 @@ pub fn Site.fetch(self, beach: Str) -> Snapshot {
 
 // Replaces the page, or returns false if it's no longer the one that was seen.
 pub fn Site.save(self, seen: Snapshot, page: Page) -> Bool {
+  // These hold of the page that's replaced too, because the site only saves if that's `seen.page`.
+  proved require page.has_every_hour()
+  proved require page.is_newer_than(seen.page)
+  proved require identical(page.warnings, seen.page.warnings)
+    and identical(page.rest, seen.page.rest)
+
   condition: (Str, Str) = if seen.etag is some(etag) {
     ("if-match", etag)
   } else {

@@ -34,6 +34,7 @@ pub type Calculation {
   pub readonly start: Hour,
   pub readonly hours: List<Surf>,
 }
+  claim not @hours.is_empty()
   claim every index, surf in @hours { surf.at.number == @start.number + index }
 
 pub fn calculate(model: SwellData, region: Region, exposure: Exposure) -> Calculation {
