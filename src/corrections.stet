@@ -33,6 +33,18 @@ pub Reason is Json
 pub type Fate = live(Hour) | outdated(Reason) | expired
 
 pub fn Correction.fate(self, calculation: Calculation, now: Hour) -> Fate {
+  // It stays live exactly when its hour is in the forecast, and the swell there is much the same.
+  claim (result is :live(_))
+    == (@made_for is some(before)
+      and calculation.hours.get(@destination(calculation) - calculation.start.number) is some(after)
+      and is_much_the_same(before, after, calculation.exposure.height_of(before.swells)))
+  claim if result is :live(to) {
+    calculation.covers(to) and to.number == @destination(calculation)
+  }
+
+  // It never expires while it could still matter to a surfer.
+  claim if result is :expired { @at.number <= @destination(calculation) < now.number }
+
   number = HourNumber.of(@destination(calculation)) else return :outdated(:outside_forecast)
   hour = Hour { number }
   surf = calculation.at(hour) else {
@@ -45,7 +57,7 @@ pub fn Correction.fate(self, calculation: Calculation, now: Hour) -> Fate {
 }
 
 // Returns the number of the hour at which this belongs now, which is never an earlier one.
-fn Correction.destination(self, calculation: Calculation) -> Int {
+pub fn Correction.destination(self, calculation: Calculation) -> Int {
   made_for = @made_for else return @at.number
   swell = made_for.main_swell() else return @at.number
   arrives = calculation.arrivals.get(swell.name) else return @at.number
@@ -81,4 +93,43 @@ fn is_similar(before: Height, after: Height) -> Bool {
 fn angle_between(a: Bearing, b: Bearing) -> Int {
   difference = (a - b).abs()
   min(difference, 360 - difference)
+}
+
+// ## Proofs
+
+// These are README.md's limits, written apart from the code's.
+spec fn is_much_the_same(before: Surf, after: Surf, height_before: Height) -> Bool {
+  if not is_close(height_before.units, after.height.units) { return false }
+  was = before.main_swell() else return true
+  swell = after.swells.first_where(reading => reading.name == was.name) else return false
+  turn = swell.direction - was.direction
+  is_close(was.height.units, swell.height.units)
+    and -200 <= swell.period.units - was.period.units <= 200
+    and (-20 <= turn <= 20 or turn <= -340 or turn >= 340)
+}
+
+spec fn is_close(before_cm: Int, after_cm: Int) -> Bool {
+  -20 <= after_cm - before_cm <= 20 or 4 * before_cm <= 5 * after_cm <= 6 * before_cm
+}
+
+// A correction that moves is as far into its swell as when it was made, however often it has moved.
+pub proof fn moves_with_its_swell(correction: Correction, calculation: Calculation) {
+  claim correction.destination(calculation) == correction.at.number
+    or (correction.made_for is some(made_for)
+      and made_for.main_swell() is some(swell)
+      and calculation.arrivals.get(swell.name) is some(arrives)
+      and correction.destination(calculation) - arrives.number
+        == made_for.at.number - swell.arrives.number)
+}
+
+pub proof fn one_delay_moves_it_once(
+  correction: Correction,
+  to: Hour,
+  first: Calculation,
+  second: Calculation,
+) {
+  require to.number == correction.destination(first)
+  require first.arrivals == second.arrivals
+
+  claim Correction { ..correction, at: to }.destination(second) == to.number
 }

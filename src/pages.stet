@@ -1,6 +1,6 @@
 // A beach's page on the site, and how a new calculation is merged into it.
 import json { Json }
-import ./corrections { Correction, Reason }
+import ./corrections { Correction, Fate, Reason }
 import ./hours { Hour }
 import ./surf { Calculation, Height, Surf }
 
@@ -55,13 +55,60 @@ pub fn Page.refreshed(self, calculation: Calculation, now: Hour) -> Page {
     and saved.computed_at == calculation.computed_at
     and saved.hours == calculation.hours
 
+  // No correction is dropped, and nor is a flag whose hour is still to come.
+  claim every correction in @corrections() {
+    result.last_upload is some(saved)
+      and is_accounted_for(correction, saved.corrections, result.outdated, saved.ended, now)
+  }
+
+  claim every flag in @outdated {
+    flag.at.number < now.number or mentions(result.outdated, flag.at, flag.height)
+  }
+
+  // None is used twice, and each that's published is still valid, and has the height that was
+  // typed.
+  claim result.last_upload is some(saved)
+    and saved.corrections.size + result.outdated.size + saved.ended.size
+      == @corrections().size + @outdated.size + @withdrawn_corrections().size
+  claim result.last_upload is some(saved) and every placed in saved.corrections {
+    result.heights.get(placed.at) == placed.height
+      and @corrections().any(
+        correction => continues(placed, correction)
+          and correction.fate(calculation, now) == :live(placed.at)
+      )
+  }
+
+  // One that's still valid is published, unless another has its hour.
+  claim every correction in @corrections() {
+    result.last_upload is some(saved)
+      and is_placed_if_valid(correction.fate(calculation, now), saved.corrections)
+  }
+
+  // Every other hour has its computed height, so a correction leaves no copy behind.
+  claim result.last_upload is some(saved) and every surf in calculation.hours {
+    result.heights.get(surf.at) == surf.height
+      or saved.corrections.any(placed => placed.at == surf.at)
+  }
+
   var live = List<Correction>()
   var outdated = @outdated.filter(flag => flag.at.number >= now.number)
   var ended = @withdrawn_corrections() + @passed_flags(now)
+  spec notice_count = outdated.size + ended.size
+  proof each_flag_is_passed_or_not(@outdated, now)
+  prove notice_count == @outdated.size + @withdrawn_corrections().size
 
   // The latest go first, so that a correction never loses its hour to one that moves further.
-  for correction in @corrections().sorted_by(each => -each.at.number) {
+  found = @corrections().sorted_by(each => -each.at.number)
+  for index, correction in found {
     invariant every placed in live { calculation.covers(placed.at) }
+    invariant has_distinct_hours(live)
+    invariant every done in found[..index] { is_accounted_for(done, live, outdated, ended, now) }
+    invariant every placed in live {
+      found.any(each => continues(placed, each) and each.fate(calculation, now) == :live(placed.at))
+    }
+
+    invariant every done in found[..index] { is_placed_if_valid(done.fate(calculation, now), live) }
+    invariant live.size + outdated.size + ended.size == notice_count + index
 
     match correction.fate(calculation, now) {
       :live(hour) if live.any(other => other.at == hour) => {
@@ -86,6 +133,15 @@ pub fn Page.refreshed(self, calculation: Calculation, now: Hour) -> Page {
 
 // Returns the corrections that are live, whether they were made before the last upload or since.
 fn Page.corrections(self) -> List<Correction> {
+  // Every live height that the last upload didn't compute is found.
+  claim every at, height in @heights {
+    (@last_upload is some(upload)
+        and upload.hours.any(surf => surf.at == at and surf.height == height))
+      or result.any(found => found.at == at and found.height == height)
+  }
+
+  claim every found in result { @heights.get(found.at) == found.height }
+
   @heights.filter_map((at, height) => @correction_at(at, height))
 }
 
@@ -122,10 +178,57 @@ fn notice(correction: Correction, reason: Reason) -> Notice {
 
 fn corrected_heights(calculation: Calculation, live: [Correction]) -> Map<Hour, Height> {
   proved require every correction in live { calculation.covers(correction.at) }
+  proved require has_distinct_hours(live)
   claim every hour: Hour { result.has(hour) == calculation.covers(hour) }
+  claim every correction in live { result.get(correction.at) == correction.height }
+  claim every surf in calculation.hours {
+    result.get(surf.at) == surf.height or live.any(placed => placed.at == surf.at)
+  }
 
   var heights = Map<Hour, Height>()
   for surf in calculation.hours { heights[surf.at] = surf.height }
   for correction in live { heights[correction.at] = correction.height }
   heights
+}
+
+// ## Proofs
+
+// The correction is still live, or is flagged, or is listed as ended once its hour is over.
+spec fn is_accounted_for(
+  correction: Correction,
+  live: [Correction],
+  outdated: [Notice],
+  ended: [Notice],
+  now: Hour,
+) -> Bool {
+  live.any(placed => continues(placed, correction))
+    or mentions(outdated, correction.at, correction.height)
+    or (correction.at.number < now.number and mentions(ended, correction.at, correction.height))
+}
+
+spec fn is_placed_if_valid(fate: Fate, live: [Correction]) -> Bool {
+  :live(hour) = fate else return true
+  live.any(placed => placed.at == hour)
+}
+
+spec fn continues(placed: Correction, correction: Correction) -> Bool {
+  placed.height == correction.height
+    and identical(placed.made_for, correction.made_for)
+    and placed.at.number >= correction.at.number
+}
+
+spec fn mentions(notices: [Notice], at: Hour, height: Height) -> Bool {
+  notices.any(each => each.at == at and each.height == height)
+}
+
+spec fn has_distinct_hours(live: [Correction]) -> Bool {
+  every later in 0..live.size {
+    every earlier in 0..later { live[earlier].at != live[later].at }
+  }
+}
+
+proof fn each_flag_is_passed_or_not(flags: [Notice], now: Hour) {
+  claim flags.count(flag => flag.at.number < now.number)
+      + flags.count(flag => flag.at.number >= now.number)
+    == flags.size
 }
