@@ -1,5 +1,5 @@
 import ./samples { calculation, hour, southerly }
-import ./swells { SwellHeight }
+import ./swells { Metres, SwellHeight }
 
 // Refreshes the page with one swell, which peaks an hour after it arrives.
 fn Page.with_swell(self, arrives: Int, peak: SwellHeight = 2, now: Int = 0) -> Page {
@@ -101,4 +101,52 @@ test "a page that has an hour twice is refused, however it's spelled" {
   again = each("2027-03-01T12:00:00Z", "2027-03-01T23:00:00+11:00")
   text = `{"heights":{"2027-03-01T12:00:00Z":1,"AGAIN":2}}`.replace("AGAIN", again)
   expect json.decode<Page>(text) fails json.Error { .. }
+}
+
+// ## Long histories
+
+type Delay = Int where 0 <= it <= 2
+type Age = Int where 0 <= it <= 2
+type PeakCentimetres = Int where 100 <= it <= 200
+
+type Step = correct(Age) | refresh(Delay, PeakCentimetres)
+
+// A correction as the model sees it: the height that was typed, and the swell's at the time.
+data Typed { height: Height, swell_cm: Int }
+
+// The swell is steady for three hours, and the model ties each correction to one of those.
+test "any run of edits and delays matches a simple model" (steps: List<Step>) {
+  var page = Page {}, arrives = 10, swell_cm = 0
+  var typed = Map<Int, Typed>(), flagged = List<Height>()
+  for index, step in [Step.refresh(0, 150)] + steps {
+    match step {
+      :correct(age) => {
+        height = Height(Metres.units(500 + index))
+        page.heights[hour(arrives + age)] = height
+        typed[age] = Typed { height, swell_cm }
+      }
+      :refresh(delay, centimetres) => {
+        arrives += delay
+        swell_cm = centimetres / 10 * 10
+        swell = southerly(arrives, [SwellHeight(Metres.units(swell_cm)); 3])
+        next = calculation([("a", swell)], start: arrives - 2, count: 5)
+        page = json.decode<Page>(json.encode(page.refreshed(next, hour(0))))
+
+        for age, correction in copy typed {
+          if (swell_cm - correction.swell_cm).abs() * 5 > correction.swell_cm {
+            flagged.push(correction.height)
+            _ = typed.swap_remove(age)
+          }
+        }
+      }
+    }
+
+    var expected: List<Height> = [0, 0]
+    for age in 0..3 {
+      expected.push(typed.get(age)?.height else Metres.units(swell_cm))
+    }
+
+    expect page.heights.values() == expected
+    expect page.outdated.map(flag => flag.height).sorted() == flagged.sorted()
+  }
 }
