@@ -1,0 +1,87 @@
+#!/usr/bin/env python3
+# Runs the built command, $PROGRAM, over a real socket against the example's site.
+import json
+import os
+import pathlib
+import subprocess
+import sys
+import threading
+
+example = pathlib.Path(__file__).resolve().parent.parent / "example"
+sys.dont_write_bytecode = True
+sys.path.insert(0, str(example))
+import demo_site
+
+server = demo_site.Server(int(os.environ["PORT"]))
+threading.Thread(target=server.serve_forever, daemon=True).start()
+settings = {"SITE_URL": f"http://127.0.0.1:{server.server_port}", "SITE_TOKEN": "placeholder-token"}
+
+
+def refresh(swells, beaches):
+    pathlib.Path("swells.json").write_text(json.dumps(swells))
+    pathlib.Path("beaches.json").write_text(json.dumps(beaches))
+    command = [os.environ["PROGRAM"], "swells.json", "beaches.json"]
+    ran = subprocess.run(command, env={**os.environ, **settings}, capture_output=True, text=True)
+    assert (ran.returncode, ran.stderr) == (0, ""), ran
+    return ran.stdout.splitlines()
+
+
+def page(beach):
+    return json.loads(demo_site.pages[f"/beaches/{beach}"][1])
+
+
+def edit(beach, heights, **fields):
+    edited = {**page(beach), **fields}
+    edited["heights"].update(heights)
+    version, _ = demo_site.pages[f"/beaches/{beach}"]
+    demo_site.pages[f"/beaches/{beach}"] = (version + 1, json.dumps(edited).encode())
+
+
+def test_example():
+    swells = json.loads((example / "swells.json").read_text())
+    beaches = json.loads((example / "beaches.json").read_text())
+    assert refresh(swells, beaches) == ["bondi: saved", "manly: saved"]
+
+    # The swells reach Bondi at 2.03 m and 0.31 m, and sqrt(2.03² × 1.25 + 0.31² × 0.8) is 2.29.
+    assert page("bondi")["heights"]["2027-01-08T06:00:00Z"] == 2.3
+
+    typed = {"2027-01-08T01:00:00Z": 0.6, "2027-01-08T04:00:00Z": 1.8, "2027-01-08T06:00:00Z": 2.6}
+    edit("bondi", typed, warnings=["Strong rip at the south end ⚠"])
+    swells["computed_at"] = "2027-01-08T00:30:00Z"
+    low = swells["regions"]["sydney"]["tasman-low"]
+    low["arrives"] = "2027-01-08T05:00:00Z"
+    low["heights"][3] = 3
+    review = refresh(swells, beaches)
+    assert review == [
+        "bondi: saved",
+        "  2027-01-08T01:00:00Z  0.60 m  kept      its swell is much the same",
+        "  2027-01-08T06:00:00Z  2.60 m  OUTDATED  its swell's height has changed",
+        "  2027-01-08T06:00:00Z  1.80 m  moved     made for 2027-01-08T04:00:00Z, but its swell is later",
+        "manly: saved",
+    ], review
+    assert page("bondi")["warnings"] == ["Strong rip at the south end ⚠"]
+
+
+def steady_swells(hours, count, computed_at, arrives):
+    swell = {"arrives": arrives, "direction": 180, "period": 60, "heights": [50] * hours}
+    region = {f"swell-{number}": swell for number in range(count)}
+    return {"computed_at": computed_at, "start": "2027-01-01T00:00:00Z", "hours": hours, "regions": {"r": region}}
+
+
+# Every hour is corrected, and then every swell comes an hour late.
+def test_size(beach_count, hours, swell_count):
+    beaches = {f"{hours}-{number}": {"region": "r", "exposure": {"s": 10}} for number in range(beach_count)}
+    refresh(steady_swells(hours, swell_count, "2026-12-31T00:00:00Z", "2027-01-01T00:00:00Z"), beaches)
+    for beach in beaches:
+        edit(beach, dict.fromkeys(page(beach)["heights"], 1.25))
+
+    review = refresh(steady_swells(hours, swell_count, "2026-12-31T06:00:00Z", "2027-01-01T01:00:00Z"), beaches)
+    assert sum("moved" in line for line in review) == beach_count * (hours - 1)
+    assert sum("OUTDATED" in line for line in review) == beach_count
+    for beach in beaches:
+        assert list(page(beach)["heights"].values())[1:] == [1.25] * (hours - 1)
+
+
+test_example()
+test_size(beach_count=200, hours=240, swell_count=3)
+test_size(beach_count=1, hours=366 * 24, swell_count=20)  # The longest forecast, in a page of over 16 MB.
