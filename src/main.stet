@@ -25,6 +25,10 @@ data Options {
 
 Options is cli.Cli { swells as "SWELLS", beaches as "BEACHES" }
 
+// A beach's name is the last part of its page's address.
+type BeachName = Text
+  where it != "" and it != "." and it != "..", "a beach's name can't be empty, . or .."
+
 data Beach is Json { region: Text, exposure: Exposure }
 
 type BadInput { message: Text }
@@ -43,7 +47,7 @@ fn read_json<T: Json + Owned>(file: cli.File, title: Str) -> T {
 // Returns whether every beach now has this calculation or a newer one.
 fn refresh(options: Options) -> Bool {
   model = read_json<SwellData>(options.swells, "the swell data")
-  beaches = read_json<Map<Text, Beach>>(options.beaches, "the beaches")
+  beaches = read_json<Map<BeachName, Beach>>(options.beaches, "the beaches")
   live_site = site.from_env() catch e { fail BadInput { message: "{e}" } }
 
   // Once published, a calculation from the future would keep every real one off the site.

@@ -173,6 +173,7 @@ test "bad input saves nothing, and its field is named" {
       (`"hours":6`, `"hours":0`, "hours"),
       ("T11:00", "T11:30", "arrives"),
       (`"s"`, `"south"`, "south"),
+      ("bondi", "..", "a beach's name"),
     )
     write_file("swells", swell_data(1).replace(good, bad))
     write_file("beaches", bondi.replace(good, bad))
@@ -185,13 +186,13 @@ test "a beach with no swell data or a damaged page doesn't stop the others" {
   with_site(() => {
     others = `{"bells": {"region": "otway", "exposure": {}}, "manly": {"region": "sydney", "exposure": {}},`
     write_file("beaches", others + bondi[1..])
-    Peers.store("manly", `{"heights": "big"}`)
+    Peers.store("manly", `{"heights": {"2027-03-01T12:00:00Z": "big"}}`)
 
     ran = run(1)
     expect ran.exit_code == 1
     lines = ran.stdout.lines()
     expect lines[0] == `bells: NOT SAVED: the swell data has no region "otway"`
-    expect lines[1].starts_with("manly: NOT SAVED: ") and lines[1].contains("heights")
+    expect lines[1].starts_with("manly: NOT SAVED: ") and lines[1].contains("2027-03-01T12:00:00Z")
     expect lines[2] == "bondi: saved"
     expect Peers.stored.get("manly")?.version == 1
   })

@@ -1,4 +1,6 @@
 // Brings one beach's page up to date, while forecasters and other runs may be changing it.
+import error
+import json
 import ./hours { Hour }
 import ./pages { Page }
 import ./site { Site }
@@ -19,7 +21,11 @@ pub fn publish(live_site: Site, beach: Str, calculation: Calculation, now: Hour)
   var may_have_saved = false, reason = ""
   for _ in 0..max_rounds {
     seen = live_site.fetch(beach) catch e {
-      reason = e.operator_message()
+      reason = match e {
+        error.Error(failure) => failure.operator_message()
+        json.Error(damage) => "its page can't be read: {damage.public_message()}"
+      }
+
       break
     }
 

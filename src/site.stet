@@ -33,7 +33,7 @@ pub fn Site.fetch(self, beach: Str) -> Snapshot {
     fail error.other("the site sent no strong ETag, so the page can't be saved safely")
   }
 
-  Snapshot { beach, page: response.parse_json<Page>(), etag }
+  Snapshot { beach, page: json.decode<Page>(response.full_body()), etag }
 }
 
 // Replaces the page, or returns false if it's no longer the one that was seen.
