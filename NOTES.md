@@ -22,3 +22,24 @@ SPEC.md is a brief, so these were decided here.
 4. Every published beach has exactly one height for each hour of its forecast.
 5. An older calculation never replaces a newer one.
 6. Hand-written hazard warnings always stay.
+
+## Other rules
+- Hours are whole hours of UTC. They may be written with any offset, and are printed in UTC.
+- A forecast covers 1 hour to 366 days. A swell is up to 50 m high, with a period of up to 60 s, and
+  an exposure is 0 to 10. Numbers have at most two decimal places, and an unknown field is refused.
+- A `computed_at` that's over 5 minutes ahead of the clock is refused, since it would block real ones.
+- Of two different calculations with the same `computed_at`, the first stays and the second is `NOT
+  SAVED`. So a new exposure is published with the next swell data.
+- A new exposure doesn't outdate a correction, since the swell hasn't changed.
+- A beach whose region isn't in the swell data is `NOT SAVED`. A region with no swells is flat.
+- A page that can't be read is left as it is, and is `NOT SAVED`. That includes one with an hour
+  twice, or a height that's negative or has over two decimal places. A missing hour is filled in.
+- A height for an hour that the last upload didn't have is flagged. So is every height on a page that
+  the command has never saved.
+- A correction to a flat hour never moves, and lasts until over 0.2 m is computed there.
+- If two corrections need one hour, the one that moves less gets it, and the other is flagged.
+- A forecaster withdraws a correction by typing the computed height, or by deleting the hour. To
+  restore a flagged one, they type it again and delete the flag.
+- When nothing needs saving, the list repeats that of the page's last upload. An `ended` line is only
+  in the list of the upload that ended it.
+- A beach is read and merged up to five times if its save loses a race or isn't confirmed.
