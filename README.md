@@ -71,8 +71,9 @@ Proved of the merge of any page with any calculation:
   unless its hour is outside the forecast or another correction has it.
 
 Only tested: the height formula and the choice of the strongest swell; finding on the page which
-swell a correction was made for; reading and writing JSON; the printed list; and the conditional
-requests, on which it depends that the page that's replaced is the one that was read. Those are
-tested with a forecaster and two runs acting at once, and with lost replies, late saves and kills.
+swell a correction was made for, and noticing that it's late; reading and writing JSON; the printed
+list; and the conditional requests, which make sure that a save replaces the page that was read.
+Those are tested with a forecaster and two runs acting at once, and with lost replies, late saves
+and kills.
 
 Checked as it runs: the ranges of the input and of each page.
