@@ -28,7 +28,7 @@ pub data Notice {
   rest: json.Unknown = json.Unknown.empty(),
 }
 
-pub Page is Json
+pub Page is Json { is_saved = true }
 pub Upload is Json
 pub Notice is Json
 
