@@ -3,10 +3,11 @@ import sim
 import server/scenarios {
   CommandResult, FakeResponse, PeerRequest, Peers, peer_address, run_command, set_peer, write_file,
 }
+import ./hours { Hour }
 import ./pages { Page }
 import ./samples { hour, moment, southerly }
 import ./surf { Height }
-import ./swells { SwellHeight }
+import ./swells { Swell, SwellHeight }
 
 with scenarios
 
@@ -19,10 +20,15 @@ fn Stored.page(self) -> Page { json.try_decode<Page>(@body) else panic("the page
 
 type Mishap = edited_first(at: Int, height: Height) | reply_lost | refused(status: Int)
 
+fn hours_from(start: Int, count: Int) -> List<Hour> {
+  List.filled_by(count, index => hour(start + index))
+}
+
 shared type FakeSite {
   stored: Map<Text, Stored> = Map(),
   etag_substitute: (Text, Text)? = none,  // a header that's sent in place of the ETag
   mishaps: List<Mishap> = [],             // for the next saves, in order
+  hours: List<Hour> = hours_from(10, 6),  // those that each save has to have
 }
 
 FakeSite is Peers {
@@ -57,7 +63,7 @@ fn FakeSite.put(edit self, beach: Str, request: PeerRequest) -> FakeResponse {
   before = @page(beach)
   @store(beach, request.body)
   after = @page(beach)
-  expect after.heights.keys() == List.filled_by(6, index => hour(10 + index))
+  expect after.heights.keys() == @hours
   expect after.warnings?.text() == before.warnings?.text()
   if before.last_upload is some(replaced) {
     expect after.last_upload is some(upload) and upload.computed_at > replaced.computed_at
@@ -74,6 +80,8 @@ fn FakeSite.store(edit self, beach: Str, body: Str) {
 }
 
 fn FakeSite.plan(edit self, mishap: Mishap, times: Int = 1) { @mishaps.grow_by(times, mishap) }
+
+fn FakeSite.require_hours(edit self, start: Int, count: Int) { @hours = hours_from(start, count) }
 
 fn FakeSite.substitute_etag(edit self, name: Str, value: Str) { @etag_substitute = (name, value) }
 
@@ -96,17 +104,15 @@ fn with_site(story: fn()) {
   scenarios.run(main, autostart: false, settings: settings, files: [("beaches", bondi)], story)
 }
 
+fn one_swell(swell: Swell, computed_at: Moment, start: Int, count: Int) -> Text {
+  var model = SwellData { computed_at, start: hour(start), hours: count, regions: Map() }
+  model.regions.get_or_insert("sydney", Map())["low"] = swell
+  json.encode(model)
+}
+
 // Covers hours 10 to 15, with one swell that peaks an hour after it arrives.
 fn swell_data(computed_at: Int, arrives: Int = 11, peak: SwellHeight = 2) -> Text {
-  var model = SwellData {
-    computed_at: moment(computed_at),
-    start: hour(10),
-    hours: 6,
-    regions: Map(),
-  }
-
-  model.regions.get_or_insert("sydney", Map())["low"] = southerly(arrives, [1, peak, 1])
-  json.encode(model)
+  one_swell(southerly(arrives, [1, peak, 1]), moment(computed_at), start: 10, count: 6)
 }
 
 fn run(computed_at: Int, arrives: Int = 11, peak: SwellHeight = 2) -> CommandResult {
@@ -239,6 +245,95 @@ test "the review list follows a correction as it's kept, moved and outdated" {
 
 const moved_line =
   "  2027-03-01T13:00:00Z  2.50 m  moved     made for 2027-03-01T12:00:00Z, but its swell is later"
+
+// ## A delay that shrinks
+// These hours are on 2027-03-02, so they're all still to come.
+
+const tomorrow = 24
+const peaked: List<SwellHeight> = [0.5, 1, 1.5, 2, 1.5, 1, 0.5]
+const steady: List<SwellHeight> = [2, 2, 2, 2, 2, 2, 2]
+
+const kept_at_noon = "  2027-03-02T12:00:00Z  2.60 m  kept      its swell is much the same"
+
+// Publishes a newer calculation of 14 hours, and returns the lines that are listed under the beach.
+fn recalculate(heights: [SwellHeight], arrives: Int, start: Int = 8) -> List<Text> {
+  scenarios.wait(1s)
+  swell = southerly(tomorrow + arrives, heights)
+  write_file("swells", one_swell(swell, Clock.now(), tomorrow + start, count: 14))
+  Peers.require_hours(tomorrow + start, 14)
+
+  ran = run_command("swells beaches")
+  expect ran.exit_code == 0 and ran.stdout.lines()[0] == "bondi: saved"
+  ran.stdout.lines()[1..].map(line => "{line}")
+}
+
+fn live_height(at: Int) -> Height? { Peers.page("bondi").heights.get(hour(tomorrow + at)) }
+
+// Starts from a swell that's due at 09:00, and whose 12:00 has been corrected to 2.6 m.
+fn with_noon_corrected(heights: [SwellHeight], story: fn()) {
+  with_site(() => {
+    write_file("beaches", bondi.replace(`"s": 1`, `"se": 1, "s": 1, "sw": 1`))
+    _ = recalculate(heights, arrives: 9)
+    Peers.correct(tomorrow + 12, 2.6)
+    story()
+  })
+}
+
+test "a correction comes back when its swell is back on time" {
+  with_noon_corrected(peaked, () => {
+    _ = recalculate(peaked, arrives: 12)
+    expect recalculate(peaked, arrives: 9) == [kept_at_noon]
+    expect live_height(12) == 2.6 and live_height(15) == 0.5
+    expect Peers.page("bondi").outdated.is_empty()
+  })
+}
+
+test "a correction comes back with a steady swell too" {
+  with_noon_corrected(steady, () => {
+    _ = recalculate(steady, arrives: 10)
+    expect recalculate(steady, arrives: 9) == [kept_at_noon]
+    expect live_height(12) == 2.6 and live_height(13) == 2
+  })
+}
+
+test "a correction comes back part of the way, and only once" {
+  with_noon_corrected(peaked, () => {
+    _ = recalculate(peaked, arrives: 12)
+    for _ in 0..2 {
+      expect recalculate(peaked, arrives: 10) == [
+        "  2027-03-02T13:00:00Z  2.60 m  moved     made for 2027-03-02T12:00:00Z, but its swell is later",
+      ]
+      expect live_height(13) == 2.6 and live_height(15) == 1
+    }
+  })
+}
+
+test "a correction whose swell is now early is judged at the hour that it was made for" {
+  with_noon_corrected(peaked, () => {
+    _ = recalculate(peaked, arrives: 12)
+    expect recalculate(peaked, arrives: 7)
+      == ["  2027-03-02T15:00:00Z  2.60 m  OUTDATED  its swell's height has changed"]
+    expect live_height(12) == 1
+  })
+}
+
+test "a correction comes back no further than the hour that it was made for" {
+  with_noon_corrected(steady, () => {
+    _ = recalculate(steady, arrives: 12)
+    expect recalculate(steady, arrives: 7) == [kept_at_noon]
+    expect live_height(12) == 2.6
+  })
+}
+
+test "a correction that would come back to before the forecast is flagged where it stood" {
+  with_noon_corrected(peaked, () => {
+    _ = recalculate(peaked, arrives: 12)
+    scenarios.wait(moment(tomorrow + 13) + 10m - Clock.now())
+    expect recalculate(peaked, arrives: 9, start: 13)
+      == ["  2027-03-02T15:00:00Z  2.60 m  OUTDATED  it now falls outside the forecast"]
+    expect live_height(15) == 0.5
+  })
+}
 
 // ## Races and failures
 
