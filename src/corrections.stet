@@ -112,14 +112,30 @@ spec fn is_close(before_cm: Int, after_cm: Int) -> Bool {
   -20 <= after_cm - before_cm <= 20 or 4 * before_cm <= 5 * after_cm <= 6 * before_cm
 }
 
-// A correction that moves is as far into its swell as when it was made, however often it has moved.
-pub proof fn moves_with_its_swell(correction: Correction, calculation: Calculation) {
-  claim correction.destination(calculation) == correction.at.number
-    or (correction.made_for is some(made_for)
-      and made_for.main_swell() is some(swell)
-      and calculation.arrivals.get(swell.name) is some(arrives)
-      and correction.destination(calculation) - arrives.number
-        == made_for.at.number - swell.arrives.number)
+// If its swell is late, a correction is as far into it as when it was made. If not, it's at the
+// hour that it was made for.
+pub proof fn moves_with_its_swell(correction: Correction, calculation: Calculation, now: Hour) {
+  claim if correction.fate(calculation, now) is :live(to) and correction.made_for is some(made_for) {
+    if made_for.main_swell() is some(swell)
+        and calculation.arrivals.get(swell.name) is some(arrives)
+        and arrives.number > swell.arrives.number {
+      to.number - arrives.number == made_for.at.number - swell.arrives.number
+    } else {
+      to == made_for.at
+    }
+  }
+}
+
+// Wherever earlier delays had left a correction, it's now live at the same hour, or not at all.
+pub proof fn earlier_delays_leave_no_trace(
+  correction: Correction,
+  elsewhere: Hour,
+  calculation: Calculation,
+  now: Hour,
+) {
+  claim if correction.fate(calculation, now) is :live(to) {
+    Correction { ..correction, at: elsewhere }.fate(calculation, now) == :live(to)
+  }
 }
 
 pub proof fn one_delay_moves_it_once(

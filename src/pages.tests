@@ -1,3 +1,4 @@
+import ./hours { HourNumber }
 import ./samples { calculation, hour, southerly }
 import ./swells { Metres, SwellHeight }
 
@@ -58,6 +59,30 @@ test "a correction that would move onto another is flagged" {
   expect page.outdated == [about_peak(:hour_taken)]
 }
 
+// Swells a and b each last an hour. Until they meet, c makes up the same surf beside each.
+fn brief_swells(a: Int, b: Int) -> Calculation {
+  filler = southerly(10, if a == b { [] } else { List.filled(6, 1) })
+  calculation([("a", southerly(a, [1])), ("b", southerly(b, [1])), ("c", filler)])
+}
+
+test "of two that need one hour, the one that moves less gets it, or else the earlier one" {
+  (a_stood, b_stood, meeting) = (each(10..16), each(11..16), each(11..16))
+  if a_stood == b_stood { return }
+
+  var page = Page {}.refreshed(brief_swells(10, 11), hour(0))
+  page.heights[hour(10)] = 3
+  page.heights[hour(11)] = 4
+  page = page.refreshed(brief_swells(a_stood, b_stood), hour(0))
+  page = page.refreshed(brief_swells(meeting, meeting), hour(0))
+
+  a = Notice { at: hour(a_stood), height: 3, reason: :hour_taken }
+  b = Notice { at: hour(b_stood), height: 4, reason: :hour_taken }
+  a_wins = ((meeting - a_stood).abs(), a_stood) < ((meeting - b_stood).abs(), b_stood)
+  expect page.heights.get(hour(meeting)) == if a_wins { a.height } else { b.height }
+  expect page.heights.count((_, height) => height >= 3) == 1
+  expect page.outdated == [if a_wins { b } else { a }]
+}
+
 test "a flag stays until its hour is over" {
   page = corrected_page().with_swell(11, 3).with_swell(11, 3, now: 12)
   expect page.outdated == [about_peak(:height_changed)]
@@ -105,25 +130,26 @@ test "a page that has an hour twice is refused, however it's spelled" {
 
 // ## Long histories
 
-type Delay = Int where 0 <= it <= 2
+type Delay = Int where -2 <= it <= 2  // since the calculation before
 type Age = Int where 0 <= it <= 2
 type PeakCentimetres = Int where 100 <= it <= 200
 
 type Step = correct(Age) | refresh(Delay, PeakCentimetres)
 
-// A correction as the model sees it: the height that was typed, and the swell's at the time.
-data Typed { height: Height, swell_cm: Int }
+// A correction as the model sees it: what was typed, where, and the swell at the time.
+data Typed { height: Height, made_for: Int, arrives: Int, swell_cm: Int }
 
-// The swell is steady for three hours, and the model ties each correction to one of those.
+// The swell is steady for the last three hours of each forecast.
 test "any run of edits and delays matches a simple model" (steps: List<Step>) {
-  var page = Page {}, arrives = 10, swell_cm = 0
-  var typed = Map<Int, Typed>(), flagged = List<Height>()
+  var page = Page {}, arrives = 10 + 2 * steps.size, swell_cm = 0
+  var typed = Map<Int, Typed>()  // by the hour where each stands
+  var flagged = List<(HourNumber, Height)>()
   for index, step in [Step.refresh(0, 150)] + steps {
     match step {
       :correct(age) => {
         height = Height(Metres.units(500 + index))
         page.heights[hour(arrives + age)] = height
-        typed[age] = Typed { height, swell_cm }
+        typed[arrives + age] = Typed { height, made_for: arrives + age, arrives, swell_cm }
       }
       :refresh(delay, centimetres) => {
         arrives += delay
@@ -132,10 +158,20 @@ test "any run of edits and delays matches a simple model" (steps: List<Step>) {
         next = calculation([("a", swell)], start: arrives - 2, count: 5)
         page = json.decode<Page>(json.encode(page.refreshed(next, hour(0))))
 
-        for age, correction in copy typed {
-          if (swell_cm - correction.swell_cm).abs() * 5 > correction.swell_cm {
-            flagged.push(correction.height)
-            _ = typed.swap_remove(age)
+        var moves = typed.map((stood, correction) => {
+          to = correction.made_for + max(arrives - correction.arrives, 0)
+          (stood, to, correction)
+        })
+
+        moves.sort_by(((stood, to, _)) => ((to - stood).abs(), stood))
+
+        typed = Map()
+        for (stood, to, correction) in moves {
+          is_changed = (swell_cm - correction.swell_cm).abs() * 5 > correction.swell_cm
+          if is_changed or to > arrives + 2 or typed.has(to) {
+            flagged.push((hour(stood).number, correction.height))
+          } else {
+            typed[to] = correction
           }
         }
       }
@@ -143,10 +179,10 @@ test "any run of edits and delays matches a simple model" (steps: List<Step>) {
 
     var expected: List<Height> = [0, 0]
     for age in 0..3 {
-      expected.push(typed.get(age)?.height else Metres.units(swell_cm))
+      expected.push(typed.get(arrives + age)?.height else Metres.units(swell_cm))
     }
 
     expect page.heights.values() == expected
-    expect page.outdated.map(flag => flag.height).sorted() == flagged.sorted()
+    expect page.outdated.map(flag => (flag.at.number, flag.height)).sorted() == flagged.sorted()
   }
 }
