@@ -11,17 +11,17 @@ SPEC.md is a brief, so these were decided here.
   flagged. One whose first hours were cut off looks as if it's arriving later.
 - **When has a swell "really changed"?** The limits in README.md are a first guess, for the
   forecasters to confirm.
-- **Should a correction follow a swell that comes earlier?** The spec only says later, so it stays
-  at its hour, and is flagged if the swell there is really different.
 
 ## Rules that must always hold
 1. My correction is never silently dropped. It stays live, or the review list says what became of it.
-2. My correction is never applied on top of itself. It's the height that I typed, at one hour, and
-   it's never moved twice for one delay.
+2. My correction is never applied on top of itself. It's the height that I typed, it's never live at
+   two hours, and it's never moved twice for one delay.
 3. My correction stays live until the swell behind it has really changed, and no longer.
 4. Every published beach has exactly one height for each hour of its forecast.
 5. An older calculation never replaces a newer one.
 6. Hand-written hazard warnings always stay.
+7. Where my live correction stands depends on how late its swell is now, and not on the delays in
+   between. It's never before the hour that I made it for.
 
 ## Other rules
 - Hours are whole hours of UTC. They may be written with any offset, and are printed in UTC.
@@ -37,7 +37,10 @@ SPEC.md is a brief, so these were decided here.
 - A height for an hour that the last upload didn't have is flagged. So is every height on a page that
   the command has never saved.
 - A correction to a flat hour never moves, and lasts until over 0.2 m is computed there.
-- If two corrections need one hour, the one that moves less gets it, and the other is flagged.
+- If two corrections need one hour, the one that moves fewer hours from where it stood gets it, in
+  either direction. On a tie, the one that stood earlier gets it. The other is flagged.
+- A correction whose swell is no longer in the swell data is judged at the hour where it stood.
+- A forecaster who changes a moved correction makes a new one, for the hour where they typed it.
 - A forecaster withdraws a correction by typing the computed height, or by deleting the hour. To
   restore a flagged one, they type it again and delete the flag.
 - When nothing needs saving, the list repeats that of the page's last upload. An `ended` line is only

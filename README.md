@@ -46,12 +46,17 @@ a bearer token.
 
 ## Corrections
 A live height that differs from the last upload is a correction. The swell behind it is the one that
-was strongest at that beach and hour. At each refresh it's one of these:
-- **kept**, at exactly the height that was typed.
-- **moved** later, by as many hours as its swell is late.
-- **OUTDATED**, if its swell is gone or has really changed, or it has nowhere to move. The computed
-  height goes live. The flag stays until its hour is over or a forecaster deletes it.
-- **ended**, if its hour is over, or a forecaster has changed or removed it.
+was strongest at that beach and hour. It belongs at the hour that it was made for, plus however late
+that swell is now, compared with when it was made. So it comes back when a delay shrinks, but it
+doesn't follow an early swell to before that hour. Each refresh judges it where it belongs:
+- **kept**, at the hour that it was made for, and exactly the height that was typed.
+- **moved**, to as many hours after that as its swell is late.
+- **OUTDATED**, if its swell is gone or has really changed, or the hour where it belongs is outside
+  the forecast or goes to another correction. The computed height goes live, and the correction
+  doesn't come back by itself. The flag names the hour where it stood, and stays until that's over
+  or a forecaster deletes it.
+- **ended**, if it belongs outside the forecast, and both that hour and the one where it stood are
+  over. It's also ended if a forecaster has changed or removed it.
 
 A swell has really changed if, since the correction was made, its period differs by over 2 s, its
 direction by over 20°, or its height by over 20% and over 0.2 m. The same limit applies to the
@@ -66,12 +71,14 @@ Proved of the merge of any page with any calculation:
 - Each correction stays live, is flagged, or is recorded as ended because its hour is over. None is
   used twice, and no flag is removed before its hour is over.
 - Each height that's published is either the computed one or a correction's, unchanged.
-- A correction that moves keeps its place in its swell, and the same delay doesn't move it again.
+- A live correction is at the hour that it was made for, plus however late its swell is now, and
+  never earlier. Where earlier delays had left it makes no difference to that hour.
 - A correction stays live only while its swell is within the limits above. It then does stay live,
-  unless its hour is outside the forecast or another correction has it.
+  unless its hour is outside the forecast or goes to a correction that stood nearer to it, or as
+  near and earlier.
 
 Only tested: the height formula and the choice of the strongest swell; finding on the page which
-swell a correction was made for, and noticing that it's late; reading and writing JSON; the printed
+swell a correction was made for, and taking its arrival from the swell data; reading and writing JSON; the printed
 list; and the conditional requests, which make sure that a save replaces the page that was read.
 Those are tested with a forecaster and two runs acting at once, and with lost replies, late saves
 and kills.

@@ -42,13 +42,17 @@ pub fn Correction.fate(self, calculation: Calculation, now: Hour) -> Fate {
     calculation.covers(to) and to.number == @destination(calculation)
   }
 
-  // It never expires while it could still matter to a surfer.
-  claim if result is :expired { @at.number <= @destination(calculation) < now.number }
+  // It never expires while it could still matter to a surfer, where it stands or where it belongs.
+  claim (result is :expired)
+    == (@at.number < now.number
+      and @destination(calculation) < now.number
+      and calculation.hours.get(@destination(calculation) - calculation.start.number) is none)
 
   number = HourNumber.of(@destination(calculation)) else return :outdated(:outside_forecast)
   hour = Hour { number }
   surf = calculation.at(hour) else {
-    return if hour.number < now.number { :expired } else { :outdated(:outside_forecast) }
+    is_over = hour.number < now.number and @at.number < now.number
+    return if is_over { :expired } else { :outdated(:outside_forecast) }
   }
 
   made_for = @made_for else return :outdated(:swell_unknown)
@@ -56,13 +60,19 @@ pub fn Correction.fate(self, calculation: Calculation, now: Hour) -> Fate {
   :live(hour)
 }
 
-// Returns the number of the hour at which this belongs now, which is never an earlier one.
+// Returns the number of the hour at which this belongs now: the one that it was made for, plus
+// however late its swell is. With no record or no swell to go by, it's judged where it stands.
 pub fn Correction.destination(self, calculation: Calculation) -> Int {
   made_for = @made_for else return @at.number
-  swell = made_for.main_swell() else return @at.number
+  swell = made_for.main_swell() else return made_for.at.number
   arrives = calculation.arrivals.get(swell.name) else return @at.number
   delay = arrives.number - swell.arrives.number
-  max(@at.number, made_for.at.number + delay)
+  made_for.at.number + max(delay, 0)
+}
+
+// Of two corrections that need one hour, the one with the lower rank gets it.
+pub fn Correction.rank(self, calculation: Calculation) -> (Int, Int) {
+  ((@destination(calculation) - @at.number).abs(), @at.number)
 }
 
 // Returns how the swell has really changed, or none if it hasn't.
@@ -115,7 +125,8 @@ spec fn is_close(before_cm: Int, after_cm: Int) -> Bool {
 // If its swell is late, a correction is as far into it as when it was made. If not, it's at the
 // hour that it was made for.
 pub proof fn moves_with_its_swell(correction: Correction, calculation: Calculation, now: Hour) {
-  claim if correction.fate(calculation, now) is :live(to) and correction.made_for is some(made_for) {
+  claim if correction.fate(calculation, now) is :live(to)
+      and correction.made_for is some(made_for) {
     if made_for.main_swell() is some(swell)
         and calculation.arrivals.get(swell.name) is some(arrives)
         and arrives.number > swell.arrives.number {

@@ -47,7 +47,7 @@ test "it moves with a later swell, unless that has changed too or leaves the for
   expect fate_with([("a", southerly(15, [1, 2, 1]))]) == :outdated(:outside_forecast)
 }
 
-test "it doesn't follow an earlier swell" {
+test "it doesn't follow a swell to before the hour that it was made for" {
   expect fate_with([("a", southerly(10, [1, 2, 1]))]) == :outdated(:height_changed)
   expect fate_with([("a", southerly(10, [1, 2, 2]))]) == :live(hour(12))
 }
@@ -62,6 +62,13 @@ test "it expires only when it's off the forecast and its hour is over" {
   expect raised_peak().fate(later, hour(13)) == :expired
   expect raised_peak().fate(later, hour(12)) == :outdated(:outside_forecast)
   expect raised_peak().fate(calculation([("a", swell)]), hour(13)) == :live(hour(12))
+}
+
+test "one that would come back to before the forecast expires once both hours are over" {
+  moved = Correction { ..raised_peak(), at: hour(14) }
+  later = calculation([("a", swell)], start: 13)
+  expect moved.fate(later, hour(each(12, 13, 14))) == :outdated(:outside_forecast)
+  expect moved.fate(later, hour(15)) == :expired
 }
 
 test "it follows a late swell out of an hour that has passed" {

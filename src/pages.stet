@@ -84,6 +84,14 @@ pub fn Page.refreshed(self, calculation: Calculation, now: Hour) -> Page {
       and is_placed_if_valid(correction.fate(calculation, now), saved.corrections)
   }
 
+  // The one that has an hour is the nearest of those that need it.
+  claim result.last_upload is some(saved) and every placed in saved.corrections {
+    @corrections().any(
+      winner => continues(placed, winner)
+        and is_nearest(winner.at, placed.at, @corrections(), calculation, now)
+    )
+  }
+
   // Every other hour has its computed height, so a correction leaves no copy behind.
   claim result.last_upload is some(saved) and every surf in calculation.hours {
     result.heights.get(surf.at) == surf.height
@@ -97,14 +105,19 @@ pub fn Page.refreshed(self, calculation: Calculation, now: Hour) -> Page {
   proof each_flag_is_passed_or_not(@outdated, now)
   prove notice_count == @outdated.size + @withdrawn_corrections().size
 
-  // The latest go first, so that a correction never loses its hour to one that moves further.
-  found = @corrections().sorted_by(each => -each.at.number)
+  found = @corrections().sorted_by(each => each.rank(calculation))
   for index, correction in found {
     invariant every placed in live { calculation.covers(placed.at) }
     invariant has_distinct_hours(live)
     invariant every done in found[..index] { is_accounted_for(done, live, outdated, ended, now) }
     invariant every placed in live {
       found.any(each => continues(placed, each) and each.fate(calculation, now) == :live(placed.at))
+    }
+
+    invariant every placed in live {
+      found.any(
+        each => continues(placed, each) and is_nearest(each.at, placed.at, found, calculation, now)
+      )
     }
 
     invariant every done in found[..index] { is_placed_if_valid(done.fate(calculation, now), live) }
@@ -114,7 +127,15 @@ pub fn Page.refreshed(self, calculation: Calculation, now: Hour) -> Page {
       :live(hour) if live.any(other => other.at == hour) => {
         outdated.push(notice(correction, :hour_taken))
       }
-      :live(hour) => live.push(Correction { ..correction, at: hour })
+      :live(hour) => {
+        prove every rival in found[..index] { rival.fate(calculation, now) != :live(hour) }
+        prove every rival in found[index..] {
+          correction.rank(calculation) <= rival.rank(calculation)
+        }
+
+        prove is_nearest(correction.at, hour, found, calculation, now)
+        live.push(Correction { ..correction, at: hour })
+      }
       :outdated(reason) => outdated.push(notice(correction, reason))
       :expired => ended.push(notice(correction, :hour_passed))
     }
@@ -211,10 +232,28 @@ spec fn is_placed_if_valid(fate: Fate, live: [Correction]) -> Bool {
   live.any(placed => placed.at == hour)
 }
 
+// No rival for the hour stood nearer to it, or as near and earlier.
+spec fn is_nearest(
+  stood: Hour,
+  hour: Hour,
+  rivals: [Correction],
+  calculation: Calculation,
+  now: Hour,
+) -> Bool {
+  distance = (stood.number - hour.number).abs()
+  every rival in rivals {
+    if rival.fate(calculation, now) returns fate {
+      fate != :live(hour)
+        or (distance, stood.number) <= ((rival.at.number - hour.number).abs(), rival.at.number)
+    }
+  }
+}
+
 spec fn continues(placed: Correction, correction: Correction) -> Bool {
   placed.height == correction.height
     and identical(placed.made_for, correction.made_for)
-    and placed.at.number >= correction.at.number
+    and placed.made_for is some(made_for)
+    and placed.at.number >= made_for.at.number
 }
 
 spec fn mentions(notices: [Notice], at: Hour, height: Height) -> Bool {

@@ -40,11 +40,19 @@ test "a correction moves once for each delay, and leaves nothing behind" {
   expect page.with_swell(13).heights.values() == [0, 0, 0, 1, 2.5, 1]
 }
 
-test "a run of corrections moves together" {
+test "a run of corrections moves together, and comes back together" {
   var page = corrected_page()
   page.heights[hour(11)] = 1.3
   page.heights[hour(13)] = 1.4
-  expect page.with_swell(12).heights.values() == [0, 0, 1.3, 2.5, 1.4, 0]
+  page = page.with_swell(12)
+  expect page.heights.values() == [0, 0, 1.3, 2.5, 1.4, 0]
+  expect page.with_swell(11).heights.values() == [0, 1.3, 2.5, 1.4, 0, 0]
+}
+
+test "a flagged correction doesn't come back with its swell" {
+  page = corrected_page().with_swell(15).with_swell(11)
+  expect page.heights.values() == [0, 1, 2, 1, 0, 0]
+  expect page.outdated == [about_peak(:outside_forecast)]
 }
 
 test "a correction that would move onto another is flagged" {

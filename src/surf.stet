@@ -36,6 +36,9 @@ pub type Calculation {
 }
   claim not @hours.is_empty()
   claim every index, surf in @hours { surf.at.number == @start.number + index }
+  claim every surf in @hours {
+    every reading in surf.swells { @arrivals.has(reading.name) }
+  }
 
 pub fn calculate(model: SwellData, region: Region, exposure: Exposure) -> Calculation {
   claim result.computed_at == model.computed_at
@@ -43,6 +46,10 @@ pub fn calculate(model: SwellData, region: Region, exposure: Exposure) -> Calcul
 
   var hours = List<Surf>()
   for index in 0..model.hours {
+    invariant every surf in hours {
+      every reading in surf.swells { region.has(reading.name) }
+    }
+
     at = Hour { number: model.start.number + index }
     readings = swells.readings_at(region, at)
       .sorted_by(reading => (-exposure.energy_of(reading), reading.name[..]))

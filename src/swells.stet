@@ -43,6 +43,8 @@ pub Reading is Json
 
 // Returns a reading of each swell that has arrived by this hour and isn't over.
 pub fn readings_at(region: Region, hour: Hour) -> List<Reading> {
+  claim every reading in result { region.has(reading.name) }
+
   region.filter_map((name, swell) => {
     height = try swell.heights.get(hour.number - swell.arrives.number)
     Reading {
