@@ -10,6 +10,7 @@ pub fn moment(number: Int) -> Moment { Moment.from_seconds(hour(number).number *
 
 // At this beach, a `southerly` breaks at exactly its offshore height.
 pub const south_facing = Exposure { se: 1, s: 1, sw: 1 }
+pub const bondi = Exposure { e: 0.5, se: 0.9, s: 1 }
 
 pub fn southerly(arrives: Int, heights: [SwellHeight]) -> Swell {
   Swell { arrives: hour(arrives), direction: 180, period: 10, heights }

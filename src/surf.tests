@@ -1,4 +1,5 @@
-import ./samples { calculation, southerly }
+import ./samples { bondi, calculation, southerly }
+import ./swells { Swell, SwellHeight }
 
 fn Calculation.heights(self) -> List<Height> { @hours.map(surf => surf.height) }
 
@@ -11,6 +12,28 @@ test "heights are rounded to a tenth of a metre" {
   expect calculation([("a", southerly(10, [1.24, 1.25]))], count: 2).heights() == [1.2, 1.3]
 }
 
+fn one_height(
+  exposure: Exposure,
+  height: SwellHeight,
+  direction: Bearing,
+  period: Period,
+) -> Height {
+  swell = Swell { ..southerly(10, [height]), direction, period }
+  calculation([("a", swell)], exposure: exposure).hours[0].height
+}
+
+test "a height is rounded only once, and an exact half goes up" {
+  expect one_height(bondi, 3.7, 155, 15) == 4.3
+  expect one_height(bondi, 3.2, 155, 14) == 3.6
+  expect one_height(Exposure { s: 0.5 }, 2.5, 180, 10) == 1.3
+}
+
+test "the strongest swell is the first by name only on an exact tie" {
+  (height, strongest) = each((SwellHeight(1), "a"), (SwellHeight(1.01), "b"))
+  named = [("b", southerly(10, [height])), ("a", southerly(10, [1]))]
+  expect calculation(named, exposure: Exposure { s: 0.5 }).hours[0].main_swell()?.name == strongest
+}
+
 test "swells add up by energy, and the strongest is behind the surf" {
   hours = calculation([("a", southerly(10, [3, 4])), ("b", southerly(10, [4, 3]))]).hours
   expect hours[0].height == 5 and hours[0].main_swell()?.name == "b"
@@ -18,7 +41,7 @@ test "swells add up by energy, and the strongest is behind the surf" {
 }
 
 test "a longer period breaks higher" {
-  long = swells.Swell { ..southerly(10, [2]), period: 14.4 }
+  long = Swell { ..southerly(10, [2]), period: 14.4 }
   expect calculation([("a", long)], count: 1).heights() == [2.4]
 }
 
