@@ -43,6 +43,9 @@ pub type Calculation {
 pub fn calculate(model: SwellData, region: Region, exposure: Exposure) -> Calculation {
   claim result.computed_at == model.computed_at
   claim result.start == model.start and result.hours.size == model.hours
+  claim every surf in result.hours {
+    is_nearest_tenth(surf.height, surf.swells.sum(reading => exact_term(exposure, reading)))
+  }
 
   var hours = List<Surf>()
   for index in 0..model.hours {
@@ -73,6 +76,8 @@ pub fn Surf.main_swell(self) -> read Reading? {
 
 // Swells add up by their energy, and not by their height. The result is to the nearest 0.1 m.
 pub fn Exposure.height_of(self, readings: [Reading]) -> Height {
+  claim is_nearest_tenth(result, readings.sum(reading => exact_term(self, reading)))
+
   energy = readings.sum(reading => i128(@energy_of(reading)))
   centimetres = Int(energy / neutral_period.units).isqrt()
   Metres.units((centimetres + 5) / 10 * 10)
@@ -97,4 +102,38 @@ fn Exposure.share_from(self, direction: Bearing) -> Share {
   after = points[(direction / degrees_per_point + 1) % points.size]
   past = direction % degrees_per_point
   (before * (degrees_per_point - past) + after * past).div(degrees_per_point, :half_up)
+}
+
+// ## Proofs
+
+// A swell's (height × share)² × period / 10, as README.md has it. So that nothing is rounded, it's
+// scaled up by `term_scale`.
+spec fn exact_term(exposure: Exposure, reading: Reading) -> Int {
+  reach = reading.height.units * exact_share(exposure, reading.direction)
+  reach * reach * reading.period.units
+}
+
+// From square centimetres, for a share in hundredths over 45°, and a period in hundredths over 10
+// s.
+const term_scale = 4500 * 4500 * 1000
+
+// Each point of the compass counts for less with each degree away from it, and for nothing at 45°.
+spec fn exact_share(exposure: Exposure, direction: Int) -> Int {
+  exposure.n.units * (nearness(direction, 0) + nearness(direction, 360))
+    + exposure.ne.units * nearness(direction, 45)
+    + exposure.e.units * nearness(direction, 90)
+    + exposure.se.units * nearness(direction, 135)
+    + exposure.s.units * nearness(direction, 180)
+    + exposure.sw.units * nearness(direction, 225)
+    + exposure.w.units * nearness(direction, 270)
+    + exposure.nw.units * nearness(direction, 315)
+}
+
+spec fn nearness(direction: Int, point: Int) -> Int { max(45 - (direction - point).abs(), 0) }
+
+// The root of the terms' sum is from 5 cm below this height to just under 5 cm above it.
+spec fn is_nearest_tenth(height: Height, terms: Int) -> Bool {
+  low = max(height.units - 5, 0)
+  high = height.units + 5
+  height.units % 10 == 0 and low * low * term_scale <= terms < high * high * term_scale
 }

@@ -63,13 +63,36 @@ test "many faint swells aren't each rounded away" {
   expect Exposure { n: 0.14 }.height_of(List.filled(62, faint)) == 0.1
 }
 
-test "matches the formula in floating point" (exposure: Exposure, readings: List<Reading>) {
-  var energy = 0.0
-  for reading in readings {
-    metres = F64(reading.height.units * exposure.share_from(reading.direction).units / 100) / 100.0
-    energy += metres * metres * F64(reading.period.units) / 1000.0
+// One swell's term in README.md's formula. It shares no code with the program.
+fn float_term(exposure: Exposure, reading: Reading) -> F64 {
+  Exposure { n, ne, e, se, s, sw, w, nw } = exposure
+  var share = 0.0
+  for index, point in [n, ne, e, se, s, sw, w, nw, n] {
+    nearness = 1.0 - (F64(reading.direction) / 45.0 - F64(index)).abs()
+    share += F64(point.units) / 100.0 * max(nearness, 0.0)
   }
 
-  // Rounding to a tenth accounts for 5 cm, and working in whole centimetres for one more.
-  expect (F64(exposure.height_of(readings).units) / 100.0 - energy.sqrt()).abs() <= 0.06
+  (F64(reading.height.units) / 100.0 * share).powi(2) * F64(reading.period.units) / 1000.0
+}
+
+const float_error = 1e-9
+
+test "matches the formula in floating point" (exposure: Exposure, readings: List<Reading>) {
+  var named = List<(Text, Swell)>()
+  for index, reading in readings {
+    Reading { direction, period, height, .. } = reading
+    named.push(("{index}", Swell { ..southerly(10, [height]), direction, period }))
+  }
+
+  surf = calculation(
+    named.map(((name, swell)) => (name[..], swell)),
+    count: 1,
+    exposure: exposure,
+  ).hours[0]
+  terms = readings.map(reading => float_term(exposure, reading))
+  expect surf.height.units % 10 == 0
+  expect (F64(surf.height.units) / 100.0 - terms.sum().sqrt()).abs() <= 0.05 + float_error
+  if surf.main_swell() is some(main) {
+    expect terms.all(term => term <= float_term(exposure, main) * (1.0 + float_error))
+  }
 }
