@@ -22,6 +22,7 @@ SPEC.md is a brief, so these were decided here.
 6. Hand-written hazard warnings always stay.
 7. Where my live correction stands depends on how late its swell is now, and not on the delays in
    between. It's never before the hour that I made it for.
+8. Every computed height is the formula's, to the nearest 0.1 m.
 
 ## Other rules
 - Hours are whole hours of UTC. They may be written with any offset, and are printed in UTC.
@@ -30,6 +31,8 @@ SPEC.md is a brief, so these were decided here.
 - A `computed_at` that's over 5 minutes ahead of the clock is refused, since it would block real ones.
 - Of two different calculations with the same `computed_at`, the first stays and the second is `NOT
   SAVED`. So a new exposure is published with the next swell data.
+- A page's heights are compared with those that its last upload saved, even if the formula would now
+  give others. The swell that was saved as strongest stays the one behind a correction.
 - A new exposure doesn't outdate a correction, since the swell hasn't changed.
 - A beach whose region isn't in the swell data is `NOT SAVED`. A region with no swells is flat.
 - A page that can't be read is left as it is, and is `NOT SAVED`. That includes one with an hour

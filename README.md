@@ -28,9 +28,11 @@ It exits with 0 if every beach has this calculation or a newer one, with 1 if an
   metres for each hour from its arrival.
 - [The beaches](example/beaches.json) each have a region and an exposure. That's the share of a
   swell's height that reaches the beach from `n`, `ne`, `e`, `se`, `s`, `sw`, `w` and `nw`. A point
-  that's left out is 0, and directions in between are interpolated.
+  that's left out is 0, and directions in between are interpolated exactly.
 
-An hour's height is √Σ (height × share)² × period / 10 over its swells, to the nearest 0.1 m.
+An hour's height is √Σ (height × share)² × period / 10 over its swells. It's rounded once, to the
+nearest 0.1 m, and an exact half goes up. The strongest swell is the one with the largest term in
+that sum, or the first by name on a tie.
 
 ## The site
 `GET /beaches/NAME` returns a JSON page with a strong ETag, or 404. `PUT /beaches/NAME` stores the
@@ -67,6 +69,10 @@ Proved of every save that the command sends:
 - The page has one height for each hour of its calculation, and for no other.
 - Its calculation is newer than the one on the page that was read, and its warnings are that page's.
 
+Proved of every calculation, given the swells that were found for each hour:
+- Each height is the formula's, rounded as above.
+- The swell that's recorded as strongest has the largest term, and is the first by name on a tie.
+
 Proved of the merge of any page with any calculation:
 - Each correction stays live, is flagged, or is recorded as ended because its hour is over. None is
   used twice, and no flag is removed before its hour is over.
@@ -77,10 +83,9 @@ Proved of the merge of any page with any calculation:
   unless its hour is outside the forecast or goes to a correction that stood nearer to it, or as
   near and earlier.
 
-Only tested: the height formula and the choice of the strongest swell; finding on the page which
-swell a correction was made for, and taking its arrival from the swell data; reading and writing JSON; the printed
-list; and the conditional requests, which make sure that a save replaces the page that was read.
-Those are tested with a forecaster and two runs acting at once, and with lost replies, late saves
-and kills.
+Only tested: finding each hour's swells, and their arrivals, in the swell data; finding on the page
+which swell a correction was made for; reading and writing JSON; the printed list; and the
+conditional requests, which make sure that a save replaces the page that was read. Those are tested
+with a forecaster and two runs acting at once, and with lost replies, late saves and kills.
 
 Checked as it runs: the ranges of the input and of each page.

@@ -1,6 +1,6 @@
 import ./hours { HourNumber }
-import ./samples { calculation, hour, southerly }
-import ./swells { Metres, SwellHeight }
+import ./samples { bondi, calculation, hour, southerly }
+import ./swells { Metres, Swell, SwellHeight }
 
 // Refreshes the page with one swell, which peaks an hour after it arrives.
 fn Page.with_swell(self, arrives: Int, peak: SwellHeight = 2, now: Int = 0) -> Page {
@@ -134,6 +134,19 @@ test "a page that has an hour twice is refused, however it's spelled" {
   again = each("2027-03-01T12:00:00Z", "2027-03-01T23:00:00+11:00")
   text = `{"heights":{"2027-03-01T12:00:00Z":1,"AGAIN":2}}`.replace("AGAIN", again)
   expect json.decode<Page>(text) fails json.Error { .. }
+}
+
+// This was saved when a swell of 3.7 m from 155° at 15 s came to 4.2 m at Bondi.
+const saved_page: [u8] = embed "golden/page-with-earlier-heights.json"
+
+test "heights that were saved by an earlier formula aren't taken for corrections" {
+  var page = json.decode<Page>(saved_page)
+  page.heights[hour(11)] = 4.6
+  swell = Swell { ..southerly(10, [3.7, 3.7]), direction: 155, period: 15 }
+  page = page.refreshed(calculation([("a", swell)], count: 2, exposure: bondi), hour(0))
+  expect page.heights.values() == [4.3, 4.6]
+  expect page.corrections().map(correction => correction.at) == [hour(11)]
+  expect page.outdated.is_empty() and page.ended().is_empty()
 }
 
 // ## Long histories

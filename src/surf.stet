@@ -44,14 +44,18 @@ pub fn calculate(model: SwellData, region: Region, exposure: Exposure) -> Calcul
   claim result.computed_at == model.computed_at
   claim result.start == model.start and result.hours.size == model.hours
   claim every surf in result.hours {
-    is_nearest_tenth(surf.height, surf.swells.sum(reading => exact_term(exposure, reading)))
+    is_nearest_tenth(surf.height.units, surf.swells.sum(reading => exact_term(exposure, reading)))
   }
+
+  claim every surf in result.hours { has_strongest_first(exposure, surf.swells) }
 
   var hours = List<Surf>()
   for index in 0..model.hours {
     invariant every surf in hours {
       every reading in surf.swells { region.has(reading.name) }
     }
+
+    invariant every surf in hours { has_strongest_first(exposure, surf.swells) }
 
     at = Hour { number: model.start.number + index }
     readings = swells.readings_at(region, at)
@@ -76,10 +80,15 @@ pub fn Surf.main_swell(self) -> read Reading? {
 
 // Swells add up by their energy, and not by their height. The result is to the nearest 0.1 m.
 pub fn Exposure.height_of(self, readings: [Reading]) -> Height {
-  claim is_nearest_tenth(result, readings.sum(reading => exact_term(self, reading)))
+  claim is_nearest_tenth(result.units, readings.sum(reading => exact_term(self, reading)))
 
-  energy = readings.sum(reading => i128(@energy_of(reading)))
-  centimetres = Int(energy / neutral_period.units).isqrt()
+  energy = readings.sum(reading => @energy_of(reading))
+  prove energy == readings.sum(reading => exact_term(self, reading))
+
+  // Dropping these fractions can't change the result, since each halfway point is a whole
+  // centimetre.
+  centimetres = Int(energy / (whole_share * whole_share * neutral_period.units)).isqrt()
+  proof rounds_once(energy, centimetres)
   Metres.units((centimetres + 5) / 10 * 10)
 }
 
@@ -87,21 +96,27 @@ pub fn Exposure.height_of(self, readings: [Reading]) -> Height {
 const neutral_period: Period = 10
 
 const degrees_per_point = 45
-const whole_share: Share = 1
+
+// A share between two points of the compass is counted in parts that are small enough to be exact.
+const whole_share = Share(1).units * degrees_per_point
 
 // The energy that a swell brings to the beach goes with its period and the square of its height.
-fn Exposure.energy_of(self, reading: Reading) -> Int {
-  centimetres = reading.height.units * @share_from(reading.direction).units / whole_share.units
-  centimetres * centimetres * reading.period.units
+fn Exposure.energy_of(self, reading: Reading) -> i128 {
+  claim result == exact_term(self, reading)
+
+  reach = i128(reading.height.units * @share_from(reading.direction))
+  reach * reach * reading.period.units
 }
 
-// Interpolates between the two nearest points of the compass.
-fn Exposure.share_from(self, direction: Bearing) -> Share {
+// Interpolates between the two nearest points of the compass. The result is out of `whole_share`.
+fn Exposure.share_from(self, direction: Bearing) -> Int {
+  claim result == exact_share(self, direction)
+
   points = [@n, @ne, @e, @se, @s, @sw, @w, @nw]
   before = points[direction / degrees_per_point % points.size]
   after = points[(direction / degrees_per_point + 1) % points.size]
   past = direction % degrees_per_point
-  (before * (degrees_per_point - past) + after * past).div(degrees_per_point, :half_up)
+  before.units * (degrees_per_point - past) + after.units * past
 }
 
 // ## Proofs
@@ -132,8 +147,22 @@ spec fn exact_share(exposure: Exposure, direction: Int) -> Int {
 spec fn nearness(direction: Int, point: Int) -> Int { max(45 - (direction - point).abs(), 0) }
 
 // The root of the terms' sum is from 5 cm below this height to just under 5 cm above it.
-spec fn is_nearest_tenth(height: Height, terms: Int) -> Bool {
-  low = max(height.units - 5, 0)
-  high = height.units + 5
-  height.units % 10 == 0 and low * low * term_scale <= terms < high * high * term_scale
+spec fn is_nearest_tenth(height_cm: Int, terms: Int) -> Bool {
+  low = max(height_cm - 5, 0)
+  high = height_cm + 5
+  height_cm % 10 == 0 and low * low * term_scale <= terms < high * high * term_scale
+}
+
+proof fn rounds_once(terms: Int, root: Int) {
+  require 0 <= root and 0 <= terms and root * root <= terms / term_scale < (root + 1) * (root + 1)
+  claim is_nearest_tenth((root + 5) / 10 * 10, terms)
+}
+
+// The first swell has the largest term, and the first name of any that tie with it.
+spec fn has_strongest_first(exposure: Exposure, readings: [Reading]) -> Bool {
+  first = readings.first() else return true
+  every other in readings {
+    exact_term(exposure, other) < exact_term(exposure, first)
+      or (exact_term(exposure, other) == exact_term(exposure, first) and first.name <= other.name)
+  }
 }

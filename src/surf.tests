@@ -52,10 +52,15 @@ test "a swell that can't reach the beach isn't behind anything" {
 
 test "exposure is interpolated, across north too" {
   exposure = Exposure { n: 0.9, ne: 0.45 }
-  expect exposure.share_from(each(0, 360)) == 0.9
-  expect exposure.share_from(10) == 0.8
-  expect exposure.share_from(350) == 0.7
+  expect exposure.share_from(each(0, 360)) == whole_share * 9 / 10
+  expect exposure.share_from(10) == whole_share * 8 / 10
+  expect exposure.share_from(350) == whole_share * 7 / 10
   expect exposure.share_from(each(90, 180, 315)) == 0
+}
+
+test "the largest swells that the input allows don't overflow" {
+  largest = Reading { name: "", arrives: samples.hour(0), direction: 0, period: 60, height: 50 }
+  expect Exposure { n: 10 }.height_of(List.filled(600, largest)) == 30_000
 }
 
 test "many faint swells aren't each rounded away" {
