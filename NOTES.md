@@ -1,16 +1,7 @@
 # Notes
 
 ## Open questions
-SPEC.md is a brief, so these were decided here.
-
-- **What is the site's API?** It's taken to be one JSON page for each beach, with GET, a conditional
-  PUT and strong ETags. The site has to store the whole page, because the record of the last upload
-  is saved in it. A record kept anywhere else could disagree with the page after a crash.
-- **Does a swell keep its name from one calculation to the next?** It's assumed so, and that
-  `arrives` stays its real arrival once that has passed. A renamed swell gets its corrections
-  flagged. One whose first hours were cut off looks as if it's arriving later.
-- **When has a swell "really changed"?** The limits in README.md are a first guess, for the
-  forecasters to confirm.
+None.
 
 ## Rules that must always hold
 1. My correction is never silently dropped. It stays live, or the review list says what became of it.
@@ -25,6 +16,10 @@ SPEC.md is a brief, so these were decided here.
 8. Every computed height is the formula's, to the nearest 0.1 m.
 
 ## Other rules
+- The site's API is as README.md describes it. The site has to store the whole page, because the
+  record of the last upload is saved in it. One kept elsewhere could disagree with it after a crash.
+- The limits for "really changed" are those in README.md.
+- A swell is known by its name, and `arrives` is its real arrival, even once that has passed.
 - Hours are whole hours of UTC. They may be written with any offset, and are printed in UTC.
 - A forecast covers 1 hour to 366 days. A swell is up to 50 m high, with a period of up to 60 s, and
   an exposure is 0 to 10. Numbers have at most two decimal places, and an unknown field is refused.

@@ -23,9 +23,8 @@ It exits with 0 if every beach has this calculation or a newer one, with 1 if an
 
 ## Input
 - [The swell data](example/swells.json) says when it was computed, which hours to publish, and each
-  region's swells. A swell keeps its name from one calculation to the next. It has an arrival hour,
-  the direction that it comes from in whole degrees, a period in seconds, and an offshore height in
-  metres for each hour from its arrival.
+  region's swells. Each has a name, an arrival hour, the direction that it comes from in whole
+  degrees, a period in seconds, and an offshore height in metres for each hour from its arrival.
 - [The beaches](example/beaches.json) each have a region and an exposure. That's the share of a
   swell's height that reaches the beach from `n`, `ne`, `e`, `se`, `s`, `sw`, `w` and `nw`. A point
   that's left out is 0, and directions in between are interpolated exactly.
@@ -33,6 +32,15 @@ It exits with 0 if every beach has this calculation or a newer one, with 1 if an
 An hour's height is √Σ (height × share)² × period / 10 over its swells. It's rounded once, to the
 nearest 0.1 m, and an exact half goes up. The strongest swell is the one with the largest term in
 that sum, or the first by name on a tie.
+
+### If you supply the swell data
+A swell is known by its name, and `arrives` is its real arrival. So keep its name from one
+calculation to the next, and keep its first hours after they've passed.
+- **If you rename a swell,** it counts as gone. Its corrections are taken off the site as `OUTDATED`,
+  and don't come back if you restore the name.
+- **If you cut off its first hours** and move `arrives` to match, it looks late by that many hours.
+  Its corrections move that much later, and are judged there. So each is either live at the wrong
+  hour or `OUTDATED`. If you leave `arrives` as it was, the swell's heights are published too early.
 
 ## The site
 `GET /beaches/NAME` returns a JSON page with a strong ETag, or 404. `PUT /beaches/NAME` stores the

@@ -91,6 +91,17 @@ test "of two that need one hour, the one that moves less gets it, or else the ea
   expect page.outdated == [if a_wins { b } else { a }]
 }
 
+test "a renamed swell counts as gone, and one whose first hours are cut off looks late" {
+  var page = Page {}.refreshed(calculation([("a", southerly(10, [2, 2, 2, 2]))]), hour(0))
+  page.heights[hour(12)] = 2.5
+
+  renamed = page.refreshed(calculation([("b", southerly(10, [2, 2, 2, 2]))]), hour(0))
+  expect renamed.outdated == [about_peak(:swell_gone)]
+
+  cut = page.refreshed(calculation([("a", southerly(11, [2, 2, 2]))]), hour(0))
+  expect cut.heights.values() == [0, 2, 2, 2.5, 0, 0]
+}
+
 test "a flag stays until its hour is over" {
   page = corrected_page().with_swell(11, 3).with_swell(11, 3, now: 12)
   expect page.outdated == [about_peak(:height_changed)]
