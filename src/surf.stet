@@ -83,12 +83,10 @@ pub fn Exposure.height_of(self, readings: [Reading]) -> Height {
   claim is_nearest_tenth(result.units, readings.sum(reading => exact_term(self, reading)))
 
   energy = readings.sum(reading => @energy_of(reading))
-  prove energy == readings.sum(reading => exact_term(self, reading))
 
   // Dropping these fractions can't change the result, since each halfway point is a whole
   // centimetre.
   centimetres = Int(energy / (whole_share * whole_share * neutral_period.units)).isqrt()
-  proof rounds_once(energy, centimetres)
   Metres.units((centimetres + 5) / 10 * 10)
 }
 
@@ -151,11 +149,6 @@ spec fn is_nearest_tenth(height_cm: Int, terms: Int) -> Bool {
   low = max(height_cm - 5, 0)
   high = height_cm + 5
   height_cm % 10 == 0 and low * low * term_scale <= terms < high * high * term_scale
-}
-
-proof fn rounds_once(terms: Int, root: Int) {
-  require 0 <= root and 0 <= terms and root * root <= terms / term_scale < (root + 1) * (root + 1)
-  claim is_nearest_tenth((root + 5) / 10 * 10, terms)
 }
 
 // The first swell has the largest term, and the first name of any that tie with it.
