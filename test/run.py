@@ -68,7 +68,7 @@ def steady_swells(hours, count, computed_at, arrives):
     return {"computed_at": computed_at, "start": "2027-01-01T00:00:00Z", "hours": hours, "regions": {"r": region}}
 
 
-# Every hour is corrected, and then every swell comes an hour late.
+# Every hour is corrected, and then every swell comes an hour late, and then is back on time.
 def test_size(beach_count, hours, swell_count):
     beaches = {f"{hours}-{number}": {"region": "r", "exposure": {"s": 10}} for number in range(beach_count)}
     refresh(steady_swells(hours, swell_count, "2026-12-31T00:00:00Z", "2027-01-01T00:00:00Z"), beaches)
@@ -80,6 +80,12 @@ def test_size(beach_count, hours, swell_count):
     assert sum("OUTDATED" in line for line in review) == beach_count
     for beach in beaches:
         assert list(page(beach)["heights"].values())[1:] == [1.25] * (hours - 1)
+
+    review = refresh(steady_swells(hours, swell_count, "2026-12-31T12:00:00Z", "2027-01-01T00:00:00Z"), beaches)
+    assert sum("kept" in line for line in review) == beach_count * (hours - 1)
+    for beach in beaches:
+        *corrected, last = page(beach)["heights"].values()
+        assert corrected == [1.25] * (hours - 1) and last != 1.25
 
 
 test_example()
