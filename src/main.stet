@@ -16,6 +16,9 @@ import ./swells { SwellData }
 // The rules on `Site.save` cover every write, since there's no other way to reach the site.
 claim never uses network except [site.Site.fetch, site.Site.save]
 
+// Nor is there a way to save that goes round the rules on `publish`.
+claim never uses site.Site.save except [publishing.publish]
+
 // Publishes new surf forecasts, and keeps forecasters' corrections. SITE_URL is the site's address,
 // and SITE_TOKEN is its token.
 data Options {

@@ -345,6 +345,17 @@ test "an edit between the read and the save is kept" {
   })
 }
 
+test "a flag outlasts a save that has to be tried again" {
+  with_corrected_site(() => {
+    expect run(2, peak: 3).exit_code == 0
+    Peers.plan(each(Mishap.edited_first(13, 1.5), :reply_lost, :refused(500)), times: each(1, 4))
+
+    flag = "  2027-03-01T12:00:00Z  2.50 m  OUTDATED  its swell's height has changed"
+    expect run(3, peak: 3).stdout.lines()[..2] == ["bondi: saved", flag]
+    expect Peers.page("bondi").outdated.map(notice => notice.at) == [hour(12)]
+  })
+}
+
 test "a page that's created between the read and the save isn't overwritten" {
   with_site(() => {
     Peers.plan(:edited_first(13, 1.5))

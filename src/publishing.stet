@@ -18,6 +18,20 @@ const max_rounds = 5
 // Each round starts again from the live page. That picks up an edit that beat the last save, and
 // shows whether a save whose reply was lost took effect.
 pub fn publish(live_site: Site, beach: Str, calculation: Calculation, now: Hour) -> Outcome {
+  // What's saved is the merge of this beach's page, as it was last read, with this calculation. So
+  // all that's proved of a merge is true of a save.
+  claim before Site.save(_, seen, _) {
+    last Site.fetch(_, name) returned latest and name == beach and identical(latest, seen)
+  }
+
+  claim before Site.save(_, seen, page) {
+    last Page.refreshed(live, merged_with, merged_at) returned merged
+      and identical(live, seen.page)
+      and identical(merged_with, calculation)
+      and merged_at == now
+      and identical(merged, page)
+  }
+
   var may_have_saved = false, reason = ""
   for _ in 0..max_rounds {
     seen = live_site.fetch(beach) catch e {

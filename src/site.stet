@@ -22,8 +22,30 @@ pub fn from_env() -> Site {
 
 // A beach that the site doesn't have is given an empty page.
 pub fn Site.fetch(self, beach: Str) -> Snapshot {
+  claim before web.Client.request(_, path, call) {
+    path == address_of(beach) and call.method == "GET"
+  }
+
+  claim if succeeds { result.beach == beach }
+
+  // The page and its tag come from one reply. Only a missing page has no tag.
+  claim if succeeds {
+    if result.etag is some(etag) {
+      etag.starts_with("\"")
+        and last web.Client.request returned response
+        and response.header("etag") == etag
+        and last web.Response.full_body(whole) returned body
+        and identical(whole, response)
+        and last json.decode<Page>(source, _) returned page
+        and source == body
+        and identical(page, result.page)
+    } else {
+      web.Client.request failed error.Error { cause: :missing, .. }
+    }
+  }
+
   call = web.Request { headers: [("cache-control", "no-cache")], max_body: json.max_size }
-  response = @api.request("/beaches/{beach}", call) catch error.Error { cause: :missing, .. } {
+  response = @api.request(address_of(beach), call) catch error.Error { cause: :missing, .. } {
     return Snapshot { beach, page: Page {}, etag: none }
   }
 
@@ -44,6 +66,22 @@ pub fn Site.save(self, seen: Snapshot, page: Page) -> Bool {
   proved require identical(page.warnings, seen.page.warnings)
     and identical(page.rest, seen.page.rest)
 
+  // It sends this very page, to the beach that was read, on condition that nothing has changed.
+  claim before web.Client.request(_, path, call) {
+    path == address_of(seen.beach)
+      and call.method == "PUT"
+      and call.body is :json(body)
+      and body == json.encode(page)
+      and if seen.etag is some(etag) {
+        call.headers.has(("if-match", etag))
+      } else {
+        call.headers.has(("if-none-match", "*"))
+      }
+  }
+
+  claim web.Client.request called
+  claim if succeeds { result == (web.Client.request returned _) }
+
   condition: (Str, Str) = if seen.etag is some(etag) {
     ("if-match", etag)
   } else {
@@ -52,10 +90,12 @@ pub fn Site.save(self, seen: Snapshot, page: Page) -> Bool {
 
   body = json.encode(page)
   call = web.Request { method: "PUT", headers: [condition], body: :json(body) }
-  _ = @api.request("/beaches/{seen.beach}", call) catch e {
+  _ = @api.request(address_of(seen.beach), call) catch e {
     if e.code == "412" and e.had_no_effect() { return false }
     fail e
   }
 
   true
 }
+
+fn address_of(beach: Str) -> Url { "/beaches/{beach}" }
