@@ -18,7 +18,11 @@ data Stored { body: Text, version: Int }
 fn Stored.etag(self) -> Text { "\"{@version}\"" }
 fn Stored.page(self) -> Page { json.try_decode<Page>(@body) else panic("the page is valid") }
 
-type Mishap = edited_first(at: Int, height: Height) | reply_lost | refused(status: Int)
+type Mishap =
+  | edited_first(at: Int, height: Height)
+  | reply_lost
+  | refused(status: Int)
+  | lost_to(rival: Text)  // Another page is stored, and there's no reply.
 
 fn hours_from(start: Int, count: Int) -> List<Hour> {
   List.filled_by(count, index => hour(start + index))
@@ -48,6 +52,10 @@ FakeSite is Peers {
         }
         :reply_lost => FakeResponse { ..@put(beach, request), status: 0 }
         :refused(status) => FakeResponse { status }
+        :lost_to(rival) => {
+          @store(beach, rival)
+          FakeResponse { status: 0 }
+        }
       }
       else => FakeResponse { status: 400 }
     }
@@ -390,6 +398,18 @@ test "a refused save is told apart from one that's in doubt" {
     Peers.plan(:refused(403), times: 2)
     ran = run(2)
     expect ran.exit_code == 1 and ran.stdout.starts_with("bondi: NOT CONFIRMED")
+  })
+}
+
+test "a save that's in doubt isn't taken for a rival's with the same computed_at" {
+  with_site(() => {
+    rival = samples.calculation([("low", southerly(11, [1, 3, 1]))], computed_at: 1)
+    Peers.plan(:lost_to(json.encode(Page {}.refreshed(rival, hour(9)))))
+    ran = run(1)
+    expect ran.exit_code == 1
+      and ran.stdout
+        == "bondi: NOT SAVED: the site has a different calculation with the same computed_at\n"
+    expect Peers.heights() == [0, 1, 3, 1, 0, 0]
   })
 }
 

@@ -32,8 +32,36 @@ pub fn publish(live_site: Site, beach: Str, calculation: Calculation, now: Hour)
       and identical(merged, page)
   }
 
+  // The outcome is true, and its page is the one that the site last took or gave.
+  claim if result is :saved(page) {
+    was_accepted(page) or (is_in_doubt() and was_read_last(page) and shows(page, calculation))
+  }
+
+  claim if result is :up_to_date(page) { was_read_last(page) and shows(page, calculation) }
+  claim if result is :superseded(page) {
+    was_read_last(page)
+      and page.last_upload is some(upload)
+      and upload.computed_at > calculation.computed_at
+  }
+
+  claim if result is :not_saved(_) {
+    Site.save never returned true and (not is_in_doubt() or lost_to_a_rival(calculation))
+  }
+
+  claim if result is :unconfirmed(_) { is_in_doubt() }
+
+  // It doesn't give up on a page that's older than the calculation without trying to save it.
+  claim Site.fetch called
+  claim after Site.fetch returned seen {
+    Site.save called
+      or (seen.page.last_upload is some(upload) and upload.computed_at >= calculation.computed_at)
+  }
+
   var may_have_saved = false, reason = ""
   for _ in 0..max_rounds {
+    invariant may_have_saved == is_in_doubt()
+    invariant Site.save never returned true
+
     seen = live_site.fetch(beach) catch e {
       reason = match e {
         error.Error(failure) => failure.operator_message()
@@ -69,4 +97,32 @@ fn outcome_without_saving(page: Page, calculation: Calculation) -> Outcome? {
   if upload.computed_at > calculation.computed_at { return :superseded(page) }
   if upload.hours == calculation.hours { return :up_to_date(page) }
   :not_saved("the site has a different calculation with the same computed_at")
+}
+
+// ## Proofs
+
+spec fn was_accepted(page: Page) -> Bool {
+  last Site.save(_, _, sent) returned true and identical(sent, page)
+}
+
+spec fn was_read_last(page: Page) -> Bool {
+  last Site.fetch returned seen and identical(seen.page, page)
+}
+
+spec fn is_in_doubt() -> Bool {
+  any Site.save failed failure { not failure.had_no_effect() }
+}
+
+// The first of two calculations with one computed_at stays, so the other can't have been saved.
+spec fn lost_to_a_rival(calculation: Calculation) -> Bool {
+  last Site.fetch returned seen
+    and seen.page.last_upload is some(upload)
+    and upload.computed_at == calculation.computed_at
+    and upload.hours != calculation.hours
+}
+
+spec fn shows(page: Page, calculation: Calculation) -> Bool {
+  page.last_upload is some(upload)
+    and upload.computed_at == calculation.computed_at
+    and upload.hours == calculation.hours
 }
