@@ -71,7 +71,7 @@ fn refresh(options: Options) -> Bool {
     review.section(entry.key, outcome)
   })
 
-  for section in sections { Console.print(section.text) }
+  review.print(sections)
   sections.all(section => section.is_published)
 }
 

@@ -251,6 +251,34 @@ test "the review list follows a correction as it's kept, moved and outdated" {
   })
 }
 
+test "every correction is listed, whether the page is saved, up to date or newer" {
+  with_site(() => {
+    write_file(
+      "first",
+      one_swell(southerly(10, [1, 1, 1, 1, 1, 1]), moment(1), start: 10, count: 6),
+    )
+    expect run_command("first beaches").exit_code == 0
+    for at in 10..16 { Peers.correct(at, 1.5) }
+
+    // Two hours have passed, two are much the same, and two have really changed.
+    scenarios.wait(3h)
+    Peers.require_hours(12, 4)
+    write_file("next", one_swell(southerly(10, [1, 1, 1, 1, 2, 2]), moment(2), start: 12, count: 4))
+    listed: List<Str> = [
+      "  2027-03-01T10:00:00Z  1.50 m  ended     its hour has passed",
+      "  2027-03-01T11:00:00Z  1.50 m  ended     its hour has passed",
+      "  2027-03-01T12:00:00Z  1.50 m  kept      its swell is much the same",
+      "  2027-03-01T13:00:00Z  1.50 m  kept      its swell is much the same",
+      "  2027-03-01T14:00:00Z  1.50 m  OUTDATED  its swell's height has changed",
+      "  2027-03-01T15:00:00Z  1.50 m  OUTDATED  its swell's height has changed",
+    ]
+    expect run_command("next beaches").stdout.lines() == ["bondi: saved"] + listed
+    expect run_command("next beaches").stdout.lines() == ["bondi: already up to date"] + listed
+    expect run_command("first beaches").stdout.lines()
+      == ["bondi: left alone, since the site has a newer calculation"] + listed
+  })
+}
+
 const moved_line =
   "  2027-03-01T13:00:00Z  2.50 m  moved     made for 2027-03-01T12:00:00Z, but its swell is later"
 

@@ -1,4 +1,5 @@
 // The review list, which tells forecasters what became of each beach.
+import io
 import printf
 import ./corrections { Correction }
 import ./hours { Hour }
@@ -7,19 +8,33 @@ import ./publishing { Outcome }
 import ./surf { Height }
 
 // One beach's part of the list.
-pub data Section { text: Text, is_published: Bool }
+pub data Section { heading: Text, lines: List<Text>, is_published: Bool }
 
 // One line about a correction.
 data Entry { at: Hour, label: Text, height: Height, detail: Text }
 
 pub fn section(beach: Str, outcome: Outcome) -> Section {
+  claim match outcome {
+    :saved(page) | :up_to_date(page) | :superseded(page) =>
+      result.is_published and lists_everything(result.lines, page)
+    :not_saved(_) | :unconfirmed(_) => not result.is_published
+  }
+
   heading = printf.replace_control_chars("{beach}: {summary(outcome)}")
   match outcome {
     :saved(page) | :up_to_date(page) | :superseded(page) => {
-      lines = entries(page).map(entry => entry.line())
-      Section { text: ([heading] + lines).join("\n"), is_published: true }
+      Section { heading, lines: lines_of(page), is_published: true }
     }
-    :not_saved(_) | :unconfirmed(_) => Section { text: heading, is_published: false }
+    :not_saved(_) | :unconfirmed(_) => Section { heading, lines: [], is_published: false }
+  }
+}
+
+pub fn print(sections: [Section]) {
+  claim io.printed() == sections.flat_map(each => bytes_of(each))
+
+  for each in sections {
+    Console.print(each.heading)
+    for line in each.lines { Console.print(line) }
   }
 }
 
@@ -34,14 +49,22 @@ fn summary(outcome: Outcome) -> Text {
 }
 
 // These come from the page alone, so a list that was lost can be printed by running again.
-fn entries(page: Page) -> List<Entry> {
+fn lines_of(page: Page) -> List<Text> {
+  claim lists_everything(result, page)
+
   var listed = page.outdated.map(flag => notice_entry("OUTDATED", flag))
   if page.last_upload is some(upload) {
     listed += upload.corrections.map(correction => live_entry(correction))
     listed += upload.ended.map(notice => notice_entry("ended", notice))
   }
 
-  listed.sorted_by(entry => entry.at.number)
+  spec unsorted = listed
+  lines = listed.sorted_by(entry => entry.at.number).map(entry => entry.line())
+  prove every entry in unsorted {
+    has_line(lines, entry.at, entry.height, entry.label, entry.detail)
+  }
+
+  lines
 }
 
 fn live_entry(correction: Correction) -> Entry {
@@ -58,3 +81,37 @@ fn notice_entry(label: Str, notice: Notice) -> Entry {
 }
 
 fn Entry.line(self) -> Text { "  {@at}  {@height} m  {@label.pad_end(8)}  {@detail}" }
+
+// ## Proofs
+
+// There's a line for each flag, each live correction and each that has ended, and no other.
+spec fn lists_everything(lines: [Text], page: Page) -> Bool {
+  has_flags = every flag in page.outdated { has_notice(lines, "OUTDATED", flag) }
+  upload = page.last_upload else return has_flags and lines.size == page.outdated.size
+  has_flags
+    and every correction in upload.corrections { has_live(lines, correction) }
+    and every notice in upload.ended { has_notice(lines, "ended", notice) }
+    and lines.size == page.outdated.size + upload.corrections.size + upload.ended.size
+}
+
+spec fn has_notice(lines: [Text], label: Str, notice: Notice) -> Bool {
+  has_line(lines, notice.at, notice.height, label, notice.reason.explanation)
+}
+
+spec fn has_live(lines: [Text], correction: Correction) -> Bool {
+  Correction { at, height, made_for } = correction
+  if made_for is some(original) and original.at != at {
+    has_line(lines, at, height, "moved", "made for {original.at}, but its swell is later")
+  } else {
+    has_line(lines, at, height, "kept", "its swell is much the same")
+  }
+}
+
+spec fn has_line(lines: [Text], at: Hour, height: Height, label: Str, detail: [u8]) -> Bool {
+  opaque
+  lines.any(line => line.bytes == "  {at}  {height} m  {label.pad_end(8)}  ".bytes + detail)
+}
+
+spec fn bytes_of(section: Section) -> [u8] {
+  "{section.heading}\n".bytes + section.lines.flat_map(line => "{line}\n".bytes)
+}
