@@ -6,18 +6,19 @@ import io
 import json { Json }
 import system
 import tasks
-import ./hours
+import ./hours { Hour }
 import ./publishing { Outcome }
-import ./review
-import ./site
+import ./review { Section }
+import ./site { Site }
 import ./surf { Exposure }
 import ./swells { SwellData }
 
 // The rules on `Site.save` cover every write, since there's no other way to reach the site.
 claim never uses network except [site.Site.fetch, site.Site.save]
 
-// Nor is there a way to save that goes round the rules on `publish`.
+// Nor is there a way to save that goes round the rules on `publish` and `refresh_beach`.
 claim never uses site.Site.save except [publishing.publish]
+claim never uses publishing.publish except [refresh_beach]
 
 // Publishes new surf forecasts, and keeps forecasters' corrections. SITE_URL is the site's address,
 // and SITE_TOKEN is its token.
@@ -33,6 +34,7 @@ type BeachName = Text
   where it != "" and it != "." and it != "..", "a beach's name can't be empty, . or .."
 
 data Beach is Json { region: Text, exposure: Exposure }
+type Beaches = Map<BeachName, Beach>
 
 type BadInput { message: Text }
 
@@ -47,10 +49,65 @@ fn read_json<T: Json + Owned>(file: cli.File, title: Str) -> T {
   }
 }
 
+fn refresh_beach(live_site: Site, model: SwellData, name: Str, beach: Beach, now: Hour) -> Section {
+  // It's calculated from its own region's swells and its own exposure, if that region is there.
+  claim (publishing.publish called) == model.regions.has(beach.region)
+  claim before publishing.publish(_, published, calculation, at) {
+    published == name
+      and at == now
+      and last surf.calculate(source, region, exposure) returned calculated
+      and identical(calculated, calculation)
+      and identical(source, model)
+      and model.regions.get(beach.region) is some(own)
+      and identical(region, own)
+      and exposure == beach.exposure
+  }
+
+  // Its part of the review list is about what became of it.
+  claim last review.section(title, _) returned section
+    and title == name
+    and identical(section, result)
+  claim before review.section(_, outcome) {
+    if model.regions.has(beach.region) {
+      last publishing.publish returned published and identical(published, outcome)
+    } else {
+      outcome is :not_saved(_)
+    }
+  }
+
+  outcome: Outcome = if model.regions.get(beach.region) is some(region) {
+    publishing.publish(live_site, name, surf.calculate(model, region, beach.exposure), now)
+  } else {
+    :not_saved("the swell data has no region \"{beach.region}\"")
+  }
+
+  review.section(name, outcome)
+}
+
 // Returns whether every beach now has this calculation or a newer one.
 fn refresh(options: Options) -> Bool {
+  // Each beach is refreshed from the files that were read, and by the clock.
+  claim before refresh_beach(_, model, name, beach, hour) {
+    any read_json<SwellData> returned supplied { identical(supplied, model) }
+      and any read_json<Beaches> returned beaches { is_listed(beaches, name, beach) }
+      and any Clock.now returned moment { is_during(moment, hour) }
+  }
+
+  // The list has as many sections as there are beaches, and none that was made is left out.
+  claim before review.print(sections) {
+    any read_json<Beaches> returned beaches { sections.size == beaches.size }
+      and every refresh_beach returned section { sections.has(section) }
+  }
+
+  // The list is always printed, and the answer agrees with it.
+  claim if succeeds {
+    any review.print(sections) returned _ {
+      result == sections.all(section => section.is_published)
+    }
+  }
+
   model = read_json<SwellData>(options.swells, "the swell data")
-  beaches = read_json<Map<BeachName, Beach>>(options.beaches, "the beaches")
+  beaches = read_json<Beaches>(options.beaches, "the beaches")
   live_site = site.from_env() catch e { fail BadInput { message: "{e}" } }
 
   // Once published, a calculation from the future would keep every real one off the site.
@@ -61,14 +118,7 @@ fn refresh(options: Options) -> Bool {
 
   hour = hours.containing(now) else panic("the clock is between 1970 and 9999")
   sections = tasks.map(beaches.entry_list(), max_tasks: max_beaches_at_once, entry => {
-    beach = entry.value
-    outcome: Outcome = if model.regions.get(beach.region) is some(region) {
-      publishing.publish(live_site, entry.key, surf.calculate(model, region, beach.exposure), hour)
-    } else {
-      :not_saved("the swell data has no region \"{beach.region}\"")
-    }
-
-    review.section(entry.key, outcome)
+    refresh_beach(live_site, model, entry.key, entry.value, hour)
   })
 
   review.print(sections)
@@ -82,4 +132,14 @@ fn main() -> u8 {
   }
 
   if is_complete { 0 } else { 1 }
+}
+
+// ## Proofs
+
+spec fn is_listed(beaches: Beaches, name: Str, beach: Beach) -> Bool {
+  any listed, described in beaches { listed == name and described == beach }
+}
+
+spec fn is_during(moment: Moment, hour: Hour) -> Bool {
+  hour.number * 3600 <= moment.seconds() < (hour.number + 1) * 3600
 }

@@ -3,7 +3,6 @@ import sim
 import server/scenarios {
   CommandResult, FakeResponse, PeerRequest, Peers, peer_address, run_command, set_peer, write_file,
 }
-import ./hours { Hour }
 import ./pages { Page }
 import ./samples { hour, moment, southerly }
 import ./surf { Height }
@@ -81,7 +80,7 @@ fn FakeSite.put(edit self, beach: Str, request: PeerRequest) -> FakeResponse {
 }
 
 fn FakeSite.page(self, beach: Str) -> Page { @stored.get(beach)?.page() else Page {} }
-fn FakeSite.heights(self) -> List<Height> { @page("bondi").heights.values() }
+fn FakeSite.heights(self, beach: Str = "bondi") -> List<Height> { @page(beach).heights.values() }
 
 fn FakeSite.store(edit self, beach: Str, body: Str) {
   @stored[beach] = Stored { body, version: (@stored.get(beach)?.version else 0) + 1 }
@@ -93,12 +92,12 @@ fn FakeSite.require_hours(edit self, start: Int, count: Int) { @hours = hours_fr
 
 fn FakeSite.substitute_etag(edit self, name: Str, value: Str) { @etag_substitute = (name, value) }
 
-// A forecaster corrects an hour at Bondi, and writes a warning about it.
-fn FakeSite.correct(edit self, at: Int, height: Height) {
-  var page = @page("bondi")
+// A forecaster corrects an hour, and writes a warning about it.
+fn FakeSite.correct(edit self, at: Int, height: Height, beach: Str = "bondi") {
+  var page = @page(beach)
   page.heights[hour(at)] = height
   page.warnings = json.RawJson.read_json("[\"Strong rip at {at}\"]")
-  @store("bondi", json.encode(page))
+  @store(beach, json.encode(page))
 }
 
 with Peers = FakeSite {}
@@ -143,6 +142,47 @@ test "a new beach gets a page" {
   with_site(() => {
     expect run(1) == CommandResult { stdout: "bondi: saved\n" }
     expect Peers.heights() == [0, 1, 2, 1, 0, 0]
+  })
+}
+
+// Both regions have a swell named "low", so only its region tells them apart.
+fn two_regions(computed_at: Int, otway_arrives: Int) -> Text {
+  var model = json.try_decode<SwellData>(swell_data(computed_at)) else panic("it's valid")
+  model.regions.get_or_insert("otway", Map())["low"] = southerly(otway_arrives, [3, 4])
+  model.regions["gulf"] = Map()
+  json.encode(model)
+}
+
+test "each beach goes by its own region's swells, and its own exposure" {
+  with_site(() => {
+    beaches = Map.of_pairs([
+      ("bells", Beach { region: "otway", exposure: Exposure { s: 1 } }),
+      ("bondi", Beach { region: "sydney", exposure: Exposure { s: 1 } }),
+      ("karumba", Beach { region: "gulf", exposure: Exposure { s: 1 } }),
+      ("manly", Beach { region: "sydney", exposure: Exposure { s: 0.5 } }),
+    ])
+    write_file("beaches", json.encode(beaches))
+    write_file("swells", two_regions(1, otway_arrives: 12))
+    expect run_command("swells beaches").exit_code == 0
+    expect Peers.heights("bells") == [0, 0, 3, 4, 0, 0]
+    expect Peers.heights("bondi") == [0, 1, 2, 1, 0, 0]
+    expect Peers.heights("karumba") == [0, 0, 0, 0, 0, 0]
+    expect Peers.heights("manly") == [0, 0.5, 1, 0.5, 0, 0]
+
+    // A delay in one region moves only that region's corrections.
+    Peers.correct(12, 3.5, beach: "bells")
+    Peers.correct(12, 2.5, beach: "bondi")
+    write_file("swells", two_regions(2, otway_arrives: 14))
+    expect run_command("swells beaches").stdout.lines() == [
+      "bells: saved",
+      "  2027-03-01T14:00:00Z  3.50 m  moved     made for 2027-03-01T12:00:00Z, but its swell is later",
+      "bondi: saved",
+      "  2027-03-01T12:00:00Z  2.50 m  kept      its swell is much the same",
+      "karumba: saved",
+      "manly: saved",
+    ]
+    expect Peers.heights("bells") == [0, 0, 0, 0, 3.5, 4]
+    expect Peers.heights("bondi") == [0, 1, 2.5, 1, 0, 0]
   })
 }
 
