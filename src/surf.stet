@@ -43,6 +43,12 @@ pub type Calculation {
 pub fn calculate(model: SwellData, region: Region, exposure: Exposure) -> Calculation {
   claim result.computed_at == model.computed_at
   claim result.start == model.start and result.hours.size == model.hours
+  claim result.exposure == exposure
+
+  // Each hour's swells, and each swell's arrival, are those of the swell data.
+  claim every surf in result.hours { swells.are_readings_at(surf.swells, region, surf.at) }
+  claim every name: Text { result.arrivals.get(name) == region.get(name)?.arrives }
+
   claim every surf in result.hours {
     is_nearest_tenth(surf.height.units, surf.swells.sum(reading => exact_term(exposure, reading)))
   }
@@ -51,10 +57,7 @@ pub fn calculate(model: SwellData, region: Region, exposure: Exposure) -> Calcul
 
   var hours = List<Surf>()
   for index in 0..model.hours {
-    invariant every surf in hours {
-      every reading in surf.swells { region.has(reading.name) }
-    }
-
+    invariant every surf in hours { swells.are_readings_at(surf.swells, region, surf.at) }
     invariant every surf in hours { has_strongest_first(exposure, surf.swells) }
 
     at = Hour { number: model.start.number + index }

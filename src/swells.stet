@@ -43,7 +43,7 @@ pub Reading is Json
 
 // Returns a reading of each swell that has arrived by this hour and isn't over.
 pub fn readings_at(region: Region, hour: Hour) -> List<Reading> {
-  claim every reading in result { region.has(reading.name) }
+  claim are_readings_at(result, region, hour)
 
   region.filter_map((name, swell) => {
     height = try swell.heights.get(hour.number - swell.arrives.number)
@@ -55,4 +55,29 @@ pub fn readings_at(region: Region, hour: Hour) -> List<Reading> {
       height,
     }
   })
+}
+
+// ## Proofs
+
+// Each reading is of a swell in the region at this hour, none is left out, and none is there twice.
+pub spec fn are_readings_at(readings: [Reading], region: Region, hour: Hour) -> Bool {
+  every reading in readings {
+    region.get(reading.name) is some(swell) and is_reading_of(reading, swell, hour)
+  }
+    and every name, swell in region {
+      if is_running(swell, hour) { readings.any(reading => reading.name == name) }
+    }
+    and readings.all_distinct(reading => reading.name)
+}
+
+spec fn is_running(swell: Swell, hour: Hour) -> Bool {
+  swell.arrives.number <= hour.number < swell.arrives.number + swell.heights.size
+}
+
+spec fn is_reading_of(reading: Reading, swell: Swell, hour: Hour) -> Bool {
+  is_running(swell, hour)
+    and reading.height == swell.heights[hour.number - swell.arrives.number]
+    and reading.arrives == swell.arrives
+    and reading.direction == swell.direction
+    and reading.period == swell.period
 }
