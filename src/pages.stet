@@ -55,14 +55,22 @@ pub fn Page.refreshed(self, calculation: Calculation, now: Hour) -> Page {
     and saved.computed_at == calculation.computed_at
     and saved.hours == calculation.hours
 
-  // No correction is dropped, and nor is a flag whose hour is still to come.
+  // No correction is dropped, and nor is a flag.
   claim every correction in @corrections() {
     result.last_upload is some(saved)
       and is_accounted_for(correction, saved.corrections, result.outdated, saved.ended, now)
   }
 
   claim every flag in @outdated {
-    flag.at.number < now.number or mentions(result.outdated, flag.at, flag.height)
+    mentions(result.outdated, flag.at, flag.height)
+      or (flag.at.number < now.number
+        and result.last_upload is some(saved)
+        and mentions(saved.ended, flag.at, flag.height))
+  }
+
+  // Nor does one vanish unremarked when a forecaster has changed or removed it.
+  claim every each in @withdrawn_corrections() {
+    result.last_upload is some(saved) and mentions(saved.ended, each.at, each.height)
   }
 
   // None is used twice, and each that's published is still valid, and has the height that was
@@ -77,6 +85,8 @@ pub fn Page.refreshed(self, calculation: Calculation, now: Hour) -> Page {
           and correction.fate(calculation, now) == :live(placed.at)
       )
   }
+
+  claim result.last_upload is some(saved) and has_distinct_hours(saved.corrections)
 
   // One that's still valid is published, unless another has its hour.
   claim every correction in @corrections() {
@@ -162,6 +172,29 @@ fn Page.corrections(self) -> List<Correction> {
   }
 
   claim every found in result { @heights.get(found.at) == found.height }
+  claim result.all_distinct(found => found.at)
+
+  // One that was published keeps its record. A new one is made for what was computed at its hour.
+  claim every found in result {
+    if @last_upload is some(upload) {
+      if upload.has_published(found.at, found.height) {
+        upload.corrections.has(found)
+      } else if found.made_for is some(surf) {
+        upload.hours.has(surf) and surf.at == found.at and surf.height != found.height
+      } else {
+        every surf in upload.hours { surf.at != found.at }
+      }
+    } else {
+      found.made_for is none
+    }
+  }
+
+  // A published one is found for as long as its height is live, even if that's the computed one.
+  claim every at, height in @heights {
+    if @last_upload is some(upload) and upload.has_published(at, height) {
+      result.any(found => found.at == at and found.height == height)
+    }
+  }
 
   @heights.filter_map((at, height) => @correction_at(at, height))
 }
@@ -181,6 +214,20 @@ fn Page.correction_at(self, at: Hour, height: Height) -> Correction? {
 }
 
 fn Page.withdrawn_corrections(self) -> List<Notice> {
+  // A published correction is withdrawn exactly when its height is no longer live.
+  claim if @last_upload is some(upload) {
+    every placed in upload.corrections {
+      @heights.get(placed.at) == placed.height or mentions(result, placed.at, placed.height)
+    }
+  }
+
+  claim every each in result {
+    @last_upload is some(upload)
+      and upload.has_published(each.at, each.height)
+      and @heights.get(each.at) != each.height
+      and each.reason == :changed_by_hand
+  }
+
   upload = @last_upload else return []
   upload.corrections
     .filter(correction => @heights.get(correction.at) != correction.height)
@@ -213,6 +260,30 @@ fn corrected_heights(calculation: Calculation, live: [Correction]) -> Map<Hour, 
 }
 
 // ## Proofs
+
+// On a page that nobody has edited since it was saved, the corrections are just those that were
+// published. So a computed height is never taken for one, and none gets a new record.
+pub proof fn unedited_page_has_no_new_corrections(page: Page, calculation: Calculation, now: Hour) {
+  claim if page.refreshed(calculation, now) returns next and next.last_upload is some(saved) {
+    every found in next.corrections() { saved.corrections.has(found) }
+      and every placed in saved.corrections { next.corrections().has(placed) }
+      and next.withdrawn_corrections().is_empty()
+  }
+
+  if page.refreshed(calculation, now) returns next and next.last_upload is some(saved) {
+    prove every found in next.corrections() { saved.has_published(found.at, found.height) } by {
+      prove calculation.covers(found.at)
+      surf = calculation.hours[found.at.number - calculation.start.number]
+      prove surf.at == found.at
+      prove every other in saved.hours { other.at != found.at or other == surf }
+      prove surf.height == found.height or saved.has_published(found.at, found.height)
+    }
+  }
+}
+
+spec fn Upload.has_published(self, at: Hour, height: Height) -> Bool {
+  @corrections.any(placed => placed.at == at and placed.height == height)
+}
 
 // The correction is still live, or is flagged, or is listed as ended once its hour is over.
 spec fn is_accounted_for(

@@ -78,6 +78,9 @@ pub fn Calculation.at(self, hour: Hour) -> read Surf? { @hours.get(hour.number -
 
 // Returns the swell that's behind this surf, or none if the beach is flat.
 pub fn Surf.main_swell(self) -> read Reading? {
+  claim (result is none) == (@height == 0 or @swells.is_empty())
+  claim if result is some(swell) { swell == @swells[0] }
+
   if @height == 0 { none } else { @swells.first() }
 }
 
