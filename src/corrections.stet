@@ -96,8 +96,11 @@ const period_tolerance: Seconds = 2
 const direction_tolerance = 20
 
 fn is_similar(before: Height, after: Height) -> Bool {
+  claim never panics
+
   difference = (after - before).abs()
-  difference <= height_tolerance or difference * 100 <= before * height_tolerance_percent
+  difference <= height_tolerance
+    or i128(difference.units) * 100 <= i128(before.units) * height_tolerance_percent
 }
 
 fn angle_between(a: Bearing, b: Bearing) -> Int {

@@ -23,9 +23,10 @@ test "a correction is kept up to each limit, and outdated past it" {
 }
 
 test is_similar {
-  0.3, 0.5  => true
-  0.3, 0.51 => false
-  0, 0.2    => true
+  0.3, 0.5                  => true
+  0.3, 0.51                 => false
+  0, 0.2                    => true
+  0, 90_000_000_000_000_000 => false
 }
 
 test angle_between {
@@ -85,6 +86,26 @@ test "a correction to a flat hour lasts until a swell comes" {
 test "tuning the beach's exposure doesn't outdate it" {
   tuned = calculation([("a", swell)], exposure: Exposure { s: 0.5 })
   expect raised_peak().fate(tuned, hour(0)) == :live(hour(12))
+}
+
+// Some claims assume that `fate` returns, and a page can hold any record at all.
+test "it's judged without a panic, whatever its record says" (
+  height: Height,
+  swells: List<Reading>,
+  exposure: Exposure,
+) {
+  recorded = calculation([("a", swell)]).hours[2]
+  made_for = Surf { at: recorded.at, height, swells: recorded.swells + swells }
+  fate = Correction { ..raised_peak(), made_for }.fate(
+    calculation([("a", swell)], exposure: exposure),
+    hour(0),
+  )
+  expect fate == :live(hour(12)) or (fate == :outdated(:surf_changed) and not swells.is_empty())
+}
+
+test "one that would move past the year 9999 is outside the forecast" {
+  last = Hour.read("9999-12-31T23:00:00Z") else panic("that's an hour")
+  expect fate_with([("a", Swell { ..swell, arrives: last })]) == :outdated(:outside_forecast)
 }
 
 test "it's outdated if nothing says what it was made for" {
