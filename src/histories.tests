@@ -1,0 +1,325 @@
+// Long histories of one beach, beside a model that's written from README.md and NOTES.md. The model
+// is told of each edit, and shares no logic with the program.
+import json
+import random
+import ./corrections { Reason }
+import ./hours { Hour }
+import ./pages { Page }
+import ./review
+import ./samples { calculation, hour }
+import ./surf { Calculation, Exposure, Height }
+import ./swells { Metres, Period, Seconds, Swell, SwellHeight }
+
+// ## The sea
+// Heights are in tenths of a metre, and hours are counted as in samples.tests.
+
+const forecast_hours = 6
+
+data ModelSwell { arrives: Int, peak: Int, period: Int, direction: Int }
+
+// It lasts for five hours, and is half as high in the first and the last.
+fn ModelSwell.height_at(self, at: Int) -> Int? {
+  match at - @arrives {
+    0 | 4 => @peak / 2
+    1..=3 => @peak
+    else => none
+  }
+}
+
+data Sea {
+  swells: Map<Text, ModelSwell> = Map(),
+  start: Int = 0,
+  is_sheltered: Bool = false,  // The beach gets half of each swell's height, and not all of it.
+}
+
+fn Sea.covers(self, at: Int) -> Bool { @start <= at < @start + forecast_hours }
+
+fn ModelSwell.energy_at(self, at: Int) -> Int { (@height_at(at) else 0).pow(2) * @period }
+
+fn Sea.height_at(self, at: Int) -> Int {
+  energy = @swells.values().sum(swell => swell.energy_at(at))
+  scale = if @is_sheltered { 40 } else { 10 }
+  var tenths = 0
+  while (2 * tenths + 1).pow(2) * scale <= 4 * energy { tenths += 1 }
+  tenths
+}
+
+fn Sea.strongest_at(self, at: Int) -> Text? {
+  if @height_at(at) == 0 { return none }
+  @swells.map((name, swell) => (-swell.energy_at(at), name)).min()?.1
+}
+
+fn metres(tenths: Int) -> Height { Height(Metres.units(tenths * 10)) }
+
+fn Sea.calculated(self) -> Calculation {
+  named = @swells.map((name, swell) => {
+    heights =
+      List.filled_by(5, age => SwellHeight(metres(swell.height_at(swell.arrives + age) else 0)))
+    period = Period(Seconds.units(swell.period * 100))
+    (name[..], Swell { arrives: hour(swell.arrives), direction: swell.direction, period, heights })
+  })
+
+  exposure = if @is_sheltered {
+    Exposure { se: 0.5, s: 0.5, sw: 0.5 }
+  } else {
+    samples.south_facing
+  }
+
+  calculation(named, start: @start, count: forecast_hours, exposure: exposure)
+}
+
+// ## The model
+
+// A correction: what was typed, for which hour, and the sea that was published then.
+data Typed { height: Int, made_for: Int, sea: Sea }
+
+data Note { at: Int, height: Int, reason: Reason }
+
+fn is_close(before: Int, after: Int) -> Bool {
+  (after - before).abs() <= 2 or (after - before).abs() * 5 <= before
+}
+
+fn Typed.belongs_at(self, stood: Int, sea: Sea) -> Int {
+  if not @sea.covers(@made_for) { return stood }
+  name = @sea.strongest_at(@made_for) else return @made_for
+  swell = sea.swells.get(name) else return stood
+  @made_for + max(swell.arrives - @sea.swells[name].arrives, 0)
+}
+
+fn Typed.why_outdated(self, at: Int, sea: Sea) -> Reason? {
+  if not sea.covers(at) { return :outside_forecast }
+  if not @sea.covers(@made_for) { return :swell_unknown }
+  if @sea.strongest_at(@made_for) is some(name) {
+    was = @sea.swells[name]
+    swell = sea.swells.get(name) else return :swell_gone
+    height = swell.height_at(at) else return :swell_gone
+    if not is_close(was.height_at(@made_for) else 0, height) { return :height_changed }
+    if (swell.period - was.period).abs() > 2 { return :period_changed }
+    if (swell.direction - was.direction).abs() > 20 { return :direction_changed }
+  }
+
+  before = Sea { ..@sea, is_sheltered: sea.is_sheltered }.height_at(@made_for)
+  if is_close(before, sea.height_at(at)) { none } else { :surf_changed }
+}
+
+data Model {
+  published: Sea = Sea { start: -100 },
+  live: Map<Int, Typed> = Map(),  // by the hour where each was published
+  edits: Map<Int, Int?> = Map(),  // since then, with none for an hour that was deleted
+  flags: List<Note> = [],
+  ended: List<Note> = [],
+}
+
+// Returns the corrections that stand once the edits are counted.
+fn Model.take_edits(edit self) -> Map<Int, Typed> {
+  var standing = replace(edit @live, Map())
+  for at, edited in replace(edit @edits, Map()) {
+    if standing.get(at)?.height is some(height) {
+      if edited == height { continue }
+      @ended.push(Note { at, height, reason: :changed_by_hand })
+      _ = standing.swap_remove(at)
+    }
+
+    typed = edited else continue
+    if @published.covers(at) and typed == @published.height_at(at) { continue }
+    standing[at] = Typed { height: typed, made_for: at, sea: @published }
+  }
+
+  standing
+}
+
+fn Model.refresh(edit self, sea: Sea, now: Int) {
+  @ended = @flags.filter(flag => flag.at < now).map(flag => Note { ..flag, reason: :hour_passed })
+  @flags.retain(flag => flag.at >= now)
+
+  var moves = @take_edits().map((stood, typed) => (stood, typed.belongs_at(stood, sea), typed))
+  moves.sort_by(((stood, to, _)) => ((to - stood).abs(), stood))
+  for (stood, to, typed) in moves {
+    if not sea.covers(to) and to < now and stood < now {
+      @ended.push(Note { at: stood, height: typed.height, reason: :hour_passed })
+    } else if typed.why_outdated(to, sea) is some(reason) {
+      @flags.push(Note { at: stood, height: typed.height, reason })
+    } else if @live.has(to) {
+      @flags.push(Note { at: stood, height: typed.height, reason: :hour_taken })
+    } else {
+      @live[to] = typed
+    }
+  }
+
+  @published = sea
+}
+
+fn Model.heights(self) -> List<(Hour, Height)> {
+  List.filled_by(forecast_hours, index => {
+    at = @published.start + index
+    (hour(at), metres(@live.get(at)?.height else @published.height_at(at)))
+  })
+}
+
+fn line(at: Int, height: Int, text: Str) -> Text { "  {hour(at)}  {metres(height)} m  {text}" }
+
+fn Model.review_list(self) -> List<Text> {
+  live = @live.map((at, typed) => if at == typed.made_for {
+    line(at, typed.height, "kept      its swell is much the same")
+  } else {
+    line(at, typed.height, "moved     made for {hour(typed.made_for)}, but its swell is later")
+  })
+
+  live
+    + @flags.map(flag => line(flag.at, flag.height, "OUTDATED  {flag.reason.explanation}"))
+    + @ended.map(note => line(note.at, note.height, "ended     {note.reason.explanation}"))
+}
+
+// ## Histories
+
+type Name = a | b | c
+type Slot = Int where -1 <= it <= forecast_hours  // from the page's first hour, so some are off it
+type Tenths = Int where 0 <= it <= 30
+type Shift = Int where -2 <= it <= 2
+type Lead = Int where -1 <= it <= 1  // from now to the forecast's first hour
+
+type Step =
+  | refresh(Lead)
+  | wait_an_hour
+  | correct(Slot, Tenths)
+  | type_computed_height(Slot)
+  | delete_hour(Slot)
+  | delete_flag(u8)
+  | restore_flag(u8)
+  | forecast_swell(Name, Slot, Tenths)
+  | drop_swell(Name)
+  | delay(Name, Shift)
+  | grow(Name, Shift)
+  | lengthen(Name, Shift)
+  | turn(Name, Shift)
+  | change_exposure
+
+// The real page and the model, which take each step together.
+data History {
+  page: Page = Page {},
+  model: Model = Model {},
+  sea: Sea = Sea {},
+  now: Int = 10,
+  listed: List<Text> = [],  // by every refresh so far
+}
+
+fn History.new() -> History {
+  var history = History {}
+  for step in [Step.forecast_swell(:a, 0, 20), :forecast_swell(:b, 3, 15), :refresh(0)] {
+    history.take_step(step)
+  }
+
+  history
+}
+
+fn History.take_step(edit self, step: Step) {
+  first = @model.published.start
+  match step {
+    :refresh(lead) => @refresh(lead)
+    :wait_an_hour => @now += 1
+    :correct(slot, height) => @set_height(first + slot, height)
+    :type_computed_height(slot) =>
+      @set_height(first + slot, @model.published.height_at(first + slot))
+    :delete_hour(slot) => @set_height(first + slot, none)
+    :delete_flag(choice) => _ = @remove_flag(choice)
+    :restore_flag(choice) => if @remove_flag(choice) is some(flag) {
+      @set_height(flag.at, flag.height)
+    }
+    :forecast_swell(which, slot, peak) => {
+      @sea.swells[which.name] = ModelSwell {
+        arrives: @now + slot,
+        peak,
+        period: 10,
+        direction: 180,
+      }
+    }
+    :drop_swell(which) => _ = @sea.swells.swap_remove(which.name)
+    :delay(which, by) => @change(which, (edit swell) => swell.arrives += by)
+    :grow(which, by) =>
+      @change(which, (edit swell) => swell.peak = (swell.peak + 2 * by).clamp(0, 30))
+    :lengthen(which, by) => @change(which, (edit swell) => swell.period = 10 + 2 * by)
+    :turn(which, by) => @change(which, (edit swell) => swell.direction = 180 + 20 * by)
+    :change_exposure => @sea.is_sheltered = not @sea.is_sheltered
+  }
+}
+
+fn History.change(edit self, which: Name, change: fn(edit ModelSwell)) {
+  if edit @sea.swells.get(which.name) is some(swell) { change(edit swell) }
+}
+
+fn History.set_height(edit self, at: Int, height: Int?) {
+  @model.edits[at] = height
+  if height is some(tenths) {
+    @page.heights[hour(at)] = metres(tenths)
+  } else {
+    _ = @page.heights.swap_remove(hour(at))
+  }
+}
+
+fn History.remove_flag(edit self, choice: Int) -> Note? {
+  if @model.flags.is_empty() { return none }
+  flag = @model.flags.remove(choice % @model.flags.size)
+  index = @page.outdated.find_where(
+    each => each.at == hour(flag.at)
+      and each.height == metres(flag.height)
+      and each.reason == flag.reason
+  ) else panic("the page has the model's flags")
+  _ = @page.outdated.remove(index)
+  flag
+}
+
+fn History.refresh(edit self, lead: Int) {
+  @sea.start = @now + lead
+  @model.refresh(@sea, @now)
+  merged = @page.refreshed(@sea.calculated(), hour(@now))
+  @page = json.try_decode<Page>(json.encode(merged)) else panic("a saved page can be read")
+
+  lines = review.section("bondi", :saved(@page)).lines
+  expect @page.heights.map((at, height) => (at, height)) == @model.heights()
+  expect lines.sorted() == @model.review_list().sorted()
+  @listed += lines
+}
+
+test "any history of edits, swells and passing hours matches the model" (steps: List<Step>) {
+  var history = History()
+  for step in steps + [Step.refresh(0)] { history.take_step(step) }
+}
+
+// A generated history is mostly short, and few of its corrections last. These are long, and calmer.
+fn likely_step(edit rng: random.Rng) -> Step {
+  which = Name.all[rng.below(Name.all.size)]
+  slot = Slot(rng.below(forecast_hours + 2) - 1)
+  height = Tenths(rng.below(31))
+  by = Shift(rng.below(5) - 2)
+  match rng.below(40) {
+    0..=9 => :refresh(Lead(rng.below(3) - 1))
+    10..=11 => :wait_an_hour
+    12..=21 => :correct(slot, height)
+    22 => :type_computed_height(slot)
+    23 => :delete_hour(slot)
+    24 => :delete_flag(u8(rng.below(256)))
+    25 => :restore_flag(u8(rng.below(256)))
+    26..=27 => :forecast_swell(which, slot, height)
+    28 => :drop_swell(which)
+    29..=34 => :delay(which, by)
+    35..=36 => :grow(which, by)
+    37 => :lengthen(which, by)
+    38 => :turn(which, by)
+    else => :change_exposure
+  }
+}
+
+fn long_history(seed: Int, step_count: Int) -> History {
+  var history = History(), rng = random.new(seed)
+  for _ in 0..step_count { history.take_step(likely_step(edit rng)) }
+  history
+}
+
+test "any long history matches the model" (seed: Int) { _ = long_history(seed, 200) }
+
+test "a long history gives every kind of line" {
+  listed = long_history(1, 5000).listed
+  for kind in ["kept", "moved"] + Reason.all.map(reason => reason.explanation) {
+    expect listed.any(each => each.contains(kind))
+  }
+}
