@@ -29,6 +29,8 @@ None.
 - A page's heights are compared with those that its last upload saved, even if the formula would now
   give others. The swell that was saved as strongest stays the one behind a correction.
 - A new exposure doesn't outdate a correction, since the swell hasn't changed.
+- A beach's name is percent-encoded in its page's address. One that's empty, `.` or `..` is bad input,
+  and one that has `.` or `..` as a part beside a slash is `NOT SAVED`.
 - A beach whose region isn't in the swell data is `NOT SAVED`. A region with no swells is flat.
 - A page that can't be read is left as it is, and is `NOT SAVED`. That includes one with an hour
   twice, or a height that's negative or has over two decimal places. A missing hour is filled in.

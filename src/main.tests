@@ -218,16 +218,33 @@ test "a calculation from the future is refused" {
   })
 }
 
+test "a calculation may be up to five minutes ahead of the clock" {
+  with_site(() => {
+    (ahead, exit_code) = each((5m, 0), (5m + 1s, 2))
+    write_file("swells", one_swell(southerly(11, [1]), Clock.now() + ahead, start: 10, count: 6))
+    expect run_command("swells beaches").exit_code == exit_code
+  })
+}
+
 test "bad input saves nothing, and its field is named" {
   with_site(() => {
     (good, bad, field) = each(
       ("2.00", "999", "heights[1]"),
       ("2.00", "-1", "heights[1]"),
+      ("2.00", "50.01", "heights[1]"),
+      ("2.00", "2.001", "heights[1]"),
+      ("10.00", "0", "period"),
+      ("10.00", "60.01", "period"),
       (":180", ":361", "direction"),
+      (":180", `:180,"spread":5`, "spread"),
+      (`"hours":6`, `"hours":8785`, "hours"),
       (`"hours":6`, `"hours":0`, "hours"),
       ("T11:00", "T11:30", "arrives"),
       (`"s"`, `"south"`, "south"),
+      (`"s": 1`, `"s": 10.01`, "exposure.s"),
       ("bondi", "..", "a beach's name"),
+      ("bondi", ".", "a beach's name"),
+      ("bondi", "", "a beach's name"),
     )
     write_file("swells", swell_data(1).replace(good, bad))
     write_file("beaches", bondi.replace(good, bad))
@@ -249,6 +266,34 @@ test "a beach with no swell data or a damaged page doesn't stop the others" {
     expect lines[1].starts_with("manly: NOT SAVED: ") and lines[1].contains("2027-03-01T12:00:00Z")
     expect lines[2] == "bondi: saved"
     expect Peers.stored.get("manly")?.version == 1
+  })
+}
+
+test "a name with . or .. as one of its parts doesn't reach another beach's page" {
+  with_site(() => {
+    name = each("manly/../bondi", "./bondi")
+    write_file("beaches", bondi.replace("bondi", name))
+    ran = run(1)
+    expect ran.exit_code == 1 and ran.stdout.starts_with("{name}: NOT SAVED: ")
+    expect Peers.stored.is_empty()
+  })
+}
+
+test "a page with any part that can't be read is left as it is" {
+  with_corrected_site(() => {
+    (good, bad) = each(
+      ("2.50", "-2.50"),
+      ("2.50", "2.505"),
+      (`"outdated":[]`, `"outdated":[{"at":"noon"}]`),
+      (`"computed_at"`, `"computed"`),
+      (`"warnings"`, `"warnings":["Shark"],"warnings"`),
+    )
+    damaged = Peers.stored["bondi"].body.replace(good, bad)
+    Peers.store("bondi", damaged)
+
+    ran = run(2)
+    expect ran.exit_code == 1 and ran.stdout.starts_with("bondi: NOT SAVED: its page can't be read")
+    expect Peers.stored["bondi"].body == damaged
   })
 }
 

@@ -141,6 +141,11 @@ test "warnings and the site's own fields are written back as they came" {
   expect json.encode(json.decode<Page>("\{{member}\}").with_swell(11)).contains(member)
 }
 
+test "a flag keeps the fields that the site added to it" {
+  flag = `{"at":"2027-03-01T12:00:00Z","height":2.50,"reason":"swell_gone","seen_by":"Jo"}`
+  expect json.encode(json.decode<Page>("\{\"outdated\":[{flag}]\}").with_swell(11)).contains(flag)
+}
+
 test "a page that has an hour twice is refused, however it's spelled" {
   again = each("2027-03-01T12:00:00Z", "2027-03-01T23:00:00+11:00")
   text = `{"heights":{"2027-03-01T12:00:00Z":1,"AGAIN":2}}`.replace("AGAIN", again)

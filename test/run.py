@@ -62,6 +62,16 @@ def test_example():
     assert page("bondi")["warnings"] == ["Strong rip at the south end ⚠"]
 
 
+# No name can reach another beach's page, or pass for another line of the list.
+def test_odd_names():
+    swells = json.loads((example / "swells.json").read_text())
+    addresses = {"a": "a", "a?b": "a%3Fb", "a#b": "a%23b", "a%23b": "a%2523b", "a/b": "a%2Fb", "a\nb": "a%0Ab"}
+    review = refresh(swells, {name: {"region": "sydney", "exposure": {}} for name in addresses})
+    assert review == [name.replace("\n", "\ufffd") + ": saved" for name in addresses], review
+    for address in addresses.values():
+        assert demo_site.pages[f"/beaches/{address}"][0] == 1
+
+
 def steady_swells(hours, count, computed_at, arrives):
     swell = {"arrives": arrives, "direction": 180, "period": 60, "heights": [50] * hours}
     region = {f"swell-{number}": swell for number in range(count)}
@@ -89,5 +99,6 @@ def test_size(beach_count, hours, swell_count):
 
 
 test_example()
+test_odd_names()
 test_size(beach_count=200, hours=240, swell_count=3)
 test_size(beach_count=1, hours=366 * 24, swell_count=20)  # The longest forecast, in a page of over 16 MB.
