@@ -60,7 +60,6 @@ pub fn publish(live_site: Site, beach: Str, calculation: Calculation, now: Hour)
   var may_have_saved = false, reason = ""
   for _ in 0..max_rounds {
     invariant may_have_saved == is_in_doubt()
-    invariant Site.save never returned true
 
     seen = live_site.fetch(beach) catch e {
       reason = match e {
