@@ -63,6 +63,18 @@ pub fn Correction.fate(self, calculation: Calculation, now: Hour) -> Fate {
 // Returns the number of the hour at which this belongs now: the one that it was made for, plus
 // however late its swell is. With no record or no swell to go by, it's judged where it stands.
 pub fn Correction.destination(self, calculation: Calculation) -> Int {
+  // The claims on `fate` go by this hour, so it's pinned down for those that don't stay live too.
+  claim if @made_for is some(made_for) and made_for.main_swell() is some(swell) {
+    match calculation.arrivals.get(swell.name) {
+      some(arrives) if arrives.number > swell.arrives.number =>
+        result - arrives.number == made_for.at.number - swell.arrives.number
+      some(_) => result == made_for.at.number
+      none => result == @at.number
+    }
+  } else {
+    result == (@made_for?.at else @at).number
+  }
+
   made_for = @made_for else return @at.number
   swell = made_for.main_swell() else return made_for.at.number
   arrives = calculation.arrivals.get(swell.name) else return @at.number
