@@ -73,17 +73,24 @@ direction by over 20°, or its height by over 20% and over 0.2 m. The same limit
 height that all the swells add up to at the beach.
 
 ## What's proved, and what's tested
-Proved of every save that the command sends:
-- The page has one height for each hour of its calculation, and for no other.
-- Its calculation is newer than the one on the page that was read, and its warnings are that page's.
-
-Proved of every calculation, given the swells that were found for each hour:
+### Proved
+Of every calculation:
+- It's made from the swell data that was read, the beach's own region and its own exposure.
+- Each hour has just the swells that the data gives for it, each once. Their arrivals are the data's.
 - Each height is the formula's, rounded as above.
 - The swell that's recorded as strongest has the largest term, and is the first by name on a tie.
 
-Proved of the merge of any page with any calculation:
-- Each correction stays live, is flagged, or is recorded as ended because its hour is over. None is
-  used twice, and no flag is removed before its hour is over.
+Of finding the corrections on any page:
+- Each live height that differs from the last upload's computed one is a correction.
+- A published correction keeps its record while its height is live. A new one is made for the swells
+  that the last upload had at its hour.
+- On a page that nobody has edited since it was saved, the corrections are just those that were
+  published. No computed height is taken for one.
+
+Of the merge of any page with any calculation:
+- Each correction stays live, is flagged, or is recorded as ended because its hour is over. One that
+  a forecaster has changed or removed is recorded as ended. None is used twice.
+- A flag is only removed once its hour is over, and is then recorded as ended.
 - Each height that's published is either the computed one or a correction's, unchanged.
 - A live correction is at the hour that it was made for, plus however late its swell is now, and
   never earlier. Where earlier delays had left it makes no difference to that hour.
@@ -91,9 +98,41 @@ Proved of the merge of any page with any calculation:
   unless its hour is outside the forecast or goes to a correction that stood nearer to it, or as
   near and earlier.
 
-Only tested: finding each hour's swells, and their arrivals, in the swell data; finding on the page
-which swell a correction was made for; reading and writing JSON; the printed list; and the
-conditional requests, which make sure that a save replaces the page that was read. Those are tested
-with a forecaster and two runs acting at once, and with lost replies, late saves and kills.
+Of every save that the command sends:
+- It's the merge of that beach's page, as it was last read, with that beach's calculation. This holds
+  when a save is tried again too.
+- It's sent on condition of the strong ETag that came with that page, or of there still being no page.
+- The page has one height for each hour of its calculation, and for no other.
+- Its calculation is newer than the one on the page that was read, and its warnings are that page's.
 
-Checked as it runs: the ranges of the input and of each page.
+Of the review list:
+- A beach counts as published only if the site accepted the save, or its page was read and had this
+  calculation or a newer one. A page that's read and is older always gets a try at a save.
+- Under a published beach there's a line for each flag, each live correction and each that ended, and
+  no other. They're those of the page that the site last took or gave.
+- Every beach that's refreshed has its part of the list printed in full.
+
+### Where the proofs stop
+- They're about calls that return. A run that's killed prints no list, and the next run lists what's
+  on the page by then.
+- Five claims also assume that `Exposure.height_of` and `Correction.fate` return. They're those that
+  say when a correction stays live, at which hour and with which height. Neither function is proved
+  never to panic, since the sum of an hour's swells could overflow. That takes hundreds of millions
+  of swells, which is more than fit in the 1 GiB of JSON that can be read.
+- They end at the request. That it replaces the page that was read depends on the site honouring the
+  condition, and storing the whole page. They also trust `last_upload`, which nobody else should edit.
+- They rely on Stet's libraries for JSON, HTTP and tasks.
+
+### Only tested
+- Reading and writing JSON, including that warnings and unknown fields come back as they were; the
+  text of an hour; and the address of a beach's page.
+- That each beach in the file is taken up, the wording of its heading, the order of the list, and
+  the exit code.
+- Which reason a flag or an `ended` line gives.
+- What happens over several runs. Long histories are compared with a model, with swells that come, go
+  and change, hours that pass, and a forecaster who makes, withdraws and restores corrections and
+  deletes flags. The command is also run with a forecaster and two runs acting at once, with lost
+  replies, late saves and kills, and on the longest forecast.
+
+### Checked as it runs
+The ranges of the input and of each page, and that `computed_at` isn't in the future.
