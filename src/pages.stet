@@ -272,11 +272,8 @@ pub proof fn unedited_page_has_no_new_corrections(page: Page, calculation: Calcu
 
   if page.refreshed(calculation, now) returns next and next.last_upload is some(saved) {
     prove every found in next.corrections() { saved.has_published(found.at, found.height) } by {
-      prove calculation.covers(found.at)
       surf = calculation.hours[found.at.number - calculation.start.number]
       prove surf.at == found.at
-      prove every other in saved.hours { other.at != found.at or other == surf }
-      prove surf.height == found.height or saved.has_published(found.at, found.height)
     }
   }
 }
