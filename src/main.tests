@@ -100,6 +100,12 @@ fn FakeSite.correct(edit self, at: Int, height: Height, beach: Str = "bondi") {
   @store(beach, json.encode(page))
 }
 
+fn FakeSite.delete_hour(edit self, at: Int) {
+  var page = @page("bondi")
+  page.heights.retain((each, _) => each != hour(at))
+  @store("bondi", json.encode(page))
+}
+
 with Peers = FakeSite {}
 
 // ## Running the command
@@ -206,6 +212,16 @@ test "only a newer calculation is saved" {
     }
 
     expect Peers.heights() == [0, 1, 2, 1, 0, 0]
+  })
+}
+
+test "a deleted hour is filled in by the same calculation" {
+  with_corrected_site(() => {
+    Peers.delete_hour(13)
+    ran = run(1)
+    expect Peers.heights() == [0, 1, 2.5, 1, 0, 0]
+    expect ran.exit_code == 0 and ran.stdout.starts_with("bondi: saved\n")
+    expect run(1).stdout.starts_with("bondi: already up to date\n")
   })
 }
 
