@@ -50,6 +50,13 @@ pub fn publish(live_site: Site, beach: Str, calculation: Calculation, now: Hour)
 
   claim if result is :unconfirmed(_) { is_in_doubt() }
 
+  // A beach that's said to have this calculation has a height for each of its hours.
+  claim if result is :saved(page) | :up_to_date(page) {
+    every hour: Hour {
+      if calculation.covers(hour) { page.heights.has(hour) }
+    }
+  }
+
   // It doesn't give up on a page that's older than the calculation without trying to save it.
   claim Site.fetch called
   claim after Site.fetch returned seen {
