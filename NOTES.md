@@ -33,7 +33,8 @@ None.
   and one that has `.` or `..` as a part beside a slash is `NOT SAVED`.
 - A beach whose region isn't in the swell data is `NOT SAVED`. A region with no swells is flat.
 - A page that can't be read is left as it is, and is `NOT SAVED`. That includes one with an hour
-  twice, or a height that's negative or has over two decimal places. A missing hour is filled in.
+  twice, or a height that's negative or has over two decimal places.
+- A missing hour is filled in by the page's own calculation or a newer one. An older one leaves it.
 - A height for an hour that the last upload didn't have is flagged. So is every height on a page that
   the command has never saved.
 - A correction to a flat hour never moves, and lasts until over 0.2 m is computed there.

@@ -103,11 +103,13 @@ Of every save that the command sends:
   when a save is tried again too.
 - It's sent on condition of the strong ETag that came with that page, or of there still being no page.
 - The page has one height for each hour of its calculation, and for no other.
-- Its calculation is newer than the one on the page that was read, and its warnings are that page's.
+- Its calculation is newer than the one on the page that was read, or is that very one and fills in
+  an hour that the page lacks. Its warnings are that page's.
 
 Of the review list:
 - A beach counts as published only if the site accepted the save, or its page was read and had this
   calculation or a newer one. A page that's read and is older always gets a try at a save.
+- A beach that's `saved` or `already up to date` has a height for each hour of this calculation.
 - Under a published beach there's a line for each flag, each live correction and each that ended, and
   no other. They're those of the page that the site last took or gave.
 - Every beach that's refreshed has its part of the list printed in full.

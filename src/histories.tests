@@ -27,6 +27,7 @@ fn ModelSwell.height_at(self, at: Int) -> Int? {
 }
 
 data Sea {
+  computed_at: Int = 0,
   swells: Map<Text, ModelSwell> = Map(),
   start: Int = 0,
   is_sheltered: Bool = false,  // The beach gets half of each swell's height, and not all of it.
@@ -65,7 +66,7 @@ fn Sea.calculated(self) -> Calculation {
     samples.south_facing
   }
 
-  calculation(named, start: @start, count: forecast_hours, exposure: exposure)
+  calculation(named, @computed_at, start: @start, count: forecast_hours, exposure: exposure)
 }
 
 // ## The model
@@ -129,7 +130,8 @@ fn Model.take_edits(edit self) -> Map<Int, Typed> {
 }
 
 fn Model.refresh(edit self, sea: Sea, now: Int) {
-  @ended = @flags.filter(flag => flag.at < now).map(flag => Note { ..flag, reason: :hour_passed })
+  if sea.computed_at > @published.computed_at { @ended.clear() }
+  @ended += @flags.filter(flag => flag.at < now).map(flag => Note { ..flag, reason: :hour_passed })
   @flags.retain(flag => flag.at >= now)
 
   var moves = @take_edits().map((stood, typed) => (stood, typed.belongs_at(stood, sea), typed))
@@ -180,6 +182,7 @@ type Lead = Int where -1 <= it <= 1  // from now to the forecast's first hour
 
 type Step =
   | refresh(Lead)
+  | save_again
   | wait_an_hour
   | correct(Slot, Tenths)
   | type_computed_height(Slot)
@@ -215,7 +218,12 @@ fn History.new() -> History {
 fn History.take_step(edit self, step: Step) {
   first = @model.published.start
   match step {
-    :refresh(lead) => @refresh(lead)
+    :refresh(lead) => {
+      @sea.computed_at += 1
+      @sea.start = @now + lead
+      @refresh(@sea)
+    }
+    :save_again => @refresh(@model.published)
     :wait_an_hour => @now += 1
     :correct(slot, height) => @set_height(first + slot, height)
     :type_computed_height(slot) =>
@@ -268,10 +276,9 @@ fn History.remove_flag(edit self, choice: Int) -> Note? {
   flag
 }
 
-fn History.refresh(edit self, lead: Int) {
-  @sea.start = @now + lead
-  @model.refresh(@sea, @now)
-  merged = @page.refreshed(@sea.calculated(), hour(@now))
+fn History.refresh(edit self, sea: Sea) {
+  @model.refresh(sea, @now)
+  merged = @page.refreshed(sea.calculated(), hour(@now))
   @page = json.try_decode<Page>(json.encode(merged)) else panic("a saved page can be read")
 
   lines = review.section("bondi", :saved(@page)).lines
@@ -291,7 +298,7 @@ fn likely_step(edit rng: random.Rng) -> Step {
   slot = Slot(rng.below(forecast_hours + 2) - 1)
   height = Tenths(rng.below(31))
   by = Shift(rng.below(5) - 2)
-  match rng.below(40) {
+  match rng.below(41) {
     0..=9 => :refresh(Lead(rng.below(3) - 1))
     10..=11 => :wait_an_hour
     12..=21 => :correct(slot, height)
@@ -305,6 +312,7 @@ fn likely_step(edit rng: random.Rng) -> Step {
     35..=36 => :grow(which, by)
     37 => :lengthen(which, by)
     38 => :turn(which, by)
+    39 => :save_again
     else => :change_exposure
   }
 }

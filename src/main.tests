@@ -73,7 +73,11 @@ fn FakeSite.put(edit self, beach: Str, request: PeerRequest) -> FakeResponse {
   expect after.heights.keys() == @hours
   expect after.warnings?.text() == before.warnings?.text()
   if before.last_upload is some(replaced) {
-    expect after.last_upload is some(upload) and upload.computed_at > replaced.computed_at
+    upload = after.last_upload else panic("a save records its upload")
+    expect upload.computed_at >= replaced.computed_at
+    if upload.computed_at == replaced.computed_at {
+      expect upload.hours == replaced.hours and @hours.any(at => not before.heights.has(at))
+    }
   }
 
   FakeResponse { status: 204 }
@@ -222,6 +226,30 @@ test "a deleted hour is filled in by the same calculation" {
     expect Peers.heights() == [0, 1, 2.5, 1, 0, 0]
     expect ran.exit_code == 0 and ran.stdout.starts_with("bondi: saved\n")
     expect run(1).stdout.starts_with("bondi: already up to date\n")
+  })
+}
+
+test "filling in an hour moves no correction again, and loses no line of the list" {
+  with_corrected_site(() => {
+    Peers.correct(13, 1.5)
+    expect run(2, arrives: 12).exit_code == 0
+
+    ended = "  2027-03-01T14:00:00Z  1.50 m  ended     a forecaster changed or removed it"
+    for deleted in [14, 10] {
+      Peers.delete_hour(deleted)
+      expect run(2, arrives: 12).stdout.lines() == ["bondi: saved", moved_line, ended]
+      expect Peers.heights() == [0, 0, 1, 2.5, 1, 0]
+    }
+  })
+}
+
+test "a deleted hour doesn't let an older or a rival calculation in" {
+  with_site(() => {
+    expect run(2).exit_code == 0
+    Peers.delete_hour(13)
+    expect run(1, peak: 3).stdout.starts_with("bondi: left alone")
+    expect run(2, peak: 3).stdout.starts_with("bondi: NOT SAVED")
+    expect Peers.heights() == [0, 1, 2, 0, 0]
   })
 }
 

@@ -47,6 +47,15 @@ pub spec fn Page.is_newer_than(self, other: Page) -> Bool {
   upload.computed_at > replaced.computed_at
 }
 
+// Both have the very same calculation, and the other lacks one of its hours.
+pub spec fn Page.fills_in(self, other: Page) -> Bool {
+  upload = @last_upload else return false
+  replaced = other.last_upload else return false
+  upload.computed_at == replaced.computed_at
+    and upload.hours == replaced.hours
+    and replaced.hours.any(surf => not other.heights.has(surf.at))
+}
+
 // Returns the page that should replace this one.
 pub fn Page.refreshed(self, calculation: Calculation, now: Hour) -> Page {
   claim every hour: Hour { result.heights.has(hour) == calculation.covers(hour) }
@@ -73,11 +82,20 @@ pub fn Page.refreshed(self, calculation: Calculation, now: Hour) -> Page {
     result.last_upload is some(saved) and mentions(saved.ended, each.at, each.height)
   }
 
+  // Saving one calculation again doesn't lose what it ended, since that may not have been printed.
+  claim if @last_upload is some(replaced) and replaced.computed_at == calculation.computed_at {
+    result.last_upload is some(saved)
+      and every each in replaced.ended { mentions(saved.ended, each.at, each.height) }
+  }
+
   // None is used twice, and each that's published is still valid, and has the height that was
   // typed.
   claim result.last_upload is some(saved)
     and saved.corrections.size + result.outdated.size + saved.ended.size
-      == @corrections().size + @outdated.size + @withdrawn_corrections().size
+      == @corrections().size
+        + @outdated.size
+        + @withdrawn_corrections().size
+        + @ended_by(calculation).size
   claim result.last_upload is some(saved) and every placed in saved.corrections {
     result.heights.get(placed.at) == placed.height
       and @corrections().any(
@@ -110,10 +128,10 @@ pub fn Page.refreshed(self, calculation: Calculation, now: Hour) -> Page {
 
   var live = List<Correction>()
   var outdated = @outdated.filter(flag => flag.at.number >= now.number)
-  var ended = @withdrawn_corrections() + @passed_flags(now)
+  var ended = @ended_by(calculation) + @withdrawn_corrections() + @passed_flags(now)
   spec notice_count = outdated.size + ended.size
   proof each_flag_is_passed_or_not(@outdated, now)
-  prove notice_count == @outdated.size + @withdrawn_corrections().size
+  prove notice_count == @outdated.size + @withdrawn_corrections().size + @ended_by(calculation).size
 
   found = @corrections().sorted_by(each => each.rank(calculation))
   for index, correction in found {
@@ -232,6 +250,12 @@ fn Page.withdrawn_corrections(self) -> List<Notice> {
   upload.corrections
     .filter(correction => @heights.get(correction.at) != correction.height)
     .map(correction => notice(correction, :changed_by_hand))
+}
+
+// Returns what an earlier save of this calculation ended.
+fn Page.ended_by(self, calculation: Calculation) -> List<Notice> {
+  upload = @last_upload else return []
+  if upload.computed_at == calculation.computed_at { upload.ended } else { [] }
 }
 
 fn Page.passed_flags(self, now: Hour) -> List<Notice> {

@@ -52,9 +52,7 @@ pub fn publish(live_site: Site, beach: Str, calculation: Calculation, now: Hour)
 
   // A beach that's said to have this calculation has a height for each of its hours.
   claim if result is :saved(page) | :up_to_date(page) {
-    every hour: Hour {
-      if calculation.covers(hour) { page.heights.has(hour) }
-    }
+    every surf in calculation.hours { page.heights.has(surf.at) }
   }
 
   // It doesn't give up on a page that's older than the calculation without trying to save it.
@@ -96,13 +94,17 @@ pub fn publish(live_site: Site, beach: Str, calculation: Calculation, now: Hour)
   if may_have_saved { :unconfirmed(reason) } else { :not_saved(reason) }
 }
 
-// Returns none if the calculation is newer than the page's, and so should be saved.
+// Returns none if the calculation should be saved, because it's newer than the page's, or is the
+// page's own and an hour has been deleted since.
 fn outcome_without_saving(page: Page, calculation: Calculation) -> Outcome? {
   upload = try page.last_upload
   if upload.computed_at < calculation.computed_at { return none }
   if upload.computed_at > calculation.computed_at { return :superseded(page) }
-  if upload.hours == calculation.hours { return :up_to_date(page) }
-  :not_saved("the site has a different calculation with the same computed_at")
+  if upload.hours != calculation.hours {
+    return :not_saved("the site has a different calculation with the same computed_at")
+  }
+
+  if upload.hours.all(surf => page.heights.has(surf.at)) { :up_to_date(page) } else { none }
 }
 
 // ## Proofs
