@@ -408,6 +408,19 @@ test "every correction is listed, whether the page is saved, up to date or newer
   })
 }
 
+test "a page that needs no save is listed as it stands, with the edits since its last upload" {
+  with_corrected_site(() => {
+    expect run(2).exit_code == 0
+    Peers.correct(12, 3)
+    Peers.correct(13, 1.5)
+    expect run(each(2, 1)).stdout.lines()[1..] == [
+      "  2027-03-01T12:00:00Z  3.00 m  new       typed since the last upload",
+      "  2027-03-01T12:00:00Z  2.50 m  ended     a forecaster changed or removed it",
+      "  2027-03-01T13:00:00Z  1.50 m  new       typed since the last upload",
+    ]
+  })
+}
+
 const moved_line =
   "  2027-03-01T13:00:00Z  2.50 m  moved     made for 2027-03-01T12:00:00Z, but its swell is later"
 
