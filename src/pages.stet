@@ -181,7 +181,7 @@ pub fn Page.refreshed(self, calculation: Calculation, now: Hour) -> Page {
 }
 
 // Returns the corrections that are live, whether they were made before the last upload or since.
-fn Page.corrections(self) -> List<Correction> {
+pub fn Page.corrections(self) -> List<Correction> {
   // Every live height that the last upload didn't compute is found.
   claim every at, height in @heights {
     (@last_upload is some(upload)
@@ -231,7 +231,7 @@ fn Page.correction_at(self, at: Hour, height: Height) -> Correction? {
   if computed?.height == height { none } else { Correction { at, height, made_for: computed } }
 }
 
-fn Page.withdrawn_corrections(self) -> List<Notice> {
+pub fn Page.withdrawn_corrections(self) -> List<Notice> {
   // A published correction is withdrawn exactly when its height is no longer live.
   claim if @last_upload is some(upload) {
     every placed in upload.corrections {

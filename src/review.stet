@@ -84,23 +84,26 @@ fn Entry.line(self) -> Text { "  {@at}  {@height} m  {@label.pad_end(8)}  {@deta
 
 // ## Proofs
 
-// There's a line for each flag, each live correction and each that has ended, and no other.
+// There's a line for each flag, each correction that's among the live heights and each that has
+// ended, and no other.
 spec fn lists_everything(lines: [Text], page: Page) -> Bool {
-  has_flags = every flag in page.outdated { has_notice(lines, "OUTDATED", flag) }
-  upload = page.last_upload else return has_flags and lines.size == page.outdated.size
-  has_flags
-    and every correction in upload.corrections { has_live(lines, correction) }
-    and every notice in upload.ended { has_notice(lines, "ended", notice) }
-    and lines.size == page.outdated.size + upload.corrections.size + upload.ended.size
+  published = page.last_upload?.corrections else []
+  ended = (page.last_upload?.ended else []) + page.withdrawn_corrections()
+  every flag in page.outdated { has_notice(lines, "OUTDATED", flag) }
+    and every correction in page.corrections() { has_live(lines, correction, published) }
+    and every notice in ended { has_notice(lines, "ended", notice) }
+    and lines.size == page.outdated.size + page.corrections().size + ended.size
 }
 
 spec fn has_notice(lines: [Text], label: Str, notice: Notice) -> Bool {
   has_line(lines, notice.at, notice.height, label, notice.reason.explanation)
 }
 
-spec fn has_live(lines: [Text], correction: Correction) -> Bool {
+spec fn has_live(lines: [Text], correction: Correction, published: [Correction]) -> Bool {
   Correction { at, height, made_for } = correction
-  if made_for is some(original) and original.at != at {
+  if not published.has(correction) {
+    has_line(lines, at, height, "new", "typed since the last upload")
+  } else if made_for is some(original) and original.at != at {
     has_line(lines, at, height, "moved", "made for {original.at}, but its swell is later")
   } else {
     has_line(lines, at, height, "kept", "its swell is much the same")
