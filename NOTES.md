@@ -44,6 +44,5 @@ None.
 - A forecaster who changes a moved correction makes a new one, for the hour where they typed it.
 - A forecaster withdraws a correction by typing the computed height, or by deleting the hour. To
   restore a flagged one, they type it again and delete the flag.
-- When nothing needs saving, the list repeats that of the page's last upload. An `ended` line is only
-  in the list of the upload that ended it.
+- An `ended` line is listed for as long as the page has the calculation that ended it.
 - A beach is read and merged up to five times if its save loses a race or isn't confirmed.

@@ -68,6 +68,9 @@ doesn't follow an early swell to before that hour. Each refresh judges it where 
 - **ended**, if it belongs outside the forecast, and both that hour and the one where it stood are
   over. It's also ended if a forecaster has changed or removed it.
 
+A beach that needs no save is listed as its page stands. A correction that was typed since the last
+upload hasn't been judged yet, and is listed as **new**.
+
 A swell has really changed if, since the correction was made, its period differs by over 2 s, its
 direction by over 20°, or its height by over 20% and over 0.2 m. The same limit applies to the
 height that all the swells add up to at the beach.

@@ -161,7 +161,10 @@ fn Model.heights(self) -> List<(Hour, Height)> {
 fn line(at: Int, height: Int, text: Str) -> Text { "  {hour(at)}  {metres(height)} m  {text}" }
 
 fn Model.review_list(self) -> List<Text> {
-  live = @live.map((at, typed) => if at == typed.made_for {
+  var edited = copy self
+  live = edited.take_edits().map((at, typed) => if @live.get(at)?.height != typed.height {
+    line(at, typed.height, "new       typed since the last upload")
+  } else if at == typed.made_for {
     line(at, typed.height, "kept      its swell is much the same")
   } else {
     line(at, typed.height, "moved     made for {hour(typed.made_for)}, but its swell is later")
@@ -169,7 +172,7 @@ fn Model.review_list(self) -> List<Text> {
 
   live
     + @flags.map(flag => line(flag.at, flag.height, "OUTDATED  {flag.reason.explanation}"))
-    + @ended.map(note => line(note.at, note.height, "ended     {note.reason.explanation}"))
+    + edited.ended.map(note => line(note.at, note.height, "ended     {note.reason.explanation}"))
 }
 
 // ## Histories
@@ -277,12 +280,16 @@ fn History.remove_flag(edit self, choice: Int) -> Note? {
 }
 
 fn History.refresh(edit self, sea: Sea) {
+  @check_list()  // This is what a run that saves nothing would print.
   @model.refresh(sea, @now)
   merged = @page.refreshed(sea.calculated(), hour(@now))
   @page = json.try_decode<Page>(json.encode(merged)) else panic("a saved page can be read")
-
-  lines = review.section("bondi", :saved(@page)).lines
   expect @page.heights.map((at, height) => (at, height)) == @model.heights()
+  @check_list()
+}
+
+fn History.check_list(edit self) {
+  lines = review.section("bondi", :saved(@page)).lines
   expect lines.sorted() == @model.review_list().sorted()
   @listed += lines
 }
@@ -327,7 +334,7 @@ test "any long history matches the model" (seed: Int) { _ = long_history(seed, 2
 
 test "a long history gives every kind of line" {
   listed = long_history(1, 5000).listed
-  for kind in ["kept", "moved"] + Reason.all.map(reason => reason.explanation) {
+  for kind in ["kept", "moved", "new"] + Reason.all.map(reason => reason.explanation) {
     expect listed.any(each => each.contains(kind))
   }
 }

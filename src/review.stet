@@ -52,11 +52,11 @@ fn summary(outcome: Outcome) -> Text {
 fn lines_of(page: Page) -> List<Text> {
   claim lists_everything(result, page)
 
-  var listed = page.outdated.map(flag => notice_entry("OUTDATED", flag))
-  if page.last_upload is some(upload) {
-    listed += upload.corrections.map(correction => live_entry(correction))
-    listed += upload.ended.map(notice => notice_entry("ended", notice))
-  }
+  published = page.last_upload?.corrections else []
+  ended = (page.last_upload?.ended else []) + page.withdrawn_corrections()
+  listed = page.outdated.map(flag => notice_entry("OUTDATED", flag))
+    + page.corrections().map(correction => live_entry(correction, published))
+    + ended.map(notice => notice_entry("ended", notice))
 
   spec unsorted = listed
   lines = listed.sorted_by(entry => entry.at.number).map(entry => entry.line())
@@ -67,9 +67,11 @@ fn lines_of(page: Page) -> List<Text> {
   lines
 }
 
-fn live_entry(correction: Correction) -> Entry {
+fn live_entry(correction: Correction, published: [Correction]) -> Entry {
   Correction { at, height, made_for } = correction
-  if made_for is some(original) and original.at != at {
+  if not published.has(correction) {
+    Entry { at, label: "new", height, detail: "typed since the last upload" }
+  } else if made_for is some(original) and original.at != at {
     Entry { at, label: "moved", height, detail: "made for {original.at}, but its swell is later" }
   } else {
     Entry { at, label: "kept", height, detail: "its swell is much the same" }
