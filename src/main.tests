@@ -32,6 +32,7 @@ shared type FakeSite {
   etag_substitute: (Text, Text)? = none,  // a header that's sent in place of the ETag
   mishaps: List<Mishap> = [],             // for the next saves, in order
   hours: List<Hour> = hours_from(10, 6),  // those that each save has to have
+  missing_status: Int = 404,              // for a beach that has no page
 }
 
 FakeSite is Peers {
@@ -39,7 +40,7 @@ FakeSite is Peers {
     expect request.header("authorization") == "Bearer placeholder-token"
     match request.route {
       ["GET", "beaches", beach] => {
-        stored = @stored.get(beach) else return FakeResponse { status: 404 }
+        stored = @stored.get(beach) else return FakeResponse { status: @missing_status }
         header: (Text, Text) = @etag_substitute else ("etag", stored.etag())
         FakeResponse { headers: [header], body: stored.body }
       }
@@ -95,6 +96,8 @@ fn FakeSite.plan(edit self, mishap: Mishap, times: Int = 1) { @mishaps.grow_by(t
 fn FakeSite.require_hours(edit self, start: Int, count: Int) { @hours = hours_from(start, count) }
 
 fn FakeSite.substitute_etag(edit self, name: Str, value: Str) { @etag_substitute = (name, value) }
+
+fn FakeSite.answer_missing_with(edit self, status: Int) { @missing_status = status }
 
 // A forecaster corrects an hour, and writes a warning about it.
 fn FakeSite.correct(edit self, at: Int, height: Height, beach: Str = "bondi") {
@@ -357,6 +360,15 @@ test "a site that fails isn't taken for one with no page" {
     set_peer("site", each(:status(401), :status(500), :down, :stall))
     ran = run(2)
     expect ran.exit_code == 1 and ran.stdout.starts_with("bondi: NOT SAVED: ")
+  })
+}
+
+test "a beach that the site says is gone isn't put back" {
+  with_site(() => {
+    Peers.answer_missing_with(410)
+    ran = run(1)
+    expect ran.exit_code == 1 and ran.stdout.starts_with("bondi: NOT SAVED: ")
+    expect Peers.stored.is_empty()
   })
 }
 
