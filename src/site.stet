@@ -28,7 +28,7 @@ pub fn Site.fetch(self, beach: Str) -> Snapshot {
 
   claim if succeeds { result.beach == beach }
 
-  // The page and its tag come from one reply. Only a missing page has no tag.
+  // The page and its tag come from one reply. Only a 404 gives no tag, and its page is empty.
   claim if succeeds {
     if result.etag is some(etag) {
       etag.starts_with("\"")
@@ -40,7 +40,8 @@ pub fn Site.fetch(self, beach: Str) -> Snapshot {
         and source == body
         and identical(page, result.page)
     } else {
-      web.Client.request failed error.Error { cause: :missing, .. }
+      any web.Client.request failed failure { failure.code == "404" }
+        and identical(result.page, Page {})
     }
   }
 
