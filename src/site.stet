@@ -46,7 +46,7 @@ pub fn Site.fetch(self, beach: Str) -> Snapshot {
   }
 
   call = web.Request { headers: [("cache-control", "no-cache")], max_body: json.max_size }
-  response = @api.request(address_of(beach), call) catch error.Error { cause: :missing, .. } {
+  response = @api.request(address_of(beach), call) catch error.Error { code: "404", .. } {
     return Snapshot { beach, page: Page {}, etag: none }
   }
 
