@@ -6,6 +6,7 @@ import io
 import json { Json }
 import system
 import tasks
+import web
 import ./hours { Hour }
 import ./publishing { Outcome }
 import ./review { Section }
@@ -15,6 +16,7 @@ import ./swells { SwellData }
 
 // The rules on `Site.save` cover every write, since there's no other way to reach the site.
 claim never uses network except [site.Site.fetch, site.Site.save]
+claim never uses network except [web.Client.request]
 
 // Nor is there a way to save that goes round the rules on `publish` and `refresh_beach`.
 claim never uses site.Site.save except [publishing.publish]
