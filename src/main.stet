@@ -108,6 +108,9 @@ fn refresh(options: Options) -> Bool {
     }
   }
 
+  // Bad input is refused before anything is sent.
+  claim if fails { refresh_beach never called }
+
   model = read_json<SwellData>(options.swells, "the swell data")
   beaches = read_json<Beaches>(options.beaches, "the beaches")
   live_site = site.from_env() catch e { fail BadInput { message: "{e}" } }
@@ -128,6 +131,12 @@ fn refresh(options: Options) -> Bool {
 }
 
 fn main() -> u8 {
+  claim every refresh returned is_complete {
+    result == if is_complete { 0 } else { 1 }
+  }
+
+  claim if refresh failed _ { result == 2 }
+
   options = cli.read<Options>("surf-refresh") catch e { return cli.report(e) }
   is_complete = refresh(options) catch e {
     return io.report(2, "surf-refresh: {system.unquoted_line(e.message)}")
