@@ -115,7 +115,7 @@ Of the review list:
 - A beach that's `saved` or `already up to date` has a height for each hour of this calculation.
 - Under a published beach there's a line for each flag, each live correction and each that ended, and
   no other. They're those of the page that the site last took or gave.
-- Every beach that's refreshed has its part of the list printed in full.
+- Every beach in the file is refreshed, and has its part of the list printed in full.
 - Once the list is printed, the exit code is 0 if every beach in it counts as published, and else 1.
   If the files or the settings are refused, it's 2, and no beach has been refreshed.
 
@@ -133,7 +133,7 @@ Of the review list:
 ### Only tested
 - Reading and writing JSON, including that warnings and unknown fields come back as they were; the
   text of an hour; and the address of a beach's page.
-- That each beach in the file is taken up, the wording of its heading, and the order of the list.
+- The wording of a beach's heading, and the order of the list.
 - Which reason a flag or an `ended` line gives.
 - What happens over several runs. Long histories are compared with a model, with swells that come, go
   and change, hours that pass, and a forecaster who makes, withdraws and restores corrections and

@@ -86,6 +86,20 @@ fn refresh_beach(live_site: Site, model: SwellData, name: Str, beach: Beach, now
   review.section(name, outcome)
 }
 
+fn refresh_beaches(
+  live_site: Site,
+  model: SwellData,
+  beaches: Beaches,
+  now: Hour,
+) -> List<Section> {
+  // No beach is passed over.
+  claim every name, _ in beaches { refresh_beach(name: name) called }
+
+  tasks.map(beaches.entry_list(), max_tasks: max_beaches_at_once, entry => {
+    refresh_beach(live_site, model, entry.key, entry.value, now)
+  })
+}
+
 // Returns whether every beach now has this calculation or a newer one.
 fn refresh(options: Options) -> Bool {
   // Each beach is refreshed from the files that were read, and by the clock.
@@ -93,6 +107,12 @@ fn refresh(options: Options) -> Bool {
     any read_json<SwellData> returned supplied { identical(supplied, model) }
       and any read_json<Beaches> returned beaches { is_listed(beaches, name, beach) }
       and any Clock.now returned moment { is_during(moment, hour) }
+  }
+
+  // The whole file of beaches is taken up.
+  claim if succeeds { refresh_beaches called }
+  claim before refresh_beaches(_, _, given, _) {
+    any read_json<Beaches> returned beaches { identical(beaches, given) }
   }
 
   // The list has as many sections as there are beaches, and none that was made is left out.
@@ -122,10 +142,7 @@ fn refresh(options: Options) -> Bool {
   }
 
   hour = hours.containing(now) else panic("the clock is between 1970 and 9999")
-  sections = tasks.map(beaches.entry_list(), max_tasks: max_beaches_at_once, entry => {
-    refresh_beach(live_site, model, entry.key, entry.value, hour)
-  })
-
+  sections = refresh_beaches(live_site, model, beaches, hour)
   review.print(sections)
   sections.all(section => section.is_published)
 }
