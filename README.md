@@ -91,8 +91,8 @@ Of finding the corrections on any page:
   published. No computed height is taken for one.
 
 Of the merge of any page with any calculation:
-- Each correction stays live, is flagged, or is recorded as ended because its hour is over. One that
-  a forecaster has changed or removed is recorded as ended. None is used twice.
+- Each correction stays live, is flagged, or is recorded as ended on the terms above. One that a
+  forecaster has changed or removed is recorded as ended. None is used twice.
 - A flag is only removed once its hour is over, and is then recorded as ended.
 - Each height that's published is either the computed one or a correction's, unchanged.
 - A live correction is at the hour that it was made for, plus however late its swell is now, and

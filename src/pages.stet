@@ -67,7 +67,9 @@ pub fn Page.refreshed(self, calculation: Calculation, now: Hour) -> Page {
   // No correction is dropped, and nor is a flag.
   claim every correction in @corrections() {
     result.last_upload is some(saved)
-      and is_accounted_for(correction, saved.corrections, result.outdated, saved.ended, now)
+      and is_accounted_for(
+        correction, saved.corrections, result.outdated, saved.ended, calculation, now,
+      )
   }
 
   claim every flag in @outdated {
@@ -137,7 +139,10 @@ pub fn Page.refreshed(self, calculation: Calculation, now: Hour) -> Page {
   for index, correction in found {
     invariant every placed in live { calculation.covers(placed.at) }
     invariant has_distinct_hours(live)
-    invariant every done in found[..index] { is_accounted_for(done, live, outdated, ended, now) }
+    invariant every done in found[..index] {
+      is_accounted_for(done, live, outdated, ended, calculation, now)
+    }
+
     invariant every placed in live {
       found.any(each => continues(placed, each) and each.fate(calculation, now) == :live(placed.at))
     }
@@ -306,17 +311,22 @@ spec fn Upload.has_published(self, at: Hour, height: Height) -> Bool {
   @corrections.any(placed => placed.at == at and placed.height == height)
 }
 
-// The correction is still live, or is flagged, or is listed as ended once its hour is over.
+// The correction is still live, or is flagged. Or it's listed as ended, once it belongs outside the
+// forecast, and both that hour and the one where it stood are over.
 spec fn is_accounted_for(
   correction: Correction,
   live: [Correction],
   outdated: [Notice],
   ended: [Notice],
+  calculation: Calculation,
   now: Hour,
 ) -> Bool {
+  belongs = correction.destination(calculation)
+  is_over = max(correction.at.number, belongs) < now.number
+    and calculation.hours.get(belongs - calculation.start.number) is none
   live.any(placed => continues(placed, correction))
     or mentions(outdated, correction.at, correction.height)
-    or (correction.at.number < now.number and mentions(ended, correction.at, correction.height))
+    or (is_over and mentions(ended, correction.at, correction.height))
 }
 
 spec fn is_placed_if_valid(fate: Fate, live: [Correction]) -> Bool {
