@@ -1,7 +1,20 @@
 # Notes
 
 ## Open questions
-None.
+1. **Should a large change of exposure outdate a correction?** Now it doesn't, since the swell hasn't
+   changed. So 0.3 m that was typed for a sheltered beach stays live as `kept`, after its exposure is
+   mended and 3 m is computed. The alternative is to flag it when the computed height passes the limit.
+2. **Should `ended` lines outlast the next calculation?** Now they don't, which is a gap in rule 1. If
+   a run saves, and its list is lost or a newer run overtakes its unconfirmed save, no list may ever
+   have them. And a flag for an hour that's over is ended by the next save, even if its swell is still
+   to come. The alternative is to keep both for a day, say, and repeat them in each list.
+3. **Should the limit on the height at the beach apply before rounding?** Now it's after. So a lone
+   swell that grows by 17%, from 1.24 m to 1.45 m, outdates a correction, as 1.2 m to 1.5 m is 25%.
+4. **Is 10 s enough to read or send a page?** Ten days of three swells is under 100 KB, but a year of
+   20 is 18 MB, which can never be read at 1 MB/s. A longer limit makes a run wait longer on a site
+   that has stalled.
+5. **Should any beach name that can't go in an address be bad input?** Now `..` stops the whole run,
+   while `x/../a` is `NOT SAVED`, in the HTTP library's words, and the other beaches are published.
 
 ## Rules that must always hold
 1. My correction is never silently dropped. It stays live, or the review list says what became of it.
@@ -28,16 +41,18 @@ None.
   SAVED`. So a new exposure is published with the next swell data.
 - A page's heights are compared with those that its last upload saved, even if the formula would now
   give others. The swell that was saved as strongest stays the one behind a correction.
-- A new exposure doesn't outdate a correction, since the swell hasn't changed.
+- The swells of then and now are both added up with today's exposure. So a new exposure only outdates
+  a correction by letting in more of a swell that has come, gone or changed since it was made.
 - A beach's name is percent-encoded in its page's address. One that's empty, `.` or `..` is bad input,
-  and one that has `.` or `..` as a part beside a slash is `NOT SAVED`.
+  and one that a server could take for another address, such as `x/../a` or `%2e%2e`, is `NOT SAVED`.
 - A beach whose region isn't in the swell data is `NOT SAVED`. A region with no swells is flat.
 - A page that can't be read is left as it is, and is `NOT SAVED`. That includes one with an hour
   twice, or a height that's negative or has over two decimal places.
 - A missing hour is filled in by the page's own calculation or a newer one. An older one leaves it.
 - A height for an hour that the last upload didn't have is flagged. So is every height on a page that
   the command has never saved.
-- A correction to a flat hour never moves, and lasts until over 0.2 m is computed there.
+- A correction to a flat hour never moves, and with the same exposure it lasts until over 0.2 m is
+  computed there.
 - If two corrections need one hour, the one that moves fewer hours from where it stood gets it, in
   either direction. On a tie, the one that stood earlier gets it. The other is flagged.
 - A correction whose swell is no longer in the swell data is judged at the hour where it stood.
@@ -45,4 +60,6 @@ None.
 - A forecaster withdraws a correction by typing the computed height, or by deleting the hour. To
   restore a flagged one, they type it again and delete the flag.
 - An `ended` line is listed for as long as the page has the calculation that ended it.
+- Only a 404 means that a beach has no page yet. After any other refusal, even 410, it's `NOT SAVED`.
+- Each request gets 10 s, and up to four tries.
 - A beach is read and merged up to five times if its save loses a race or isn't confirmed.

@@ -19,7 +19,9 @@ That prints `bondi: saved` and `manly: saved`. Once there are corrections, the l
     manly: saved
 
 It exits with 0 if every beach has this calculation or a newer one, with 1 if any is `NOT SAVED` or
-`NOT CONFIRMED`, and with 2 for bad input, before anything is sent. It's safe to run again.
+`NOT CONFIRMED`, and with 2 for bad input, before anything is sent. It's safe to run again. If the
+list can't be written, as on a full disk or a closed pipe, it fails after the beaches are saved. Run
+it again with the same files to get the list.
 
 ## Input
 - [The swell data](example/swells.json) says when it was computed, which hours to publish, and each
@@ -124,8 +126,8 @@ Of the review list:
   on the page by then.
 - Five claims also assume that `Exposure.height_of` and `Correction.fate` return. They're those that
   say when a correction stays live, at which hour and with which height. Neither function is proved
-  never to panic, since the sum of an hour's swells could overflow. That takes hundreds of millions
-  of swells, which is more than fit in the 1 GiB of JSON that can be read.
+  never to panic, since the sum of an hour's swells could overflow. That takes 600 million swells in
+  one region, or tens of gigabytes of swell data, whose size isn't limited.
 - They end at the request. That it replaces the page that was read depends on the site honouring the
   condition, and storing the whole page. They also trust `last_upload`, which nobody else should edit.
 - They rely on Stet's libraries for JSON, HTTP and tasks.
@@ -133,6 +135,7 @@ Of the review list:
 ### Only tested
 - Reading and writing JSON, including that warnings and unknown fields come back as they were; the
   text of an hour; and the address of a beach's page.
+- That good input and a sound page are accepted, and that a save that loses a race is tried again.
 - The wording of a beach's heading, and the order of the list.
 - Which reason a flag or an `ended` line gives.
 - What happens over several runs. Long histories are compared with a model, with swells that come, go

@@ -88,6 +88,25 @@ test "tuning the beach's exposure doesn't outdate it" {
   expect raised_peak().fate(tuned, hour(0)) == :live(hour(12))
 }
 
+test "a correction to a sheltered hour outlasts an exposure that lets its swell in" {
+  made_for = calculation([("a", swell)], exposure: Exposure {}).hours[2]
+  flat = Correction { at: hour(12), height: 0.3, made_for }
+  expect flat.fate(calculation([("a", swell)]), hour(0)) == :live(hour(12))
+}
+
+test "a new exposure outdates it by letting in a swell that came since" {
+  named = [("a", swell), ("b", Swell { ..swell, direction: 0 })]
+  expect raised_peak().fate(calculation(named), hour(0)) == :live(hour(12))
+  opened = calculation(named, exposure: Exposure { n: 1, s: 1 })
+  expect raised_peak().fate(opened, hour(0)) == :outdated(:surf_changed)
+}
+
+test "the heights at the beach are compared as they're published, after rounding" {
+  made_for = calculation([("a", southerly(12, [1.24]))]).hours[2]
+  grown = calculation([("a", southerly(12, [1.45]))])
+  expect Correction { ..raised_peak(), made_for }.fate(grown, hour(0)) == :outdated(:surf_changed)
+}
+
 // Some claims assume that `fate` returns, and a page can hold any record at all.
 test "it's judged without a panic, whatever its record says" (
   height: Height,
