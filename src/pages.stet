@@ -259,6 +259,8 @@ pub fn Page.withdrawn_corrections(self) -> List<Notice> {
 
 // Returns what an earlier save of this calculation ended.
 fn Page.ended_by(self, calculation: Calculation) -> List<Notice> {
+  claim result.is_empty() or (@last_upload is some(upload) and identical(result, upload.ended))
+
   upload = @last_upload else return []
   if upload.computed_at == calculation.computed_at { upload.ended } else { [] }
 }
