@@ -1,20 +1,10 @@
 # Notes
 
 ## Open questions
-1. **Should a large change of exposure outdate a correction?** Now it doesn't, since the swell hasn't
-   changed. So 0.3 m that was typed for a sheltered beach stays live as `kept`, after its exposure is
-   mended and 3 m is computed. The alternative is to flag it when the computed height passes the limit.
-2. **Should `ended` lines outlast the next calculation?** Now they don't, which is a gap in rule 1. If
+1. **Should `ended` lines outlast the next calculation?** Now they don't, which is a gap in rule 1. If
    a run saves, and its list is lost or a newer run overtakes its unconfirmed save, no list may ever
    have them. And a flag for an hour that's over is ended by the next save, even if its swell is still
    to come. The alternative is to keep both for a day, say, and repeat them in each list.
-3. **Should the limit on the height at the beach apply before rounding?** Now it's after. So a lone
-   swell that grows by 17%, from 1.24 m to 1.45 m, outdates a correction, as 1.2 m to 1.5 m is 25%.
-4. **Is 10 s enough to read or send a page?** Ten days of three swells is under 100 KB, but a year of
-   20 is 18 MB, which can never be read at 1 MB/s. A longer limit makes a run wait longer on a site
-   that has stalled.
-5. **Should any beach name that can't go in an address be bad input?** Now `..` stops the whole run,
-   while `x/../a` is `NOT SAVED`, in the HTTP library's words, and the other beaches are published.
 
 ## Rules that must always hold
 1. My correction is never silently dropped. It stays live, or the review list says what became of it.
@@ -27,11 +17,18 @@
 7. Where my live correction stands depends on how late its swell is now, and not on the delays in
    between. It's never before the hour that I made it for.
 8. Every computed height is the formula's, to the nearest 0.1 m.
+9. A live correction that the computed height has left behind is never listed as just `kept` or
+   `moved`.
 
 ## Other rules
 - The site's API is as README.md describes it. The site has to store the whole page, because the
   record of the last upload is saved in it. One kept elsewhere could disagree with it after a crash.
 - The limits for "really changed" are those in README.md.
+- The limit on the height at the beach applies after rounding, so that a forecaster can check it from
+  published heights. So a lone swell that grows from 1.24 m to 1.45 m outdates a correction.
+- A live correction is listed as `CHECK` while the height that's computed at its hour is over 20% and
+  over 0.2 m from both the correction and the height that was published when it was made. It stays
+  live and moves as any other, and the exit code is the same.
 - A swell is known by its name, and `arrives` is its real arrival, even once that has passed.
 - Hours are whole hours of UTC. They may be written with any offset, and are printed in UTC.
 - A forecast covers 1 hour to 366 days. A swell is up to 50 m high, with a period of up to 60 s, and
@@ -44,7 +41,8 @@
 - The swells of then and now are both added up with today's exposure. So a new exposure only outdates
   a correction by letting in more of a swell that has come, gone or changed since it was made.
 - A beach's name is percent-encoded in its page's address. One that's empty, `.` or `..` is bad input,
-  and one that a server could take for another address, such as `x/../a` or `%2e%2e`, is `NOT SAVED`.
+  and stops the whole run. One that a server could take for another address, such as `x/../a` or
+  `%2e%2e`, is `NOT SAVED`, and the other beaches are published.
 - A beach whose region isn't in the swell data is `NOT SAVED`. A region with no swells is flat.
 - A page that can't be read is left as it is, and is `NOT SAVED`. That includes one with an hour
   twice, or a height that's negative or has over two decimal places.
@@ -61,5 +59,5 @@
   restore a flagged one, they type it again and delete the flag.
 - An `ended` line is listed for as long as the page has the calculation that ended it.
 - Only a 404 means that a beach has no page yet. After any other refusal, even 410, it's `NOT SAVED`.
-- Each request gets 10 s, and up to four tries.
+- Each request gets 10 s, however large the page is, and up to four tries.
 - A beach is read and merged up to five times if its save loses a race or isn't confirmed.
