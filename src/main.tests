@@ -20,6 +20,7 @@ fn Stored.page(self) -> Page { json.try_decode<Page>(@body) else panic("the page
 type Mishap =
   | edited_first(at: Int, height: Height)
   | reply_lost
+  | stored_then_failed(after: Duration)  // The page is stored at once, and the answer is 500.
   | refused(status: Int)
   | lost_to(rival: Text)  // Another page is stored, and there's no reply.
 
@@ -51,6 +52,11 @@ FakeSite is Peers {
           @put(beach, request)
         }
         :reply_lost => FakeResponse { ..@put(beach, request), status: 0 }
+        :stored_then_failed(after) => FakeResponse {
+          ..@put(beach, request),
+          status: 500,
+          delay_ms: after.ms(),
+        }
         :refused(status) => FakeResponse { status }
         :lost_to(rival) => {
           @store(beach, rival)
@@ -629,5 +635,74 @@ test "two runs and a forecaster can act at once on a flaky site" {
     expect Peers.heights() == [0, 1, 2.5, 1.5, 0, 0]
     expect Peers.page("bondi").last_upload?.computed_at == moment(3)
     expect Peers.page("bondi").warnings?.text() == `["Strong rip at 13"]`
+  })
+}
+
+// ## Corrections that end
+// The clock is at 12:10, and each forecast has 14 hours, with a swell that's steady for seven.
+
+fn wait_until(at: Int, past: Duration = 0s) { scenarios.wait(moment(at) + past - Clock.now()) }
+
+fn with_afternoon(story: fn()) {
+  with_site(() => {
+    wait_until(12, 10m)
+    story()
+  })
+}
+
+// Runs the command, which has to exit with 0, and returns its whole list.
+fn list_for(
+  computed_at: Moment,
+  arrives: Int = 12,
+  height: SwellHeight = 2,
+  start: Int = 12,
+) -> List<Text> {
+  file = "swells-{computed_at.seconds()}"
+  write_file(file, one_swell(southerly(arrives, [height; 7]), computed_at, start, count: 14))
+  Peers.require_hours(start, 14)
+
+  ran = run_command("{file} beaches")
+  expect ran.exit_code == 0
+  ran.stdout.lines().map(line => "{line}")
+}
+
+const three_days_ago = moment(-72)
+
+const kept_at_three = "  2027-03-01T15:00:00Z  2.60 m  kept      its swell is much the same"
+const withdrawn = "  2027-03-01T15:00:00Z  2.60 m  ended     a forecaster changed or removed it"
+const withdrawn_earlier = "{withdrawn} (earlier refresh)"
+
+// Starts from a correction at 15:00 that a refresh kept, and that a forecaster has withdrawn since.
+fn with_withdrawn_correction(story: fn()) {
+  with_afternoon(() => {
+    _ = list_for(three_days_ago - 2h)
+    Peers.correct(15, 2.6)
+    expect list_for(three_days_ago - 1h) == ["bondi: saved", kept_at_three]
+    Peers.correct(15, 2)
+    story()
+  })
+}
+
+test "an ended line is listed until a calculation that's over 24 hours newer is saved" {
+  with_withdrawn_correction(() => {
+    expect list_for(three_days_ago) == ["bondi: saved", withdrawn]
+    expect list_for(three_days_ago) == ["bondi: already up to date", withdrawn]
+    expect list_for(three_days_ago + 6h) == ["bondi: saved", withdrawn_earlier]
+    expect list_for(three_days_ago + 24h) == ["bondi: saved", withdrawn_earlier]
+    expect list_for(three_days_ago + 24h + 1s) == ["bondi: saved"]
+  })
+}
+
+test "both runs list an ending, when a newer one overtakes the save that's in doubt" {
+  with_withdrawn_correction(() => {
+    Peers.plan(:stored_then_failed(after: 5s))
+    lists = tasks.map_index(2, minutes => {
+      _ = tasks.sleep(1s * minutes)
+      list_for(three_days_ago + 1m * minutes)
+    })
+
+    expect lists[0]
+      == ["bondi: left alone, since the site has a newer calculation", withdrawn_earlier]
+    expect lists[1] == ["bondi: saved", withdrawn_earlier]
   })
 }
