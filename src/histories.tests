@@ -108,7 +108,8 @@ data Model {
   live: Map<Int, Typed> = Map(),  // by the hour where each was published
   edits: Map<Int, Int?> = Map(),  // since then, with none for an hour that was deleted
   flags: List<Note> = [],
-  ended: List<Note> = [],
+  ended: List<Note> = [],           // since the last refresh
+  endings: List<(Int, Note)> = [],  // every ending before that, with its calculation's computed_at
 }
 
 // Returns the corrections that stand once the edits are counted.
@@ -130,7 +131,6 @@ fn Model.take_edits(edit self) -> Map<Int, Typed> {
 }
 
 fn Model.refresh(edit self, sea: Sea, now: Int) {
-  if sea.computed_at > @published.computed_at { @ended.clear() }
   @ended += @flags.filter(flag => flag.at < now).map(flag => Note { ..flag, reason: :hour_passed })
   @flags.retain(flag => flag.at >= now)
 
@@ -148,6 +148,7 @@ fn Model.refresh(edit self, sea: Sea, now: Int) {
     }
   }
 
+  @endings += replace(edit @ended, []).map(note => (sea.computed_at, note))
   @published = sea
 }
 
@@ -160,6 +161,8 @@ fn Model.heights(self) -> List<(Hour, Height)> {
 
 fn line(at: Int, height: Int, text: Str) -> Text { "  {hour(at)}  {metres(height)} m  {text}" }
 
+fn Note.ended_line(self) -> Text { line(@at, @height, "ended     {@reason.explanation}") }
+
 fn Model.review_list(self) -> List<Text> {
   var edited = copy self
   live = edited.take_edits().map((at, typed) => if @live.get(at)?.height != typed.height {
@@ -170,9 +173,16 @@ fn Model.review_list(self) -> List<Text> {
     line(at, typed.height, "moved     made for {hour(typed.made_for)}, but its swell is later")
   })
 
+  recent = @endings.filter_map(((computed_at, note)) => match @published.computed_at - computed_at {
+    0 => note.ended_line()
+    1..=24 => "{note.ended_line()} (earlier refresh)"
+    else => none
+  })
+
   live
     + @flags.map(flag => line(flag.at, flag.height, "OUTDATED  {flag.reason.explanation}"))
-    + edited.ended.map(note => line(note.at, note.height, "ended     {note.reason.explanation}"))
+    + recent
+    + edited.ended.map(note => note.ended_line())
 }
 
 // ## Histories
@@ -182,10 +192,12 @@ type Slot = Int where -1 <= it <= forecast_hours  // from the page's first hour,
 type Tenths = Int where 0 <= it <= 30
 type Shift = Int where -2 <= it <= 2
 type Lead = Int where -1 <= it <= 1  // from now to the forecast's first hour
+type Gap = Int where 0 <= it <= 25   // the hours for which no swell data comes
 
 type Step =
   | refresh(Lead)
   | save_again
+  | skip_calculations(Gap)
   | wait_an_hour
   | correct(Slot, Tenths)
   | type_computed_height(Slot)
@@ -227,6 +239,7 @@ fn History.take_step(edit self, step: Step) {
       @refresh(@sea)
     }
     :save_again => @refresh(@model.published)
+    :skip_calculations(gap) => @sea.computed_at += gap
     :wait_an_hour => @now += 1
     :correct(slot, height) => @set_height(first + slot, height)
     :type_computed_height(slot) =>
@@ -305,7 +318,7 @@ fn likely_step(edit rng: random.Rng) -> Step {
   slot = Slot(rng.below(forecast_hours + 2) - 1)
   height = Tenths(rng.below(31))
   by = Shift(rng.below(5) - 2)
-  match rng.below(41) {
+  match rng.below(43) {
     0..=9 => :refresh(Lead(rng.below(3) - 1))
     10..=11 => :wait_an_hour
     12..=21 => :correct(slot, height)
@@ -320,6 +333,7 @@ fn likely_step(edit rng: random.Rng) -> Step {
     37 => :lengthen(which, by)
     38 => :turn(which, by)
     39 => :save_again
+    40..=41 => :skip_calculations(Gap(rng.below(26)))
     else => :change_exposure
   }
 }
@@ -334,7 +348,8 @@ test "any long history matches the model" (seed: Int) { _ = long_history(seed, 2
 
 test "a long history gives every kind of line" {
   listed = long_history(1, 5000).listed
-  for kind in ["kept", "moved", "new"] + Reason.all.map(reason => reason.explanation) {
+  for kind in ["kept", "moved", "new", "(earlier refresh)"]
+      + Reason.all.map(reason => reason.explanation) {
     expect listed.any(each => each.contains(kind))
   }
 }

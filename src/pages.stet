@@ -25,6 +25,9 @@ pub data Notice {
   at: Hour,
   height: Height,
   reason: Reason,
+  // The computed_at of the calculation that ended it. One of `ended` that has none goes by its
+  // upload's.
+  ended_by: Moment? = none,
   rest: json.Unknown = json.Unknown.empty(),
 }
 
@@ -76,18 +79,26 @@ pub fn Page.refreshed(self, calculation: Calculation, now: Hour) -> Page {
     mentions(result.outdated, flag.at, flag.height)
       or (flag.at.number < now.number
         and result.last_upload is some(saved)
-        and mentions(saved.ended, flag.at, flag.height))
+        and is_ended_by(calculation, saved.ended, flag.at, flag.height))
   }
 
   // Nor does one vanish unremarked when a forecaster has changed or removed it.
   claim every each in @withdrawn_corrections() {
-    result.last_upload is some(saved) and mentions(saved.ended, each.at, each.height)
+    result.last_upload is some(saved)
+      and is_ended_by(calculation, saved.ended, each.at, each.height)
   }
 
-  // Saving one calculation again doesn't lose what it ended, since that may not have been printed.
-  claim if @last_upload is some(replaced) and replaced.computed_at == calculation.computed_at {
-    result.last_upload is some(saved)
-      and every each in replaced.ended { mentions(saved.ended, each.at, each.height) }
+  // An ending may not have been printed. So it stays, with its date, until a calculation that's
+  // over 24 hours newer is saved.
+  claim if @last_upload is some(replaced) {
+    result.last_upload is some(saved) and every each in replaced.ended {
+      ended_by = each.ended_by else replaced.computed_at
+      is_over_a_day_after(calculation, ended_by) or saved.ended.has(Notice { ..each, ended_by })
+    }
+  }
+
+  claim result.last_upload is some(saved) and every each in saved.ended {
+    each.ended_by is some(ended_by) and not is_over_a_day_after(calculation, ended_by)
   }
 
   // None is used twice, and each that's published is still valid, and has the height that was
@@ -97,7 +108,7 @@ pub fn Page.refreshed(self, calculation: Calculation, now: Hour) -> Page {
       == @corrections().size
         + @outdated.size
         + @withdrawn_corrections().size
-        + @ended_by(calculation).size
+        + @lasting_ending_count(calculation)
   claim result.last_upload is some(saved) and every placed in saved.corrections {
     result.heights.get(placed.at) == placed.height
       and @corrections().any(
@@ -328,7 +339,7 @@ spec fn is_accounted_for(
     and calculation.hours.get(belongs - calculation.start.number) is none
   live.any(placed => continues(placed, correction))
     or mentions(outdated, correction.at, correction.height)
-    or (is_over and mentions(ended, correction.at, correction.height))
+    or (is_over and is_ended_by(calculation, ended, correction.at, correction.height))
 }
 
 spec fn is_placed_if_valid(fate: Fate, live: [Correction]) -> Bool {
@@ -362,6 +373,23 @@ spec fn continues(placed: Correction, correction: Correction) -> Bool {
 
 spec fn mentions(notices: [Notice], at: Hour, height: Height) -> Bool {
   notices.any(each => each.at == at and each.height == height)
+}
+
+spec fn is_ended_by(calculation: Calculation, ended: [Notice], at: Hour, height: Height) -> Bool {
+  ended.any(
+    each => each.at == at and each.height == height and each.ended_by == calculation.computed_at
+  )
+}
+
+spec fn is_over_a_day_after(calculation: Calculation, moment: Moment) -> Bool {
+  calculation.computed_at.micros() - moment.micros() > 24 * 3600 * 1_000_000
+}
+
+spec fn Page.lasting_ending_count(self, calculation: Calculation) -> Int {
+  upload = @last_upload else return 0
+  upload.ended.count(
+    each => not is_over_a_day_after(calculation, each.ended_by else upload.computed_at)
+  )
 }
 
 spec fn has_distinct_hours(live: [Correction]) -> Bool {

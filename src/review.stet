@@ -91,14 +91,23 @@ fn Entry.line(self) -> Text { "  {@at}  {@height} m  {@label.pad_end(8)}  {@deta
 spec fn lists_everything(lines: [Text], page: Page) -> Bool {
   published = page.last_upload?.corrections else []
   ended = (page.last_upload?.ended else []) + page.withdrawn_corrections()
-  every flag in page.outdated { has_notice(lines, "OUTDATED", flag) }
+  every flag in page.outdated {
+    has_line(lines, flag.at, flag.height, "OUTDATED", flag.reason.explanation)
+  }
     and every correction in page.corrections() { has_live(lines, correction, published) }
-    and every notice in ended { has_notice(lines, "ended", notice) }
+    and every notice in ended { has_ending(lines, notice, page) }
     and lines.size == page.outdated.size + page.corrections().size + ended.size
 }
 
-spec fn has_notice(lines: [Text], label: Str, notice: Notice) -> Bool {
-  has_line(lines, notice.at, notice.height, label, notice.reason.explanation)
+spec fn has_ending(lines: [Text], notice: Notice, page: Page) -> Bool {
+  Notice { at, height, reason, .. } = notice
+  if notice.ended_by is some(ended_by)
+      and page.last_upload is some(upload)
+      and ended_by < upload.computed_at {
+    has_line(lines, at, height, "ended", "{reason.explanation} (earlier refresh)")
+  } else {
+    has_line(lines, at, height, "ended", reason.explanation)
+  }
 }
 
 spec fn has_live(lines: [Text], correction: Correction, published: [Correction]) -> Bool {
