@@ -1,10 +1,9 @@
 # Notes
 
 ## Open questions
-1. **Should `ended` lines outlast the next calculation?** Now they don't, which is a gap in rule 1. If
-   a run saves, and its list is lost or a newer run overtakes its unconfirmed save, no list may ever
-   have them. And a flag for an hour that's over is ended by the next save, even if its swell is still
-   to come. The alternative is to keep both for a day, say, and repeat them in each list.
+1. **Should a beach that's `NOT SAVED` or `NOT CONFIRMED` list its `ended` lines too?** Rule 10 says
+   "every list". Now such a beach has no lines of any kind, since its page may be unread or out of
+   date, and the run exits with 1. The alternative is to list the page as it was last read, if it was.
 
 ## Rules that must always hold
 1. My correction is never silently dropped. It stays live, or the review list says what became of it.
@@ -19,6 +18,7 @@
 8. Every computed height is the formula's, to the nearest 0.1 m.
 9. A live correction that the computed height has left behind is never listed as just `kept` or
    `moved`.
+10. Once my correction has ended, every list says so until a calculation over 24 hours newer is saved.
 
 ## Other rules
 - The site's API is as README.md describes it. The site has to store the whole page, because the
@@ -57,7 +57,10 @@
 - A forecaster who changes a moved correction makes a new one, for the hour where they typed it.
 - A forecaster withdraws a correction by typing the computed height, or by deleting the hour. To
   restore a flagged one, they type it again and delete the flag.
-- An `ended` line is listed for as long as the page has the calculation that ended it.
+- A withdrawal is listed as `ended` at once, but its 24 hours run from the next save's calculation.
+  If the same height is typed again before that save, the correction never ended.
+- Two endings at one hour each have a line, even if they read alike.
+- A saved `ended` line with no date counts as ended by the page's calculation.
 - Only a 404 means that a beach has no page yet. After any other refusal, even 410, it's `NOT SAVED`.
 - Each request gets 10 s, however large the page is, and up to four tries.
 - A beach is read and merged up to five times if its save loses a race or isn't confirmed.

@@ -21,7 +21,8 @@ That prints `bondi: saved` and `manly: saved`. Once there are corrections, the l
 It exits with 0 if every beach has this calculation or a newer one, with 1 if any is `NOT SAVED` or
 `NOT CONFIRMED`, and with 2 for bad input, before anything is sent. It's safe to run again. If the
 list can't be written, as on a full disk or a closed pipe, it fails after the beaches are saved. Run
-it again with the same files to get the list.
+it again to get the list. The limit on recovering a lost list is 24 hours: its `ended` lines go once
+a calculation is saved that's over 24 hours newer.
 
 ## Input
 - [The swell data](example/swells.json) says when it was computed, which hours to publish, and each
@@ -69,6 +70,10 @@ doesn't follow an early swell to before that hour. Each refresh judges it where 
   or a forecaster deletes it.
 - **ended**, if it belongs outside the forecast, and both that hour and the one where it stood are
   over. It's also ended if a forecaster has changed or removed it.
+
+An `ended` line stays on the page, and is listed once by each run, until a calculation is saved whose
+`computed_at` is over 24 hours after that of the one that ended it. The clock plays no part. If an
+earlier calculation than the page's ended it, the line finishes with `(earlier refresh)`.
 
 A beach that needs no save is listed as its page stands. A correction that was typed since the last
 upload hasn't been judged yet, and is listed as **new**.

@@ -392,9 +392,12 @@ test "the review list follows a correction as it's kept, moved and outdated" {
     expect run(5, arrives: 12, peak: 3).stdout.lines() == ["bondi: saved", flag]
 
     scenarios.wait(5h)
-    expect run(6).stdout.lines()
-      == ["bondi: saved", "  2027-03-01T13:00:00Z  2.50 m  ended     its hour has passed"]
-    expect run(7).stdout == "bondi: saved\n"
+    ended = "  2027-03-01T13:00:00Z  2.50 m  ended     its hour has passed"
+    expect run(6).stdout.lines() == ["bondi: saved", ended]
+    expect run(7).stdout.lines() == ["bondi: saved", "{ended} (earlier refresh)"]
+
+    scenarios.wait(24h)
+    expect run(31).stdout == "bondi: saved\n"
   })
 }
 
@@ -671,6 +674,8 @@ const three_days_ago = moment(-72)
 const kept_at_three = "  2027-03-01T15:00:00Z  2.60 m  kept      its swell is much the same"
 const withdrawn = "  2027-03-01T15:00:00Z  2.60 m  ended     a forecaster changed or removed it"
 const withdrawn_earlier = "{withdrawn} (earlier refresh)"
+const flagged_at_nine = "  2027-03-01T09:00:00Z  2.60 m  OUTDATED  its swell's height has changed"
+const passed_at_nine = "  2027-03-01T09:00:00Z  2.60 m  ended     its hour has passed"
 
 // Starts from a correction at 15:00 that a refresh kept, and that a forecaster has withdrawn since.
 fn with_withdrawn_correction(story: fn()) {
@@ -704,5 +709,45 @@ test "both runs list an ending, when a newer one overtakes the save that's in do
     expect lists[0]
       == ["bondi: left alone, since the site has a newer calculation", withdrawn_earlier]
     expect lists[1] == ["bondi: saved", withdrawn_earlier]
+  })
+}
+
+test "whatever fails, two runs at once and the next each list an ending once" {
+  with_withdrawn_correction(() => {
+    for minutes in 0..2 {
+      swell = southerly(12, [2; 7])
+      write_file("swells-{minutes}", one_swell(swell, three_days_ago + 1m * minutes, 12, count: 14))
+    }
+
+    set_peer("site", :flaky(30))
+    runs = simulate(
+      only: [],
+      () => tasks.map_index(2, minutes => run_command("swells-{minutes} beaches")),
+    )
+    for ran in runs.filter(each => each.exit_code == 0) {
+      expect ran.stdout.lines().size == 2 and ran.stdout.lines()[1].starts_with(withdrawn)
+    }
+
+    set_peer("site", :ok)
+    scenarios.wait(1m)  // A save that's still on its way arrives.
+    was_ended = Peers.page("bondi").last_upload?.computed_at != three_days_ago - 1h
+    expect list_for(three_days_ago + 1h)
+      == ["bondi: saved", if was_ended { withdrawn_earlier } else { withdrawn }]
+  })
+}
+
+// This was saved before an ending had a date, or a flag said where its correction belonged.
+const undated_page: Str = embed "golden/page-with-undated-notices.json"
+
+test "a saved page's ended line counts as its calculation's, and its flag goes by the hour named" {
+  with_afternoon(() => {
+    Peers.store("bondi", undated_page)
+    saved_at = Peers.page("bondi").last_upload?.computed_at else panic("it has an upload")
+    ended = "  2027-03-01T19:00:00Z  0.50 m  ended     a forecaster changed or removed it"
+    expect list_for(saved_at, height: 3) == ["bondi: already up to date", flagged_at_nine, ended]
+    expect list_for(saved_at + 6h, height: 3)
+      == ["bondi: saved", passed_at_nine, "{ended} (earlier refresh)"]
+    expect list_for(saved_at + 24h + 1s, height: 3)
+      == ["bondi: saved", "{passed_at_nine} (earlier refresh)"]
   })
 }

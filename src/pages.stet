@@ -17,7 +17,7 @@ pub data Upload {
   computed_at: Moment,
   hours: List<Surf>,
   corrections: List<Correction>,  // those that it published
-  ended: List<Notice>,            // those that it took off the page, for its review list
+  ended: List<Notice>,            // those that it or a recent one took off the page, for the list
 }
 
 // Records a correction that's no longer live.
@@ -141,10 +141,12 @@ pub fn Page.refreshed(self, calculation: Calculation, now: Hour) -> Page {
 
   var live = List<Correction>()
   var outdated = @outdated.filter(flag => flag.at.number >= now.number)
-  var ended = @ended_by(calculation) + @withdrawn_corrections() + @passed_flags(now)
+  var ended = @recent_endings(calculation)
+    + (@withdrawn_corrections() + @passed_flags(now)).map(each => each.ended_with(calculation))
   spec notice_count = outdated.size + ended.size
   proof each_flag_is_passed_or_not(@outdated, now)
-  prove notice_count == @outdated.size + @withdrawn_corrections().size + @ended_by(calculation).size
+  prove notice_count
+    == @outdated.size + @withdrawn_corrections().size + @lasting_ending_count(calculation)
 
   found = @corrections().sorted_by(each => each.rank(calculation))
   for index, correction in found {
@@ -181,7 +183,7 @@ pub fn Page.refreshed(self, calculation: Calculation, now: Hour) -> Page {
         live.push(Correction { ..correction, at: hour })
       }
       :outdated(reason) => outdated.push(notice(correction, reason))
-      :expired => ended.push(notice(correction, :hour_passed))
+      :expired => ended.push(notice(correction, :hour_passed).ended_with(calculation))
     }
   }
 
@@ -268,12 +270,22 @@ pub fn Page.withdrawn_corrections(self) -> List<Notice> {
     .map(correction => notice(correction, :changed_by_hand))
 }
 
-// Returns what an earlier save of this calculation ended.
-fn Page.ended_by(self, calculation: Calculation) -> List<Notice> {
-  claim result.is_empty() or (@last_upload is some(upload) and identical(result, upload.ended))
+// A run's list can be lost, so later ones repeat an ending for this long, going by computed_at.
+const ending_lifetime = 24h
 
+// Returns the endings of earlier saves that stay on the page when this calculation is saved.
+fn Page.recent_endings(self, calculation: Calculation) -> List<Notice> {
   upload = @last_upload else return []
-  if upload.computed_at == calculation.computed_at { upload.ended } else { [] }
+  upload.ended
+    .filter(each => calculation.computed_at - upload.date_of(each) <= ending_lifetime)
+    .map(each => Notice { ..each, ended_by: upload.date_of(each) })
+}
+
+// Returns the computed_at of the calculation that an ending counts as ended by.
+pub fn Upload.date_of(self, ending: Notice) -> Moment { ending.ended_by else @computed_at }
+
+fn Notice.ended_with(self, calculation: Calculation) -> Notice {
+  Notice { ..self, ended_by: calculation.computed_at }
 }
 
 fn Page.passed_flags(self, now: Hour) -> List<Notice> {

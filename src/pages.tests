@@ -1,5 +1,5 @@
 import ./hours { HourNumber }
-import ./samples { bondi, calculation, hour, southerly }
+import ./samples { bondi, calculation, hour, moment, southerly }
 import ./swells { Metres, Swell, SwellHeight }
 
 // Refreshes the page with one swell, which peaks an hour after it arrives.
@@ -15,6 +15,10 @@ fn corrected_page(height: Height = 2.5) -> Page {
 }
 
 fn about_peak(reason: Reason) -> Notice { Notice { at: hour(12), height: 2.5, reason } }
+
+fn ended_peak(reason: Reason) -> Notice {
+  Notice { at: hour(12), height: 2.5, reason, ended_by: moment(0) }
+}
 
 fn Page.ended(self) -> [Notice] { (@last_upload else panic("it was refreshed")).ended }
 
@@ -107,7 +111,7 @@ test "a flag stays until its hour is over" {
   expect page.outdated == [about_peak(:height_changed)]
 
   later = page.with_swell(11, 3, now: 13)
-  expect later.outdated.is_empty() and later.ended() == [about_peak(:hour_passed)]
+  expect later.outdated.is_empty() and later.ended() == [ended_peak(:hour_passed)]
 }
 
 test "a forecaster withdraws a correction by typing the computed height, or deleting the hour" {
@@ -120,7 +124,17 @@ test "a forecaster withdraws a correction by typing the computed height, or dele
 
   page = page.with_swell(11, 2.1)
   expect page.heights.values() == [0, 1, 2.1, 1, 0, 0]
-  expect page.ended() == [about_peak(:changed_by_hand)]
+  expect page.ended() == [ended_peak(:changed_by_hand)]
+}
+
+test "two endings that read alike are both kept" {
+  var page = Page {}.with_swell(11)
+  for typed in [Height(2.5), 2, 2.5, 2] {
+    page.heights[hour(12)] = typed
+    page = page.with_swell(11)
+  }
+
+  expect page.ended() == [ended_peak(:changed_by_hand), ended_peak(:changed_by_hand)]
 }
 
 test "a correction that's changed is judged by the swell at the time of the change" {

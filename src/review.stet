@@ -54,9 +54,9 @@ fn lines_of(page: Page) -> List<Text> {
 
   published = page.last_upload?.corrections else []
   ended = (page.last_upload?.ended else []) + page.withdrawn_corrections()
-  listed = page.outdated.map(flag => notice_entry("OUTDATED", flag))
+  listed = page.outdated.map(flag => flag_entry(flag))
     + page.corrections().map(correction => live_entry(correction, published))
-    + ended.map(notice => notice_entry("ended", notice))
+    + ended.map(notice => ended_entry(notice, page))
 
   spec unsorted = listed
   lines = listed.sorted_by(entry => entry.at.number).map(entry => entry.line())
@@ -78,8 +78,17 @@ fn live_entry(correction: Correction, published: [Correction]) -> Entry {
   }
 }
 
-fn notice_entry(label: Str, notice: Notice) -> Entry {
-  Entry { at: notice.at, label, height: notice.height, detail: notice.reason.explanation }
+fn flag_entry(flag: Notice) -> Entry {
+  Entry { at: flag.at, label: "OUTDATED", height: flag.height, detail: flag.reason.explanation }
+}
+
+fn ended_entry(ending: Notice, page: Page) -> Entry {
+  Notice { at, height, reason, .. } = ending
+  if page.last_upload is some(upload) and upload.date_of(ending) < upload.computed_at {
+    Entry { at, label: "ended", height, detail: "{reason.explanation} (earlier refresh)" }
+  } else {
+    Entry { at, label: "ended", height, detail: reason.explanation }
+  }
 }
 
 fn Entry.line(self) -> Text { "  {@at}  {@height} m  {@label.pad_end(8)}  {@detail}" }
