@@ -119,6 +119,10 @@ fn FakeSite.delete_hour(edit self, at: Int) {
   @store("bondi", json.encode(page))
 }
 
+fn FakeSite.delete_flags(edit self) {
+  @store("bondi", json.encode(Page { ..@page("bondi"), outdated: [] }))
+}
+
 with Peers = FakeSite {}
 
 // ## Running the command
@@ -749,5 +753,49 @@ test "a saved page's ended line counts as its calculation's, and its flag goes b
       == ["bondi: saved", passed_at_nine, "{ended} (earlier refresh)"]
     expect list_for(saved_at + 24h + 1s, height: 3)
       == ["bondi: saved", "{passed_at_nine} (earlier refresh)"]
+  })
+}
+
+// ## Flags whose swell is still to come
+
+// A newer calculation, in which the swell is late, and has grown to 3 m.
+fn list_now(arrives: Int = 12) -> List<Text> { list_for(Clock.now(), arrives, height: 3) }
+
+// Starts from a correction at 09:00 that's just been flagged, and whose surf is now due at 15:00.
+fn with_late_flag(story: fn()) {
+  with_afternoon(() => {
+    _ = list_for(moment(6), arrives: 6, start: 6)
+    Peers.correct(9, 2.6)
+    expect list_now() == ["bondi: saved", flagged_at_nine]
+    story()
+  })
+}
+
+test "a flag stays until the hour where it belonged is over, even if its swell then shifts" {
+  with_late_flag(() => {
+    arrives = each(12, 14, 10)
+    for (at, past) in [(12, 40m), (15, 59m)] {
+      wait_until(at, past)
+      expect list_now(arrives) == ["bondi: saved", flagged_at_nine]
+      expect Peers.page("bondi").outdated.map(flag => flag.at) == [hour(9)]
+    }
+
+    wait_until(16)
+    expect list_now(arrives) == ["bondi: saved", passed_at_nine]
+    expect Peers.page("bondi").outdated.is_empty()
+  })
+}
+
+test "a flag that a forecaster deletes gets no more lines" {
+  with_late_flag(() => {
+    wait_until(12, 40m)
+    expect list_now(arrives: 14) == ["bondi: saved", flagged_at_nine]
+
+    wait_until(13)
+    Peers.delete_flags()
+    for at in [14, 16] {
+      wait_until(at)
+      expect list_now(arrives: 14) == ["bondi: saved"]
+    }
   })
 }
