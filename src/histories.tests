@@ -75,6 +75,9 @@ fn Sea.calculated(self) -> Calculation {
 data Typed { height: Int, made_for: Int, sea: Sea }
 
 data Note { at: Int, height: Int, reason: Reason }
+data Flag { note: Note, belonged_at: Int }
+
+fn Flag.is_over(self, now: Int) -> Bool { @note.at < now and @belonged_at < now }
 
 fn is_close(before: Int, after: Int) -> Bool {
   (after - before).abs() <= 2 or (after - before).abs() * 5 <= before
@@ -107,7 +110,7 @@ data Model {
   published: Sea = Sea { start: -100 },
   live: Map<Int, Typed> = Map(),  // by the hour where each was published
   edits: Map<Int, Int?> = Map(),  // since then, with none for an hour that was deleted
-  flags: List<Note> = [],
+  flags: List<Flag> = [],
   ended: List<Note> = [],           // since the last refresh
   endings: List<(Int, Note)> = [],  // every ending before that, with its calculation's computed_at
 }
@@ -131,8 +134,10 @@ fn Model.take_edits(edit self) -> Map<Int, Typed> {
 }
 
 fn Model.refresh(edit self, sea: Sea, now: Int) {
-  @ended += @flags.filter(flag => flag.at < now).map(flag => Note { ..flag, reason: :hour_passed })
-  @flags.retain(flag => flag.at >= now)
+  @ended += @flags
+    .filter(flag => flag.is_over(now))
+    .map(flag => Note { ..flag.note, reason: :hour_passed })
+  @flags.retain(flag => not flag.is_over(now))
 
   var moves = @take_edits().map((stood, typed) => (stood, typed.belongs_at(stood, sea), typed))
   moves.sort_by(((stood, to, _)) => ((to - stood).abs(), stood))
@@ -140,9 +145,10 @@ fn Model.refresh(edit self, sea: Sea, now: Int) {
     if not sea.covers(to) and to < now and stood < now {
       @ended.push(Note { at: stood, height: typed.height, reason: :hour_passed })
     } else if typed.why_outdated(to, sea) is some(reason) {
-      @flags.push(Note { at: stood, height: typed.height, reason })
+      @flags.push(Flag { note: Note { at: stood, height: typed.height, reason }, belonged_at: to })
     } else if @live.has(to) {
-      @flags.push(Note { at: stood, height: typed.height, reason: :hour_taken })
+      note = Note { at: stood, height: typed.height, reason: :hour_taken }
+      @flags.push(Flag { note, belonged_at: to })
     } else {
       @live[to] = typed
     }
@@ -161,6 +167,7 @@ fn Model.heights(self) -> List<(Hour, Height)> {
 
 fn line(at: Int, height: Int, text: Str) -> Text { "  {hour(at)}  {metres(height)} m  {text}" }
 
+fn Note.flag_line(self) -> Text { line(@at, @height, "OUTDATED  {@reason.explanation}") }
 fn Note.ended_line(self) -> Text { line(@at, @height, "ended     {@reason.explanation}") }
 
 fn Model.review_list(self) -> List<Text> {
@@ -180,7 +187,7 @@ fn Model.review_list(self) -> List<Text> {
   })
 
   live
-    + @flags.map(flag => line(flag.at, flag.height, "OUTDATED  {flag.reason.explanation}"))
+    + @flags.map(flag => flag.note.flag_line())
     + recent
     + edited.ended.map(note => note.ended_line())
 }
@@ -282,14 +289,15 @@ fn History.set_height(edit self, at: Int, height: Int?) {
 
 fn History.remove_flag(edit self, choice: Int) -> Note? {
   if @model.flags.is_empty() { return none }
-  flag = @model.flags.remove(choice % @model.flags.size)
+  Flag { note, belonged_at } = @model.flags.remove(choice % @model.flags.size)
   index = @page.outdated.find_where(
-    each => each.at == hour(flag.at)
-      and each.height == metres(flag.height)
-      and each.reason == flag.reason
+    each => each.at == hour(note.at)
+      and each.height == metres(note.height)
+      and each.reason == note.reason
+      and each.belonged_at == hour(belonged_at)
   ) else panic("the page has the model's flags")
   _ = @page.outdated.remove(index)
-  flag
+  note
 }
 
 fn History.refresh(edit self, sea: Sea) {

@@ -7,6 +7,8 @@ pub data Hour { number: HourNumber }
 // RFC 3339 can't write a time after the year 9999.
 pub type HourNumber = Int where 0 <= it < 70_389_528
 
+pub const last_hour = Hour { number: 70_389_527 }
+
 const seconds_per_hour = 3600
 
 pub Hour is Shown {

@@ -1,7 +1,7 @@
 // A beach's page on the site, and how a new calculation is merged into it.
 import json { Json }
 import ./corrections { Correction, Fate, Reason }
-import ./hours { Hour }
+import ./hours { Hour, last_hour }
 import ./surf { Calculation, Height, Surf }
 
 pub data Page {
@@ -25,6 +25,8 @@ pub data Notice {
   at: Hour,
   height: Height,
   reason: Reason,
+  // Where it belonged when it was flagged. A flag that has none goes by `at`.
+  belonged_at: Hour? = none,
   // The computed_at of the calculation that ended it. One of `ended` that has none goes by its
   // upload's.
   ended_by: Moment? = none,
@@ -67,7 +69,7 @@ pub fn Page.refreshed(self, calculation: Calculation, now: Hour) -> Page {
     and saved.computed_at == calculation.computed_at
     and saved.hours == calculation.hours
 
-  // No correction is dropped, and nor is a flag.
+  // No correction is dropped.
   claim every correction in @corrections() {
     result.last_upload is some(saved)
       and is_accounted_for(
@@ -75,11 +77,14 @@ pub fn Page.refreshed(self, calculation: Calculation, now: Hour) -> Page {
       )
   }
 
+  // A flag stays just as it is until both of its hours are over, and is then recorded as ended.
   claim every flag in @outdated {
-    mentions(result.outdated, flag.at, flag.height)
-      or (flag.at.number < now.number
-        and result.last_upload is some(saved)
-        and is_ended_by(calculation, saved.ended, flag.at, flag.height))
+    if flag.at.number < now.number and (flag.belonged_at else flag.at).number < now.number {
+      result.last_upload is some(saved)
+        and is_ended_by(calculation, saved.ended, flag.at, flag.height)
+    } else {
+      result.outdated.has(flag)
+    }
   }
 
   // Nor does one vanish unremarked when a forecaster has changed or removed it.
@@ -332,12 +337,34 @@ pub proof fn unedited_page_has_no_new_corrections(page: Page, calculation: Calcu
   }
 }
 
+// A correction that's taken off the site before its surf has come is still flagged after the next
+// refresh, whatever that calculation says.
+pub proof fn flag_waits_for_the_surf(
+  page: Page,
+  first: Calculation,
+  now: Hour,
+  second: Calculation,
+  later: Hour,
+) {
+  require now.number <= later.number
+
+  claim if page.refreshed(first, now) returns next
+      and next.last_upload is some(saved)
+      and next.refreshed(second, later) returns after {
+    every correction in page.corrections() {
+      saved.corrections.any(placed => continues(placed, correction))
+        or max(correction.at.number, correction.destination(first)) < later.number
+        or mentions(after.outdated, correction.at, correction.height)
+    }
+  }
+}
+
 spec fn Upload.has_published(self, at: Hour, height: Height) -> Bool {
   @corrections.any(placed => placed.at == at and placed.height == height)
 }
 
-// The correction is still live, or is flagged. Or it's listed as ended, once it belongs outside the
-// forecast, and both that hour and the one where it stood are over.
+// The correction is still live, or has a flag that says where it belongs. Or it's listed as ended,
+// once it belongs outside the forecast, and both that hour and the one where it stood are over.
 spec fn is_accounted_for(
   correction: Correction,
   live: [Correction],
@@ -350,8 +377,17 @@ spec fn is_accounted_for(
   is_over = max(correction.at.number, belongs) < now.number
     and calculation.hours.get(belongs - calculation.start.number) is none
   live.any(placed => continues(placed, correction))
-    or mentions(outdated, correction.at, correction.height)
+    or is_flagged(outdated, correction, belongs)
     or (is_over and is_ended_by(calculation, ended, correction.at, correction.height))
+}
+
+spec fn is_flagged(outdated: [Notice], correction: Correction, belongs: Int) -> Bool {
+  outdated.any(
+    flag => flag.at == correction.at
+      and flag.height == correction.height
+      and flag.belonged_at is some(hour)
+      and hour.number == min(belongs, last_hour.number)
+  )
 }
 
 spec fn is_placed_if_valid(fate: Fate, live: [Correction]) -> Bool {
