@@ -19,6 +19,7 @@
 9. A live correction that the computed height has left behind is never listed as just `kept` or
    `moved`.
 10. Once my correction has ended, every list says so until a calculation over 24 hours newer is saved.
+11. A flag doesn't go by itself before the hour where my correction belonged is over.
 
 ## Other rules
 - The site's API is as README.md describes it. The site has to store the whole page, because the
@@ -60,7 +61,9 @@
 - A withdrawal is listed as `ended` at once, but its 24 hours run from the next save's calculation.
   If the same height is typed again before that save, the correction never ended.
 - Two endings at one hour each have a line, even if they read alike.
-- A saved `ended` line with no date counts as ended by the page's calculation.
+- A saved `ended` line with no date counts as ended by the page's calculation. A flag with no record
+  of where it belonged goes by the hour that it names.
+- A flag whose hours are over is removed by the next save, and is listed until then.
 - Only a 404 means that a beach has no page yet. After any other refusal, even 410, it's `NOT SAVED`.
 - Each request gets 10 s, however large the page is, and up to four tries.
 - A beach is read and merged up to five times if its save loses a race or isn't confirmed.

@@ -54,7 +54,7 @@ a bearer token.
 |-|-|
 | `heights` | The live values, as in `{"2027-01-08T06:00:00Z": 2.30}`. Forecasters edit these. |
 | `warnings` | Hazard warnings, in any shape. They're written back as they came, as is any field not listed here. |
-| `outdated` | The flagged corrections, each with `at`, `height` and `reason`. |
+| `outdated` | The flagged corrections, each with `at`, `height`, `reason` and `belonged_at`. |
 | `last_upload` | The command's record of what it computed and published. Nobody else should edit it. |
 
 ## Corrections
@@ -66,8 +66,8 @@ doesn't follow an early swell to before that hour. Each refresh judges it where 
 - **moved**, to as many hours after that as its swell is late.
 - **OUTDATED**, if its swell is gone or has really changed, or the hour where it belongs is outside
   the forecast or goes to another correction. The computed height goes live, and the correction
-  doesn't come back by itself. The flag names the hour where it stood, and stays until that's over
-  or a forecaster deletes it.
+  doesn't come back by itself. The flag names the hour where it stood. It stays until both that hour
+  and the one where it belonged when it was flagged are over, or a forecaster deletes it.
 - **ended**, if it belongs outside the forecast, and both that hour and the one where it stood are
   over. It's also ended if a forecaster has changed or removed it.
 

@@ -145,7 +145,7 @@ pub fn Page.refreshed(self, calculation: Calculation, now: Hour) -> Page {
   }
 
   var live = List<Correction>()
-  var outdated = @outdated.filter(flag => flag.at.number >= now.number)
+  var outdated = @outdated.filter(flag => not flag.has_passed(now))
   var ended = @recent_endings(calculation)
     + (@withdrawn_corrections() + @passed_flags(now)).map(each => each.ended_with(calculation))
   spec notice_count = outdated.size + ended.size
@@ -176,7 +176,7 @@ pub fn Page.refreshed(self, calculation: Calculation, now: Hour) -> Page {
 
     match correction.fate(calculation, now) {
       :live(hour) if live.any(other => other.at == hour) => {
-        outdated.push(notice(correction, :hour_taken))
+        outdated.push(flag_for(correction, :hour_taken, calculation))
       }
       :live(hour) => {
         prove every rival in found[..index] { rival.fate(calculation, now) != :live(hour) }
@@ -187,7 +187,7 @@ pub fn Page.refreshed(self, calculation: Calculation, now: Hour) -> Page {
         prove is_nearest(correction.at, hour, found, calculation, now)
         live.push(Correction { ..correction, at: hour })
       }
-      :outdated(reason) => outdated.push(notice(correction, reason))
+      :outdated(reason) => outdated.push(flag_for(correction, reason, calculation))
       :expired => ended.push(notice(correction, :hour_passed).ended_with(calculation))
     }
   }
@@ -295,8 +295,19 @@ fn Notice.ended_with(self, calculation: Calculation) -> Notice {
 
 fn Page.passed_flags(self, now: Hour) -> List<Notice> {
   @outdated
-    .filter(flag => flag.at.number < now.number)
+    .filter(flag => flag.has_passed(now))
     .map(flag => Notice { ..flag, reason: :hour_passed })
+}
+
+fn Notice.has_passed(self, now: Hour) -> Bool {
+  @at.number < now.number and (@belonged_at else @at).number < now.number
+}
+
+fn flag_for(correction: Correction, reason: Reason, calculation: Calculation) -> Notice {
+  // An hour after the year 9999 can't be saved. The last one stands in, since it's never over
+  // either.
+  number = min(correction.destination(calculation), last_hour.number)
+  Notice { ..notice(correction, reason), belonged_at: Hour { number } }
 }
 
 fn notice(correction: Correction, reason: Reason) -> Notice {
@@ -447,7 +458,6 @@ spec fn has_distinct_hours(live: [Correction]) -> Bool {
 }
 
 proof fn each_flag_is_passed_or_not(flags: [Notice], now: Hour) {
-  claim flags.count(flag => flag.at.number < now.number)
-      + flags.count(flag => flag.at.number >= now.number)
+  claim flags.count(flag => flag.has_passed(now)) + flags.count(flag => not flag.has_passed(now))
     == flags.size
 }

@@ -14,7 +14,9 @@ fn corrected_page(height: Height = 2.5) -> Page {
   page
 }
 
-fn about_peak(reason: Reason) -> Notice { Notice { at: hour(12), height: 2.5, reason } }
+fn about_peak(reason: Reason, belonged_at: Int = 12) -> Notice {
+  Notice { at: hour(12), height: 2.5, reason, belonged_at: hour(belonged_at) }
+}
 
 fn ended_peak(reason: Reason) -> Notice {
   Notice { at: hour(12), height: 2.5, reason, ended_by: moment(0) }
@@ -56,7 +58,7 @@ test "a run of corrections moves together, and comes back together" {
 test "a flagged correction doesn't come back with its swell" {
   page = corrected_page().with_swell(15).with_swell(11)
   expect page.heights.values() == [0, 1, 2, 1, 0, 0]
-  expect page.outdated == [about_peak(:outside_forecast)]
+  expect page.outdated == [about_peak(:outside_forecast, belonged_at: 16)]
 }
 
 test "a correction that would move onto another is flagged" {
@@ -68,7 +70,7 @@ test "a correction that would move onto another is flagged" {
   page.heights[hour(14)] = 4
   page = page.refreshed(calculation([("a", southerly(14, [1])), ("b", other)]), hour(0))
   expect page.heights.values() == [0, 0, 0, 0, 4, 0]
-  expect page.outdated == [about_peak(:hour_taken)]
+  expect page.outdated == [about_peak(:hour_taken, belonged_at: 14)]
 }
 
 // Swells a and b each last an hour. Until they meet, c makes up the same surf beside each.
@@ -87,8 +89,8 @@ test "of two that need one hour, the one that moves less gets it, or else the ea
   page = page.refreshed(brief_swells(a_stood, b_stood), hour(0))
   page = page.refreshed(brief_swells(meeting, meeting), hour(0))
 
-  a = Notice { at: hour(a_stood), height: 3, reason: :hour_taken }
-  b = Notice { at: hour(b_stood), height: 4, reason: :hour_taken }
+  a = Notice { at: hour(a_stood), height: 3, reason: :hour_taken, belonged_at: hour(meeting) }
+  b = Notice { at: hour(b_stood), height: 4, reason: :hour_taken, belonged_at: hour(meeting) }
   a_wins = ((meeting - a_stood).abs(), a_stood) < ((meeting - b_stood).abs(), b_stood)
   expect page.heights.get(hour(meeting)) == if a_wins { a.height } else { b.height }
   expect page.heights.count((_, height) => height >= 3) == 1
@@ -111,7 +113,23 @@ test "a flag stays until its hour is over" {
   expect page.outdated == [about_peak(:height_changed)]
 
   later = page.with_swell(11, 3, now: 13)
-  expect later.outdated.is_empty() and later.ended() == [ended_peak(:hour_passed)]
+  expect later.outdated.is_empty()
+  expect later.ended() == [Notice { ..about_peak(:hour_passed), ended_by: moment(0) }]
+}
+
+test "a flag that belonged at an earlier hour stays until the one where it stood is over" {
+  page = corrected_page().with_swell(13).with_swell(11, 3)
+  flag = Notice { ..about_peak(:height_changed), at: hour(14) }
+  expect page.with_swell(11, 3, now: 14).outdated == [flag]
+  expect page.with_swell(11, 3, now: 15).outdated.is_empty()
+}
+
+test "a flag that belonged after the year 9999 can be saved, and never passes" {
+  expect HourNumber.of(last_hour.number + 1) is none
+  late = calculation([("a", Swell { ..southerly(11, [1, 2, 1]), arrives: last_hour })])
+  page = json.decode<Page>(json.encode(corrected_page().refreshed(late, hour(0))))
+  expect page.refreshed(late, last_hour).outdated
+    == [Notice { ..about_peak(:outside_forecast), belonged_at: last_hour }]
 }
 
 test "a forecaster withdraws a correction by typing the computed height, or deleting the hour" {
