@@ -64,6 +64,10 @@ that swell is now, compared with when it was made. So it comes back when a delay
 doesn't follow an early swell to before that hour. Each refresh judges it where it belongs:
 - **kept**, at the hour that it was made for, and exactly the height that was typed.
 - **moved**, to as many hours after that as its swell is late.
+- **CHECK**, in place of either, while the computed height has left it behind, as after a beach's
+  exposure is mended. It stays live, and moves as before. That's when the height now computed at its
+  hour differs by over 20% and over 0.2 m from both the correction and the height that was published
+  when it was made. Each 20% is of that height, and not of the new one.
 - **OUTDATED**, if its swell is gone or has really changed, or the hour where it belongs is outside
   the forecast or goes to another correction. The computed height goes live, and the correction
   doesn't come back by itself. The flag names the hour where it stood. It stays until both that hour

@@ -87,6 +87,19 @@ pub fn Correction.rank(self, calculation: Calculation) -> (Int, Int) {
   ((@destination(calculation) - @at.number).abs(), @at.number)
 }
 
+// Returns whether this computed height is far from both the correction and the one that it
+// corrected. That can happen with no change in the swell, as when the beach's exposure is mended.
+pub fn Correction.is_left_behind(self, computed: Height) -> Bool {
+  claim never panics
+  claim result
+    == (@made_for is some(before)
+      and not is_close(before.height.units, computed.units)
+      and not is_close(@height.units, computed.units))
+
+  made_for = @made_for else return false
+  not is_similar(made_for.height, computed) and not is_similar(@height, computed)
+}
+
 // Returns how the swell has really changed, or none if it hasn't.
 fn real_change(before: Surf, after: Surf, exposure: Exposure) -> Reason? {
   if before.main_swell() is some(was) {

@@ -94,6 +94,16 @@ test "a correction to a sheltered hour outlasts an exposure that lets its swell 
   expect flat.fate(calculation([("a", swell)]), hour(0)) == :live(hour(12))
 }
 
+test "it's left behind by a height that's past both limits of both of its own" {
+  expect not raised_peak().is_left_behind(each(1.6, 3))
+  expect raised_peak().is_left_behind(each(1.59, 3.01))
+
+  made_for = calculation([("a", swell)], exposure: Exposure { s: 0.25 }).hours[2]
+  small = Correction { at: hour(12), height: 0.7, made_for }
+  expect not small.is_left_behind(each(0.3, 0.9))
+  expect small.is_left_behind(each(0.29, 0.91))
+}
+
 test "a new exposure outdates it by letting in a swell that came since" {
   named = [("a", swell), ("b", Swell { ..swell, direction: 0 })]
   expect raised_peak().fate(calculation(named), hour(0)) == :live(hour(12))

@@ -106,6 +106,12 @@ fn Typed.why_outdated(self, at: Int, sea: Sea) -> Reason? {
   if is_close(before, sea.height_at(at)) { none } else { :surf_changed }
 }
 
+fn Typed.why_to_check(self, computed: Int) -> Text? {
+  was = @sea.height_at(@made_for)
+  if is_close(was, computed) or is_close(@height, computed) { return none }
+  "made for {hour(@made_for)} against a computed {metres(was)} m, which is now {metres(computed)} m"
+}
+
 data Model {
   published: Sea = Sea { start: -100 },
   live: Map<Int, Typed> = Map(),  // by the hour where each was published
@@ -174,6 +180,8 @@ fn Model.review_list(self) -> List<Text> {
   var edited = copy self
   live = edited.take_edits().map((at, typed) => if @live.get(at)?.height != typed.height {
     line(at, typed.height, "new       typed since the last upload")
+  } else if typed.why_to_check(@published.height_at(at)) is some(why) {
+    line(at, typed.height, "CHECK     {why}")
   } else if at == typed.made_for {
     line(at, typed.height, "kept      its swell is much the same")
   } else {
@@ -356,7 +364,7 @@ test "any long history matches the model" (seed: Int) { _ = long_history(seed, 2
 
 test "a long history gives every kind of line" {
   listed = long_history(1, 5000).listed
-  for kind in ["kept", "moved", "new", "(earlier refresh)"]
+  for kind in ["kept", "moved", "CHECK", "new", "(earlier refresh)"]
       + Reason.all.map(reason => reason.explanation) {
     expect listed.any(each => each.contains(kind))
   }

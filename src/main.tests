@@ -799,3 +799,65 @@ test "a flag that a forecaster deletes gets no more lines" {
     }
   })
 }
+
+// ## Corrections that the computed height has left behind
+
+// Publishes a newer calculation with this exposure.
+fn list_exposed(share: Str, computed_at: Int, arrives: Int = 12) -> List<Text> {
+  write_file("beaches", bondi.replace("1", share))
+  list_for(moment(computed_at), arrives)
+}
+
+fn check_line(at: Int) -> Text {
+  "  {hour(at)}  0.30 m  CHECK     made for 2027-03-01T15:00:00Z against a computed 0.20 m, which is now 3.00 m"
+}
+
+test "a correction that's left behind stays live, moves, and is listed as CHECK while that's so" {
+  with_afternoon(() => {
+    _ = list_exposed("0.1", 1)
+    Peers.correct(15, 0.3)
+    expect list_exposed("1.5", 2) == ["bondi: saved", check_line(15)]
+    expect Peers.heights()[..5] == [3, 3, 3, 0.3, 3]
+    expect list_exposed("1.5", 2) == ["bondi: already up to date", check_line(15)]
+    expect list_exposed("0.1", 1)
+      == ["bondi: left alone, since the site has a newer calculation", check_line(15)]
+
+    expect list_exposed("1.5", 3, arrives: 14) == ["bondi: saved", check_line(17)]
+    expect list_exposed("0.1", 4, arrives: 14) == [
+      "bondi: saved",
+      "  2027-03-01T17:00:00Z  0.30 m  moved     made for 2027-03-01T15:00:00Z, but its swell is later",
+    ]
+  })
+}
+
+test "a correction is kept while the computed height is near it, or near the one that it corrected" {
+  with_afternoon(() => {
+    _ = list_exposed("1", 0)
+    Peers.correct(15, 2.6)
+    check = "  2027-03-01T15:00:00Z  2.60 m  CHECK     made for 2027-03-01T15:00:00Z against a computed 2.00 m"
+    steps: List<(Str, Text)> = [
+      ("1.3", kept_at_three),
+      ("1.55", kept_at_three),
+      ("1.6", "{check}, which is now 3.20 m"),
+      ("0.8", kept_at_three),
+      ("0.75", "{check}, which is now 1.50 m"),
+    ]
+    for index, (share, line) in steps {
+      expect list_exposed(share, index + 1) == ["bondi: saved", line]
+      expect Peers.page("bondi").heights.get(hour(15)) == 2.6
+    }
+  })
+}
+
+test "a height that's typed over one to check is new, and then goes by today's computed height" {
+  with_afternoon(() => {
+    _ = list_exposed("0.1", 1)
+    Peers.correct(15, 0.3)
+    _ = list_exposed("1.5", 2)
+    Peers.correct(15, 0.4)
+    expect list_exposed("1.5", 2)[1]
+      == "  2027-03-01T15:00:00Z  0.40 m  new       typed since the last upload"
+    expect list_exposed("1.5", 3)[1]
+      == "  2027-03-01T15:00:00Z  0.40 m  kept      its swell is much the same"
+  })
+}

@@ -5,7 +5,7 @@ import ./corrections { Correction }
 import ./hours { Hour }
 import ./pages { Notice, Page }
 import ./publishing { Outcome }
-import ./surf { Height }
+import ./surf { Height, Surf }
 
 // One beach's part of the list.
 pub data Section { heading: Text, lines: List<Text>, is_published: Bool }
@@ -53,9 +53,10 @@ fn lines_of(page: Page) -> List<Text> {
   claim lists_everything(result, page)
 
   published = page.last_upload?.corrections else []
+  computed = page.last_upload?.hours else []
   ended = (page.last_upload?.ended else []) + page.withdrawn_corrections()
   listed = page.outdated.map(flag => flag_entry(flag))
-    + page.corrections().map(correction => live_entry(correction, published))
+    + page.corrections().map(correction => live_entry(correction, published, computed))
     + ended.map(notice => ended_entry(notice, page))
 
   spec unsorted = listed
@@ -67,10 +68,16 @@ fn lines_of(page: Page) -> List<Text> {
   lines
 }
 
-fn live_entry(correction: Correction, published: [Correction]) -> Entry {
+fn live_entry(correction: Correction, published: [Correction], computed: [Surf]) -> Entry {
   Correction { at, height, made_for } = correction
   if not published.has(correction) {
     Entry { at, label: "new", height, detail: "typed since the last upload" }
+  } else if made_for is some(original)
+      and computed.first_where(each => each.at == at) is some(surf)
+      and correction.is_left_behind(surf.height) {
+    detail =
+      "made for {original.at} against a computed {original.height} m, which is now {surf.height} m"
+    Entry { at, label: "CHECK", height, detail }
   } else if made_for is some(original) and original.at != at {
     Entry { at, label: "moved", height, detail: "made for {original.at}, but its swell is later" }
   } else {
@@ -99,11 +106,12 @@ fn Entry.line(self) -> Text { "  {@at}  {@height} m  {@label.pad_end(8)}  {@deta
 // ended, and no other.
 spec fn lists_everything(lines: [Text], page: Page) -> Bool {
   published = page.last_upload?.corrections else []
+  computed = page.last_upload?.hours else []
   ended = (page.last_upload?.ended else []) + page.withdrawn_corrections()
   every flag in page.outdated {
     has_line(lines, flag.at, flag.height, "OUTDATED", flag.reason.explanation)
   }
-    and every correction in page.corrections() { has_live(lines, correction, published) }
+    and every correction in page.corrections() { has_live(lines, correction, published, computed) }
     and every notice in ended { has_ending(lines, notice, page) }
     and lines.size == page.outdated.size + page.corrections().size + ended.size
 }
@@ -119,10 +127,21 @@ spec fn has_ending(lines: [Text], notice: Notice, page: Page) -> Bool {
   }
 }
 
-spec fn has_live(lines: [Text], correction: Correction, published: [Correction]) -> Bool {
+spec fn has_live(
+  lines: [Text],
+  correction: Correction,
+  published: [Correction],
+  computed: [Surf],
+) -> Bool {
   Correction { at, height, made_for } = correction
   if not published.has(correction) {
     has_line(lines, at, height, "new", "typed since the last upload")
+  } else if made_for is some(original)
+      and computed.first_where(each => each.at == at) is some(surf)
+      and correction.is_left_behind(surf.height) {
+    detail =
+      "made for {original.at} against a computed {original.height} m, which is now {surf.height} m"
+    has_line(lines, at, height, "CHECK", detail)
   } else if made_for is some(original) and original.at != at {
     has_line(lines, at, height, "moved", "made for {original.at}, but its swell is later")
   } else {
