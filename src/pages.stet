@@ -25,11 +25,9 @@ pub data Notice {
   at: Hour,
   height: Height,
   reason: Reason,
-  // Where it belonged when it was flagged. A flag that has none goes by `at`.
-  belonged_at: Hour? = none,
-  // The computed_at of the calculation that ended it. One of `ended` that has none goes by its
-  // upload's.
-  ended_by: Moment? = none,
+  // Earlier releases saved neither of these.
+  belonged_at: Hour? = none,  // when it was flagged, if it was
+  ended_by: Moment? = none,   // the computed_at of the calculation that ended it, if one has
   rest: json.Unknown = json.Unknown.empty(),
 }
 
@@ -87,7 +85,7 @@ pub fn Page.refreshed(self, calculation: Calculation, now: Hour) -> Page {
     }
   }
 
-  // Nor does one vanish unremarked when a forecaster has changed or removed it.
+  // A correction doesn't vanish unremarked when a forecaster has changed or removed it.
   claim every each in @withdrawn_corrections() {
     result.last_upload is some(saved)
       and is_ended_by(calculation, saved.ended, each.at, each.height)
@@ -152,6 +150,9 @@ pub fn Page.refreshed(self, calculation: Calculation, now: Hour) -> Page {
   proof each_flag_is_passed_or_not(@outdated, now)
   prove notice_count
     == @outdated.size + @withdrawn_corrections().size + @lasting_ending_count(calculation)
+  prove every flag in @outdated {
+    not flag.has_passed(now) or is_ended_by(calculation, ended, flag.at, flag.height)
+  }
 
   found = @corrections().sorted_by(each => each.rank(calculation))
   for index, correction in found {
@@ -304,8 +305,7 @@ fn Notice.has_passed(self, now: Hour) -> Bool {
 }
 
 fn flag_for(correction: Correction, reason: Reason, calculation: Calculation) -> Notice {
-  // An hour after the year 9999 can't be saved. The last one stands in, since it's never over
-  // either.
+  // An hour after the year 9999 can't be saved. The last one stands in, as neither is ever over.
   number = min(correction.destination(calculation), last_hour.number)
   Notice { ..notice(correction, reason), belonged_at: Hour { number } }
 }
