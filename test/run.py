@@ -79,6 +79,7 @@ def steady_swells(hours, count, computed_at, arrives):
 
 
 # Every hour is corrected, and then every swell comes an hour late, and then is back on time.
+# Then the exposure is mended, and last of all every correction is withdrawn.
 def test_size(beach_count, hours, swell_count):
     beaches = {f"{hours}-{number}": {"region": "r", "exposure": {"s": 10}} for number in range(beach_count)}
     refresh(steady_swells(hours, swell_count, "2026-12-31T00:00:00Z", "2027-01-01T00:00:00Z"), beaches)
@@ -96,6 +97,16 @@ def test_size(beach_count, hours, swell_count):
     for beach in beaches:
         *corrected, last = page(beach)["heights"].values()
         assert corrected == [1.25] * (hours - 1) and last != 1.25
+
+    beaches = dict.fromkeys(beaches, {"region": "r", "exposure": {"s": 1}})
+    review = refresh(steady_swells(hours, swell_count, "2026-12-31T13:00:00Z", "2027-01-01T00:00:00Z"), beaches)
+    assert sum("CHECK" in line for line in review) == beach_count * (hours - 1)
+
+    for beach in beaches:
+        edit(beach, {surf["at"]: surf["height"] for surf in page(beach)["last_upload"]["hours"]})
+    for computed_at, ending in ("2026-12-31T14:00:00Z", "removed it"), ("2027-01-01T14:00:00Z", "removed it (earlier refresh)"):
+        review = refresh(steady_swells(hours, swell_count, computed_at, "2027-01-01T00:00:00Z"), beaches)
+        assert sum(line.endswith(ending) for line in review) == beach_count * (hours - 1)
 
 
 test_example()
