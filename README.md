@@ -104,7 +104,10 @@ Of finding the corrections on any page:
 Of the merge of any page with any calculation:
 - Each correction stays live, is flagged, or is recorded as ended on the terms above. One that a
   forecaster has changed or removed is recorded as ended. None is used twice.
-- A flag is only removed once its hour is over, and is then recorded as ended.
+- A new flag records the hour where its correction belongs, whatever its reason. It stays unchanged
+  until that hour and the one that it names are both over, and is then recorded as ended.
+- A new ending is dated by the calculation. An earlier one stays, with its date, unless the
+  calculation is over 24 hours newer, and then it goes.
 - Each height that's published is either the computed one or a correction's, unchanged.
 - A live correction is at the hour that it was made for, plus however late its swell is now, and
   never earlier. Where earlier delays had left it makes no difference to that hour.
@@ -126,6 +129,8 @@ Of the review list:
 - A beach that's `saved` or `already up to date` has a height for each hour of this calculation.
 - Under a published beach there's a line for each flag, each live correction and each that ended, and
   no other. They're those of the page that the site last took or gave.
+- A published correction that the page's computed height has left behind has a `CHECK` line, and any
+  other has `kept` or `moved`. An ending that's dated before the page's calculation is marked so.
 - Every beach in the file is refreshed, and has its part of the list printed in full.
 - Once the list is printed, the exit code is 0 if every beach in it counts as published, and else 1.
   If the files or the settings are refused, it's 2, and no beach has been refreshed.
@@ -146,11 +151,13 @@ Of the review list:
   text of an hour; and the address of a beach's page.
 - That good input and a sound page are accepted, and that a save that loses a race is tried again.
 - The wording of a beach's heading, and the order of the list.
-- Which reason a flag or an `ended` line gives.
+- Which reason a new flag or a new `ended` line gives, and that two endings that read alike are
+  listed once each.
+- That a page that was saved without those dates and hours can still be read.
 - What happens over several runs. Long histories are compared with a model, with swells that come, go
-  and change, hours that pass, and a forecaster who makes, withdraws and restores corrections and
-  deletes flags. The command is also run with a forecaster and two runs acting at once, with lost
-  replies, late saves and kills, and on the longest forecast.
+  and change, hours that pass, gaps in the swell data, and a forecaster who makes, withdraws and
+  restores corrections and deletes flags. The command is also run with a forecaster and two runs
+  acting at once, with lost replies, late saves and kills, and on the longest forecast.
 
 ### Checked as it runs
 The ranges of the input and of each page, and that `computed_at` isn't in the future.
