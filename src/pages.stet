@@ -281,6 +281,13 @@ const ending_lifetime = 24h
 
 // Returns the endings of earlier saves that stay on the page when this calculation is saved.
 fn Page.recent_endings(self, calculation: Calculation) -> List<Notice> {
+  claim every kept in result {
+    @last_upload is some(upload)
+      and upload.ended.any(
+        each => kept == Notice { ..each, ended_by: each.ended_by else upload.computed_at }
+      )
+  }
+
   upload = @last_upload else return []
   upload.ended
     .filter(each => calculation.computed_at - upload.date_of(each) <= ending_lifetime)
