@@ -1,9 +1,7 @@
 # Notes
 
 ## Open questions
-1. **Should a beach that's `NOT SAVED` or `NOT CONFIRMED` list its `ended` lines too?** Rule 10 says
-   "every list". Now such a beach has no lines of any kind, since its page may be unread or out of
-   date, and the run exits with 1. The alternative is to list the page as it was last read, if it was.
+None.
 
 ## Rules that must always hold
 1. My correction is never silently dropped. It stays live, or the review list says what became of it.
@@ -14,12 +12,17 @@
 5. An older calculation never replaces a newer one.
 6. Hand-written hazard warnings always stay.
 7. Where my live correction stands depends on how late its swell is now, and not on the delays in
-   between. It's never before the hour that I made it for.
+   between. Only a save with `--match` puts it before the hour that I made it for.
 8. Every computed height is the formula's, to the nearest 0.1 m.
 9. A live correction that the computed height has left behind is never listed as just `kept` or
    `moved`.
-10. Once my correction has ended, every list says so until a calculation over 24 hours newer is saved.
+10. Once my correction has ended, every list in which its beach is published says so, until a
+    calculation over 24 hours newer is saved.
 11. A flag doesn't go by itself before the hour where my correction belonged is over.
+12. With `--match`, whether and where a newer calculation leaves my correction live doesn't depend on
+    what its swells are called, or on their heights outside its forecast.
+13. With `--match`, corrections that I typed for one swell between two saves move together: those that
+    stay live all have the same shift.
 
 ## Other rules
 - The site's API is as README.md describes it. The site has to store the whole page, because the
@@ -30,7 +33,18 @@
 - A live correction is listed as `CHECK` while the height that's computed at its hour is over 20% and
   over 0.2 m from both the correction and the height that was published when it was made. It stays
   live and moves as any other, and the exit code is the same.
-- A swell is known by its name, and `arrives` is its real arrival, even once that has passed.
+- Without `--match`, a swell is known by its name, and `arrives` is its real arrival, even once that
+  has passed. With it, a swell is known by its heights, as README.md describes.
+- A correction's outline, and the hour that its shifts count from, are fixed by the first `--match`
+  save to judge it. A run without the option keeps them. They go when the correction does.
+- The swells that `--match` tries are those within the limits of the direction and the period that the
+  correction was made for, even if its outline is from a later upload.
+- A swell with a height of 0 m at an hour runs at that hour.
+- If swells tie for a match and none keeps the correction live, its flag has the reason of one that
+  runs at that hour, if any does. So the reason doesn't depend on their names either.
+- `--match` alone is no reason to save a beach. A save that fills in a missing hour judges the
+  corrections as any other does, so by name unless it has the option.
+- A beach that's `NOT SAVED` or `NOT CONFIRMED` has no lines.
 - Hours are whole hours of UTC. They may be written with any offset, and are printed in UTC.
 - A forecast covers 1 hour to 366 days. A swell is up to 50 m high, with a period of up to 60 s, and
   an exposure is 0 to 10. Numbers have at most two decimal places, and an unknown field is refused.
