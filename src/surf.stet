@@ -84,6 +84,10 @@ pub fn Surf.main_swell(self) -> read Reading? {
   if @height == 0 { none } else { @swells.first() }
 }
 
+pub fn Surf.swell_named(self, name: Str) -> read Reading? {
+  @swells.first_where(reading => reading.name == name)
+}
+
 // Swells add up by their energy, and not by their height. The result is to the nearest 0.1 m.
 pub fn Exposure.height_of(self, readings: [Reading]) -> Height {
   claim is_nearest_tenth(result.units, readings.sum(reading => exact_term(self, reading)))
