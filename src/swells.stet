@@ -9,7 +9,8 @@ pub type Seconds = Decimal(2)
 pub type Period = Seconds where 0 < it <= 60
 pub type Bearing = Int where 0 <= it <= 360
 
-pub type HourCount = Int where 1 <= it <= 366 * 24
+pub const max_hours = 366 * 24
+pub type HourCount = Int where 1 <= it <= max_hours
 
 pub data Swell {
   arrives: Hour,
