@@ -1,8 +1,9 @@
 // Decides what a new calculation means for one forecaster's correction.
 import json { Json }
-import ./hours { Hour, HourNumber }
-import ./surf { Calculation, Exposure, Height, Surf }
-import ./swells { Bearing, Reading, Seconds }
+import ./hours { Hour }
+import ./outlines { Match, Outline }
+import ./surf { Calculation, Height, Surf }
+import ./swells { Bearing, Period, Reading, Seconds }
 
 pub data Correction {
   at: Hour,
@@ -11,7 +12,19 @@ pub data Correction {
   // The computed hour that was corrected, or none if there wasn't one. It's never updated, so that
   // small changes in the swell add up, and a delay is always measured from the same point.
   made_for: Surf?,
+  // This is set by the first save that judges it by its swell's shape, and is never updated either.
+  anchor: Anchor? = none,
 }
+
+// The upload that a correction's outline is from, and the hour where the correction stood in it.
+pub data Anchor { computed_at: Moment, at: Hour }
+
+// Corrections with the same id share an outline, which makes them move together. The name is the
+// swell's in that upload, and the direction and the period are those that they were made for.
+pub data OutlineId { computed_at: Moment, name: Text, direction: Bearing, period: Period }
+
+// How each correction's swell is found in a new calculation. An outline with no match is left out.
+pub type Tracking = by_name | by_shape(matches: Map<OutlineId, Match>)
 
 // Why a correction is no longer live.
 pub table Reason    | explanation: Str {
@@ -28,48 +41,73 @@ pub table Reason    | explanation: Str {
 }
 
 pub Correction is Json
+pub Anchor is Json
+pub OutlineId is Json
 pub Reason is Json
 
 pub type Fate = live(Hour) | outdated(Reason) | expired
 
-pub fn Correction.fate(self, calculation: Calculation, now: Hour) -> Fate {
+pub fn Correction.fate(
+  self,
+  calculation: Calculation,
+  now: Hour,
+  tracking: Tracking = :by_name,
+) -> Fate {
+  spec belongs = @destination(calculation, tracking)
+
   // It stays live exactly when its hour is in the forecast, and the swell there is much the same.
   claim (result is :live(_))
     == (@made_for is some(before)
-      and calculation.hours.get(@destination(calculation) - calculation.start.number) is some(after)
-      and is_much_the_same(before, after, calculation.exposure.height_of(before.swells)))
-  claim if result is :live(to) {
-    calculation.covers(to) and to.number == @destination(calculation)
-  }
+      and calculation.hours.get(belongs - calculation.start.number) is some(after)
+      and is_close(calculation.exposure.height_of(before.swells).units, after.height.units)
+      and @has_much_the_same_swell(before, after, tracking))
+  claim if result is :live(to) { calculation.covers(to) and to.number == belongs }
 
   // It never expires while it could still matter to a surfer, where it stands or where it belongs.
   claim (result is :expired)
     == (@at.number < now.number
-      and @destination(calculation) < now.number
-      and calculation.hours.get(@destination(calculation) - calculation.start.number) is none)
+      and belongs < now.number
+      and calculation.hours.get(belongs - calculation.start.number) is none)
 
-  number = HourNumber.of(@destination(calculation)) else return :outdated(:outside_forecast)
-  hour = Hour { number }
-  surf = calculation.at(hour) else {
-    is_over = hour.number < now.number and @at.number < now.number
+  number = @destination(calculation, tracking)
+  surf = calculation.at(number) else {
+    is_over = number < now.number and @at.number < now.number
     return if is_over { :expired } else { :outdated(:outside_forecast) }
   }
 
   made_for = @made_for else return :outdated(:swell_unknown)
-  if real_change(made_for, surf, calculation.exposure) is some(reason) { return :outdated(reason) }
-  :live(hour)
+  if made_for.main_swell() is some(was) and @swell_change(was, surf, tracking) is some(reason) {
+    return :outdated(reason)
+  }
+
+  // Both heights use today's exposure, because tuning a beach isn't a change in the swell.
+  before = calculation.exposure.height_of(made_for.swells)
+  if is_similar(before, surf.height) { :live(surf.at) } else { :outdated(:surf_changed) }
 }
 
-// Returns the number of the hour at which this belongs now: the one that it was made for, plus
-// however late its swell is. With no record or no swell to go by, it's judged where it stands.
-pub fn Correction.destination(self, calculation: Calculation) -> Int {
+// Returns the number of the hour at which this belongs now. By name, that's the one that it was
+// made for, plus however late its swell is. By shape, it's its anchor plus its outline's shift.
+// With no record or no swell to go by, it's judged where it stands.
+pub fn Correction.destination(
+  self,
+  calculation: Calculation,
+  tracking: Tracking = :by_name,
+) -> Int {
   // The claims on `fate` go by this hour, so it's pinned down for those that don't stay live too.
   claim if @made_for is some(made_for) and made_for.main_swell() is some(swell) {
-    match calculation.arrivals.get(swell.name) {
-      some(arrives) if arrives.number > swell.arrives.number =>
-        result - arrives.number == made_for.at.number - swell.arrives.number
-      some(_) => result == made_for.at.number
-      none => result == @at.number
+    if tracking is :by_shape(matches) {
+      if @anchor is some(anchor) and @match_in(matches) is some(found) {
+        result - anchor.at.number == found.shift
+      } else {
+        result == @at.number
+      }
+    } else {
+      match calculation.arrivals.get(swell.name) {
+        some(arrives) if arrives.number > swell.arrives.number =>
+          result - arrives.number == made_for.at.number - swell.arrives.number
+        some(_) => result == made_for.at.number
+        none => result == @at.number
+      }
     }
   } else {
     result == (@made_for?.at else @at).number
@@ -77,14 +115,51 @@ pub fn Correction.destination(self, calculation: Calculation) -> Int {
 
   made_for = @made_for else return @at.number
   swell = made_for.main_swell() else return made_for.at.number
+  if tracking is :by_shape(matches) {
+    anchor = @anchor else return @at.number
+    found = @match_in(matches) else return @at.number
+    return anchor.at.number + found.shift
+  }
+
   arrives = calculation.arrivals.get(swell.name) else return @at.number
   delay = arrives.number - swell.arrives.number
   made_for.at.number + max(delay, 0)
 }
 
+// Returns none if it has no outline.
+pub fn Correction.outline_id(self) -> OutlineId? {
+  anchor = try @anchor
+  Reading { name, direction, period, .. } = try (try @made_for).main_swell()
+  OutlineId { computed_at: anchor.computed_at, name, direction, period }
+}
+
+fn Correction.match_in(self, matches: Map<OutlineId, Match>) -> read Match? {
+  matches.get(try @outline_id())
+}
+
+// Matches each outline once, however many corrections share it.
+pub fn find_matches(
+  saved: Map<OutlineId, Outline>,
+  calculation: Calculation,
+) -> Map<OutlineId, Match> {
+  swells = outlines.trace_all(calculation)
+  var matches = Map<OutlineId, Match>()
+  for id, outline in saved {
+    if outline.best_match(swells.filter(swell => is_alike(outline, swell))) is some(found) {
+      matches[id] = found
+    }
+  }
+
+  matches
+}
+
 // Of two corrections that need one hour, the one with the lower rank gets it.
-pub fn Correction.rank(self, calculation: Calculation) -> (Int, Int) {
-  ((@destination(calculation) - @at.number).abs(), @at.number)
+pub fn Correction.rank(
+  self,
+  calculation: Calculation,
+  tracking: Tracking = :by_name,
+) -> (Int, Int) {
+  ((@destination(calculation, tracking) - @at.number).abs(), @at.number)
 }
 
 // Returns whether this computed height is far from both the correction and the one that it
@@ -100,19 +175,32 @@ pub fn Correction.is_left_behind(self, computed: Height) -> Bool {
   not is_similar(made_for.height, computed) and not is_similar(@height, computed)
 }
 
-// Returns how the swell has really changed, or none if it hasn't.
-fn real_change(before: Surf, after: Surf, exposure: Exposure) -> Reason? {
-  if before.main_swell() is some(was) {
-    swell = after.swells.first_where(reading => reading.name == was.name) else return :swell_gone
-    if not is_similar(was.height, swell.height) { return :height_changed }
-    if (swell.period - was.period).abs() > period_tolerance { return :period_changed }
-    if angle_between(was.direction, swell.direction) > direction_tolerance {
-      return :direction_changed
+// Returns how its swell has really changed, or none if it hasn't.
+fn Correction.swell_change(self, was: Reading, after: Surf, tracking: Tracking) -> Reason? {
+  match tracking {
+    :by_name => {
+      swell = after.swell_named(was.name) else return :swell_gone
+      if not is_similar(was.height, swell.height) { return :height_changed }
+      if (swell.period - was.period).abs() > period_tolerance { return :period_changed }
+      if angle_between(was.direction, swell.direction) > direction_tolerance {
+        return :direction_changed
+      }
+    }
+    // These swells are within the other limits already, and any one of them will do.
+    :by_shape(matches) => {
+      found = @match_in(matches) else return :swell_gone
+      heights = found.swells.filter_map(swell => swell.height_at(after.at.number))
+      if heights.is_empty() { return :swell_gone }
+      if not heights.any(height => is_similar(was.height, height)) { return :height_changed }
     }
   }
 
-  // Both heights use today's exposure, because tuning a beach isn't a change in the swell.
-  if is_similar(exposure.height_of(before.swells), after.height) { none } else { :surf_changed }
+  none
+}
+
+fn is_alike(outline: Outline, swell: Outline) -> Bool {
+  (swell.period - outline.period).abs() <= period_tolerance
+    and angle_between(outline.direction, swell.direction) <= direction_tolerance
 }
 
 const height_tolerance: Height = 0.2
@@ -136,14 +224,28 @@ fn angle_between(a: Bearing, b: Bearing) -> Int {
 // ## Proofs
 
 // These are README.md's limits, written apart from the code's.
-spec fn is_much_the_same(before: Surf, after: Surf, height_before: Height) -> Bool {
-  if not is_close(height_before.units, after.height.units) { return false }
+spec fn Correction.has_much_the_same_swell(
+  self,
+  before: Surf,
+  after: Surf,
+  tracking: Tracking,
+) -> Bool {
   was = before.main_swell() else return true
+  if tracking is :by_shape(matches) {
+    found = @match_in(matches) else return false
+    return found.swells.any(
+      swell => swell.height_at(after.at.number) is some(height)
+        and is_close(was.height.units, height.units)
+    )
+  }
+
   swell = after.swells.first_where(reading => reading.name == was.name) else return false
-  turn = swell.direction - was.direction
   is_close(was.height.units, swell.height.units)
-    and -200 <= swell.period.units - was.period.units <= 200
-    and (-20 <= turn <= 20 or turn <= -340 or turn >= 340)
+    and is_within_limits(swell.period.units - was.period.units, swell.direction - was.direction)
+}
+
+spec fn is_within_limits(period_change: Int, turn: Int) -> Bool {
+  -200 <= period_change <= 200 and (-20 <= turn <= 20 or turn <= -340 or turn >= 340)
 }
 
 spec fn is_close(before_cm: Int, after_cm: Int) -> Bool {

@@ -69,7 +69,7 @@ fn lines_of(page: Page) -> List<Text> {
 }
 
 fn live_entry(correction: Correction, published: [Correction], computed: [Surf]) -> Entry {
-  Correction { at, height, made_for } = correction
+  Correction { at, height, made_for, .. } = correction
   if not published.has(correction) {
     Entry { at, label: "new", height, detail: "typed since the last upload" }
   } else if made_for is some(original)
@@ -133,7 +133,7 @@ spec fn has_live(
   published: [Correction],
   computed: [Surf],
 ) -> Bool {
-  Correction { at, height, made_for } = correction
+  Correction { at, height, made_for, .. } = correction
   if not published.has(correction) {
     has_line(lines, at, height, "new", "typed since the last upload")
   } else if made_for is some(original)

@@ -74,7 +74,8 @@ pub spec fn Calculation.covers(self, hour: Hour) -> Bool {
   @start.number <= hour.number < @start.number + @hours.size
 }
 
-pub fn Calculation.at(self, hour: Hour) -> read Surf? { @hours.get(hour.number - @start.number) }
+// Returns the surf at the hour with this number, or none if that's outside the forecast.
+pub fn Calculation.at(self, hour: Int) -> read Surf? { @hours.get(hour - @start.number) }
 
 // Returns the swell that's behind this surf, or none if the beach is flat.
 pub fn Surf.main_swell(self) -> read Reading? {
