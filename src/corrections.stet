@@ -23,7 +23,10 @@ pub data Anchor { computed_at: Moment, at: Hour }
 // swell's in that upload, and the direction and the period are those that they were made for.
 pub data OutlineId { computed_at: Moment, name: Text, direction: Bearing, period: Period }
 
-// How each correction's swell is found in a new calculation. An outline with no match is left out.
+// How a run finds each correction's swell in its calculation.
+pub type Method = by_name | by_shape
+
+// A method, with what it has found in one calculation. An outline with no match is left out.
 pub type Tracking = by_name | by_shape(matches: Map<OutlineId, Match>)
 
 // Why a correction is no longer live.
@@ -137,11 +140,15 @@ fn Correction.match_in(self, matches: Map<OutlineId, Match>) -> read Match? {
   matches.get(try @outline_id())
 }
 
+pub fn track(method: Method, saved: Map<OutlineId, Outline>, calculation: Calculation) -> Tracking {
+  match method {
+    :by_name => :by_name
+    :by_shape => :by_shape(find_matches(saved, calculation))
+  }
+}
+
 // Matches each outline once, however many corrections share it.
-pub fn find_matches(
-  saved: Map<OutlineId, Outline>,
-  calculation: Calculation,
-) -> Map<OutlineId, Match> {
+fn find_matches(saved: Map<OutlineId, Outline>, calculation: Calculation) -> Map<OutlineId, Match> {
   swells = outlines.trace_all(calculation)
   var matches = Map<OutlineId, Match>()
   for id, outline in saved {

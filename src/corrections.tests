@@ -153,7 +153,7 @@ fn fate_by_shape(named: [(Str, Swell)], at: Int = 12, start: Int = 10) -> Fate {
 
   var saved = Map<OutlineId, Outline>()
   if correction.outline_id() is some(id) {
-    saved[id] = outlines.trace_swell(forecast[2].swells[0], forecast) else panic("it runs")
+    saved[id] = outlines.trace_swell("a", 180, 10, forecast) else panic("it runs")
   }
 
   next = calculation(named, start: start)

@@ -3,7 +3,7 @@
 import json { Json }
 import ./hours { Hour }
 import ./surf { Calculation, Surf }
-import ./swells { Bearing, HourCount, Period, Reading, SwellHeight, max_hours }
+import ./swells { Bearing, HourCount, Period, SwellHeight, max_hours }
 
 // One swell, as far as one forecast shows it.
 pub data Outline {
@@ -17,21 +17,20 @@ pub data Outline {
 
 pub Outline is Json
 
-// Returns the outline of the swell that this reading names, with the reading's direction and
-// period. It's none if that swell doesn't run during these hours.
-pub fn trace_swell(swell: Reading, forecast: [Surf]) -> Outline? {
-  first = try forecast.find_where(surf => surf.swell_named(swell.name) is not none)
+// Returns none if no swell of this name runs during these hours.
+pub fn trace_swell(name: Str, direction: Bearing, period: Period, forecast: [Surf]) -> Outline? {
+  first = try forecast.find_where(surf => surf.swell_named(name) is not none)
   var heights = List<SwellHeight>()
   for surf in forecast[first..] {
-    reading = surf.swell_named(swell.name) else break
+    reading = surf.swell_named(name) else break
     heights.push(reading.height)
   }
 
   Outline {
     start: forecast[0].at,
     hours: try HourCount.of(forecast.size),
-    direction: swell.direction,
-    period: swell.period,
+    direction,
+    period,
     runs_from: forecast[first].at,
     heights,
   }
@@ -41,7 +40,8 @@ pub fn trace_swell(swell: Reading, forecast: [Surf]) -> Outline? {
 pub fn trace_all(calculation: Calculation) -> List<Outline> {
   calculation.arrivals.filter_map((name, arrives) => {
     first = try calculation.hours.get(max(arrives.number - calculation.start.number, 0))
-    trace_swell(try first.swell_named(name), calculation.hours)
+    swell = try first.swell_named(name)
+    trace_swell(name, swell.direction, swell.period, calculation.hours)
   })
 }
 

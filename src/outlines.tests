@@ -30,9 +30,8 @@ test "an outline has a swell's offshore heights, for just the hours of the forec
 }
 
 test "a swell that a forecast doesn't have has no outline" {
-  swell = calculation([("a", southerly(10, [1]))]).hours[0].swells[0]
-  expect trace_swell(swell, calculation([("b", southerly(10, [1]))]).hours) is none
-  expect trace_swell(swell, []) is none
+  expect trace_swell("a", 180, 10, calculation([("b", southerly(10, [1]))]).hours) is none
+  expect trace_swell("a", 180, 10, []) is none
 }
 
 // ## Matching

@@ -1,7 +1,8 @@
 // A beach's page on the site, and how a new calculation is merged into it.
 import json { Json }
-import ./corrections { Correction, Fate, Reason }
+import ./corrections { Anchor, Correction, Fate, Method, OutlineId, Reason, Tracking }
 import ./hours { Hour, last_hour }
+import ./outlines { Outline }
 import ./surf { Calculation, Height, Surf }
 
 pub data Page {
@@ -17,7 +18,8 @@ pub data Upload {
   computed_at: Moment,
   hours: List<Surf>,
   corrections: List<Correction>,  // those that it published
-  ended: List<Notice>,            // those that it or a recent one took off the page, for the list
+  ended: List<Notice>,  // those that it or a recent one took off the page, for the list
+  outlines: Map<OutlineId, Outline> = Map(),  // those of its corrections
 }
 
 // Records a correction that's no longer live.
@@ -32,7 +34,7 @@ pub data Notice {
 }
 
 pub Page is Json { is_saved = true }
-pub Upload is Json
+pub Upload is Json { omits_defaults = true }
 pub Notice is Json
 
 // The page has a height for each hour that was computed, with no gaps, and for no other.
@@ -60,7 +62,15 @@ pub spec fn Page.fills_in(self, other: Page) -> Bool {
 }
 
 // Returns the page that should replace this one.
-pub fn Page.refreshed(self, calculation: Calculation, now: Hour) -> Page {
+pub fn Page.refreshed(
+  self,
+  calculation: Calculation,
+  now: Hour,
+  method: Method = :by_name,
+) -> Page {
+  spec judged = @corrections_to_judge(method)
+  spec tracked = @tracking(calculation, method)
+
   claim every hour: Hour { result.heights.has(hour) == calculation.covers(hour) }
   claim identical(result.warnings, @warnings) and identical(result.rest, @rest)
   claim result.last_upload is some(saved)
@@ -68,10 +78,10 @@ pub fn Page.refreshed(self, calculation: Calculation, now: Hour) -> Page {
     and saved.hours == calculation.hours
 
   // No correction is dropped.
-  claim every correction in @corrections() {
+  claim every correction in judged {
     result.last_upload is some(saved)
       and is_accounted_for(
-        correction, saved.corrections, result.outdated, saved.ended, calculation, now,
+        correction, saved.corrections, result.outdated, saved.ended, calculation, now, tracked,
       )
   }
 
@@ -108,31 +118,37 @@ pub fn Page.refreshed(self, calculation: Calculation, now: Hour) -> Page {
   // typed.
   claim result.last_upload is some(saved)
     and saved.corrections.size + result.outdated.size + saved.ended.size
-      == @corrections().size
+      == judged.size
         + @outdated.size
         + @withdrawn_corrections().size
         + @lasting_ending_count(calculation)
   claim result.last_upload is some(saved) and every placed in saved.corrections {
     result.heights.get(placed.at) == placed.height
-      and @corrections().any(
+      and judged.any(
         correction => continues(placed, correction)
-          and correction.fate(calculation, now) == :live(placed.at)
+          and correction.fate(calculation, now, tracked) == :live(placed.at)
       )
   }
 
   claim result.last_upload is some(saved) and has_distinct_hours(saved.corrections)
 
+  // Only matching puts one before the hour that it was made for.
+  claim result.last_upload is some(saved) and every placed in saved.corrections {
+    placed.made_for is some(made_for)
+      and (method == :by_shape or placed.at.number >= made_for.at.number)
+  }
+
   // One that's still valid is published, unless another has its hour.
-  claim every correction in @corrections() {
+  claim every correction in judged {
     result.last_upload is some(saved)
-      and is_placed_if_valid(correction.fate(calculation, now), saved.corrections)
+      and is_placed_if_valid(correction.fate(calculation, now, tracked), saved.corrections)
   }
 
   // The one that has an hour is the nearest of those that need it.
   claim result.last_upload is some(saved) and every placed in saved.corrections {
-    @corrections().any(
+    judged.any(
       winner => continues(placed, winner)
-        and is_nearest(winner.at, placed.at, @corrections(), calculation, now)
+        and is_nearest(winner.at, placed.at, judged, calculation, now, tracked)
     )
   }
 
@@ -154,54 +170,110 @@ pub fn Page.refreshed(self, calculation: Calculation, now: Hour) -> Page {
     not flag.has_passed(now) or is_ended_by(calculation, ended, flag.at, flag.height)
   }
 
-  found = @corrections().sorted_by(each => each.rank(calculation))
+  tracking = @tracking(calculation, method)
+  found = @corrections_to_judge(method).sorted_by(each => each.rank(calculation, tracking))
   for index, correction in found {
     invariant every placed in live { calculation.covers(placed.at) }
     invariant has_distinct_hours(live)
     invariant every done in found[..index] {
-      is_accounted_for(done, live, outdated, ended, calculation, now)
-    }
-
-    invariant every placed in live {
-      found.any(each => continues(placed, each) and each.fate(calculation, now) == :live(placed.at))
+      is_accounted_for(done, live, outdated, ended, calculation, now, tracking)
     }
 
     invariant every placed in live {
       found.any(
-        each => continues(placed, each) and is_nearest(each.at, placed.at, found, calculation, now)
+        each => continues(placed, each)
+          and each.fate(calculation, now, tracking) == :live(placed.at)
       )
     }
 
-    invariant every done in found[..index] { is_placed_if_valid(done.fate(calculation, now), live) }
+    invariant every placed in live {
+      found.any(
+        each => continues(placed, each)
+          and is_nearest(each.at, placed.at, found, calculation, now, tracking)
+      )
+    }
+
+    invariant every done in found[..index] {
+      is_placed_if_valid(done.fate(calculation, now, tracking), live)
+    }
+
     invariant live.size + outdated.size + ended.size == notice_count + index
 
-    match correction.fate(calculation, now) {
+    match correction.fate(calculation, now, tracking) {
       :live(hour) if live.any(other => other.at == hour) => {
-        outdated.push(flag_for(correction, :hour_taken, calculation))
+        outdated.push(flag_for(correction, :hour_taken, calculation, tracking))
       }
       :live(hour) => {
-        prove every rival in found[..index] { rival.fate(calculation, now) != :live(hour) }
-        prove every rival in found[index..] {
-          correction.rank(calculation) <= rival.rank(calculation)
+        prove every rival in found[..index] {
+          rival.fate(calculation, now, tracking) != :live(hour)
         }
 
-        prove is_nearest(correction.at, hour, found, calculation, now)
+        prove every rival in found[index..] {
+          correction.rank(calculation, tracking) <= rival.rank(calculation, tracking)
+        }
+
+        prove is_nearest(correction.at, hour, found, calculation, now, tracking)
         live.push(Correction { ..correction, at: hour })
       }
-      :outdated(reason) => outdated.push(flag_for(correction, reason, calculation))
+      :outdated(reason) => outdated.push(flag_for(correction, reason, calculation, tracking))
       :expired => ended.push(notice(correction, :hour_passed).ended_with(calculation))
     }
   }
 
   heights = corrected_heights(calculation, live)
+  in_use = Set.of(live.filter_map(placed => placed.outline_id()))
   upload = Upload {
     computed_at: calculation.computed_at,
     hours: calculation.hours,
     corrections: live,
     ended,
+    outlines: @outlines_to_match(method).filter((id, _) => in_use.has(id)),
   }
 
   Page { ..self, heights, outdated, last_upload: upload }
+}
+
+// Returns the live corrections. To judge them by shape, any that has a swell and no anchor gets
+// one.
+pub fn Page.corrections_to_judge(self, method: Method) -> List<Correction> {
+  if method == :by_shape and @last_upload is some(upload) {
+    @corrections().map(correction => upload.anchored(correction))
+  } else {
+    @corrections()
+  }
+}
+
+fn Upload.anchored(self, correction: Correction) -> Correction {
+  if correction.anchor is none and correction.made_for?.main_swell() is not none {
+    Correction { ..correction, anchor: Anchor { computed_at: @computed_at, at: correction.at } }
+  } else {
+    correction
+  }
+}
+
+// Returns the outlines that were saved, and one for each correction that's only now been anchored.
+fn Page.outlines_to_match(self, method: Method) -> Map<OutlineId, Outline> {
+  upload = @last_upload else return Map()
+  var known = copy upload.outlines
+  if method == :by_name { return known }
+  for correction in @corrections_to_judge(method) {
+    id = correction.outline_id() else continue
+    if id.computed_at == upload.computed_at
+        and not known.has(id)
+        and upload.outline_of(id) is some(outline) {
+      known[id] = outline
+    }
+  }
+
+  known
+}
+
+fn Upload.outline_of(self, id: OutlineId) -> Outline? {
+  outlines.trace_swell(id.name, id.direction, id.period, @hours)
+}
+
+pub fn Page.tracking(self, calculation: Calculation, method: Method) -> Tracking {
+  corrections.track(method, @outlines_to_match(method), calculation)
 }
 
 // Returns the corrections that are live, whether they were made before the last upload or since.
@@ -311,9 +383,15 @@ fn Notice.has_passed(self, now: Hour) -> Bool {
   @at.number < now.number and (@belonged_at else @at).number < now.number
 }
 
-fn flag_for(correction: Correction, reason: Reason, calculation: Calculation) -> Notice {
+fn flag_for(
+  correction: Correction,
+  reason: Reason,
+  calculation: Calculation,
+  tracking: Tracking,
+) -> Notice {
   // An hour after the year 9999 can't be saved. The last one stands in, as neither is ever over.
-  number = min(correction.destination(calculation), last_hour.number)
+  // The first stands in for one before 1970, as both are over by the time that any other is.
+  number = correction.destination(calculation, tracking).clamp(0, last_hour.number)
   Notice { ..notice(correction, reason), belonged_at: Hour { number } }
 }
 
@@ -340,14 +418,20 @@ fn corrected_heights(calculation: Calculation, live: [Correction]) -> Map<Hour, 
 
 // On a page that nobody has edited since it was saved, the corrections are just those that were
 // published. So a computed height is never taken for one, and none gets a new record.
-pub proof fn unedited_page_has_no_new_corrections(page: Page, calculation: Calculation, now: Hour) {
-  claim if page.refreshed(calculation, now) returns next and next.last_upload is some(saved) {
+pub proof fn unedited_page_has_no_new_corrections(
+  page: Page,
+  calculation: Calculation,
+  now: Hour,
+  method: Method,
+) {
+  claim if page.refreshed(calculation, now, method) returns next
+      and next.last_upload is some(saved) {
     every found in next.corrections() { saved.corrections.has(found) }
       and every placed in saved.corrections { next.corrections().has(placed) }
       and next.withdrawn_corrections().is_empty()
   }
 
-  if page.refreshed(calculation, now) returns next and next.last_upload is some(saved) {
+  if page.refreshed(calculation, now, method) returns next and next.last_upload is some(saved) {
     prove every found in next.corrections() { saved.has_published(found.at, found.height) } by {
       surf = calculation.hours[found.at.number - calculation.start.number]
       prove surf.at == found.at
@@ -361,17 +445,20 @@ pub proof fn flag_waits_for_the_surf(
   page: Page,
   first: Calculation,
   now: Hour,
+  method: Method,
   second: Calculation,
   later: Hour,
+  later_method: Method,
 ) {
   require now.number <= later.number
 
-  claim if page.refreshed(first, now) returns next
+  claim if page.refreshed(first, now, method) returns next
       and next.last_upload is some(saved)
-      and next.refreshed(second, later) returns after {
-    every correction in page.corrections() {
+      and next.refreshed(second, later, later_method) returns after {
+    every correction in page.corrections_to_judge(method) {
       saved.corrections.any(placed => continues(placed, correction))
-        or max(correction.at.number, correction.destination(first)) < later.number
+        or max(correction.at.number, correction.destination(first, page.tracking(first, method)))
+          < later.number
         or mentions(after.outdated, correction.at, correction.height)
     }
   }
@@ -390,8 +477,9 @@ spec fn is_accounted_for(
   ended: [Notice],
   calculation: Calculation,
   now: Hour,
+  tracking: Tracking,
 ) -> Bool {
-  belongs = correction.destination(calculation)
+  belongs = correction.destination(calculation, tracking)
   is_over = max(correction.at.number, belongs) < now.number
     and calculation.hours.get(belongs - calculation.start.number) is none
   live.any(placed => continues(placed, correction))
@@ -404,7 +492,7 @@ spec fn is_flagged(outdated: [Notice], correction: Correction, belongs: Int) -> 
     flag => flag.at == correction.at
       and flag.height == correction.height
       and flag.belonged_at is some(hour)
-      and hour.number == min(belongs, last_hour.number)
+      and hour.number == min(max(belongs, 0), last_hour.number)
   )
 }
 
@@ -420,10 +508,11 @@ spec fn is_nearest(
   rivals: [Correction],
   calculation: Calculation,
   now: Hour,
+  tracking: Tracking,
 ) -> Bool {
   distance = (stood.number - hour.number).abs()
   every rival in rivals {
-    if rival.fate(calculation, now) returns fate {
+    if rival.fate(calculation, now, tracking) returns fate {
       fate != :live(hour)
         or (distance, stood.number) <= ((rival.at.number - hour.number).abs(), rival.at.number)
     }
@@ -433,8 +522,8 @@ spec fn is_nearest(
 spec fn continues(placed: Correction, correction: Correction) -> Bool {
   placed.height == correction.height
     and identical(placed.made_for, correction.made_for)
-    and placed.made_for is some(made_for)
-    and placed.at.number >= made_for.at.number
+    and placed.made_for is not none
+    and placed.anchor == correction.anchor
 }
 
 spec fn mentions(notices: [Notice], at: Hour, height: Height) -> Bool {

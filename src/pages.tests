@@ -197,6 +197,85 @@ test "heights that were saved by an earlier formula aren't taken for corrections
   expect page.outdated.is_empty() and page.ended().is_empty()
 }
 
+// ## Matching
+
+// Saves the next calculation, and reads the page back.
+fn Page.with_next(self, named: [(Str, Swell)], method: Method = :by_shape) -> Page {
+  saved_at = @last_upload?.computed_at else moment(0)
+  next = calculation(named, computed_at: (saved_at - moment(0)).seconds() / 3600 + 1)
+  json.decode<Page>(json.encode(@refreshed(next, hour(0), method)))
+}
+
+fn Page.outlines(self) -> List<List<SwellHeight>> {
+  (@last_upload else panic("it was refreshed")).outlines.map((_, outline) => outline.heights)
+}
+
+test "corrections to one swell share an outline, which goes when the last of them does" {
+  var page = corrected_page()
+  page.heights[hour(13)] = 1.4
+  page = page.with_next([("b", southerly(10, [1, 2.1, 1]))])
+  expect page.heights.values() == [1, 2.5, 1.4, 0, 0, 0]
+  expect page.outlines() == [[1, 2, 1]]
+
+  page = page.with_next([("c", southerly(14, [1, 2.2, 1]))])
+  expect page.heights.values() == [0, 0, 0, 0, 1, 2.5]
+  expect page.outlines() == [[1, 2, 1]]
+  expect page.with_next([]).outlines().is_empty()
+}
+
+test "a later correction gets its own outline, even if its swell has the same name" {
+  var page = corrected_page().with_next([("a", southerly(12, [1, 2.1, 1]))])
+  page.heights[hour(14)] = 1.4
+  page = page.with_next([("a", southerly(10, [1, 2.2, 1]))])
+  expect page.heights.values() == [1, 2.5, 1.4, 0, 0, 0]
+  expect page.outlines() == [[1, 2, 1], [1, 2.1, 1]]
+}
+
+test "a save by name gives no outline, and keeps one that's there" {
+  late = [("a", southerly(12, [1, 2.1, 1]))]
+  text = json.encode(corrected_page().with_next(late, :by_name))
+  expect not text.contains("outlines") and not text.contains("anchor")
+  expect corrected_page().with_next(late).with_next(late, :by_name).outlines() == [[1, 2, 1]]
+}
+
+test "a correction to a flat hour, or with no record, gets no outline" {
+  var page = Page {}.with_swell(11)
+  page.heights[hour(10)] = 0.3
+  page.heights[hour(20)] = 0.4
+  page = page.with_next([("b", southerly(12, [1, 2, 1]))])
+  expect page.heights.values() == [0.3, 0, 1, 2, 1, 0]
+  expect page.outdated.map(flag => flag.reason) == [:outside_forecast]
+  expect not json.encode(page).contains("outlines") and not json.encode(page).contains("anchor")
+}
+
+test "swells are tried by the direction that a correction was made for, and not its outline's" {
+  turned = Swell { ..southerly(11, [1, 2, 1]), direction: 200 }
+  var page = corrected_page().with_next([("a", turned)], :by_name)
+  page.heights[hour(13)] = 1.4
+  page = page.with_next([("b", Swell { ..turned, direction: 201 })])
+  expect page.heights.values() == [0, 1, 2, 1.4, 0, 0]
+  expect page.outdated == [about_peak(:swell_gone)]
+}
+
+test "a correction whose outline has been lost from the page is flagged" {
+  named = [("a", southerly(11, [1, 2, 1]))]
+  text = json.encode(corrected_page().with_next(named)).replace("outlines", "lost")
+  expect json.decode<Page>(text).with_next(named).outdated == [about_peak(:swell_gone)]
+}
+
+test "a correction that belongs before 1970 is flagged, or ended once its hour is over" {
+  first = -hour(0).number
+  var page =
+    Page {}.refreshed(calculation([("a", southerly(first, [2, 1, 3]))], start: first), hour(first))
+  page.heights[hour(first)] = 2.5
+  early = calculation([("b", southerly(first, [1, 3]))], computed_at: 1, start: first)
+  expect page.refreshed(early, hour(first), :by_shape).outdated == [
+    Notice { at: hour(first), height: 2.5, reason: :outside_forecast, belonged_at: hour(first) },
+  ]
+  expect page.refreshed(early, hour(0), :by_shape).ended().map(each => each.reason)
+    == [:hour_passed]
+}
+
 // ## Long histories
 
 type Delay = Int where -2 <= it <= 2  // since the calculation before

@@ -78,8 +78,10 @@ fn live_entry(correction: Correction, published: [Correction], computed: [Surf])
     detail =
       "made for {original.at} against a computed {original.height} m, which is now {surf.height} m"
     Entry { at, label: "CHECK", height, detail }
-  } else if made_for is some(original) and original.at != at {
+  } else if made_for is some(original) and at.number > original.at.number {
     Entry { at, label: "moved", height, detail: "made for {original.at}, but its swell is later" }
+  } else if made_for is some(original) and at.number < original.at.number {
+    Entry { at, label: "moved", height, detail: "made for {original.at}, but its swell is earlier" }
   } else {
     Entry { at, label: "kept", height, detail: "its swell is much the same" }
   }
@@ -142,8 +144,10 @@ spec fn has_live(
     detail =
       "made for {original.at} against a computed {original.height} m, which is now {surf.height} m"
     has_line(lines, at, height, "CHECK", detail)
-  } else if made_for is some(original) and original.at != at {
+  } else if made_for is some(original) and at.number > original.at.number {
     has_line(lines, at, height, "moved", "made for {original.at}, but its swell is later")
+  } else if made_for is some(original) and at.number < original.at.number {
+    has_line(lines, at, height, "moved", "made for {original.at}, but its swell is earlier")
   } else {
     has_line(lines, at, height, "kept", "its swell is much the same")
   }
