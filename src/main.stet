@@ -1,4 +1,4 @@
-// surf-refresh SWELLS BEACHES
+// surf-refresh [--match] SWELLS BEACHES
 //
 // Publishes a new forecast for each beach on the site at SITE_URL, and prints a review list.
 import cli
@@ -7,6 +7,7 @@ import json { Json }
 import system
 import tasks
 import web
+import ./corrections { Method }
 import ./hours { Hour }
 import ./publishing { Outcome }
 import ./review { Section }
@@ -27,9 +28,12 @@ claim never uses publishing.publish except [refresh_beach]
 data Options {
   swells: cli.File,   // the swell data, in JSON
   beaches: cli.File,  // each beach's region and exposure, in JSON
+  is_matching: Bool,  // find each correction's swell by its heights, whatever it's called
 }
 
-Options is cli.Cli { swells as "SWELLS", beaches as "BEACHES" }
+Options is cli.Cli {
+  swells as "SWELLS", beaches as "BEACHES", is_matching as "--match"
+}
 
 // A beach's name is the last part of its page's address.
 type BeachName = Text
@@ -51,12 +55,20 @@ fn read_json<T: Json + Owned>(file: cli.File, title: Str) -> T {
   }
 }
 
-fn refresh_beach(live_site: Site, model: SwellData, name: Str, beach: Beach, now: Hour) -> Section {
+fn refresh_beach(
+  live_site: Site,
+  model: SwellData,
+  name: Str,
+  beach: Beach,
+  now: Hour,
+  method: Method,
+) -> Section {
   // It's calculated from its own region's swells and its own exposure, if that region is there.
   claim (publishing.publish called) == model.regions.has(beach.region)
-  claim before publishing.publish(_, published, calculation, at) {
+  claim before publishing.publish(_, published, calculation, at, merged_by) {
     published == name
       and at == now
+      and merged_by == method
       and last surf.calculate(source, region, exposure) returned calculated
       and identical(calculated, calculation)
       and identical(source, model)
@@ -78,7 +90,7 @@ fn refresh_beach(live_site: Site, model: SwellData, name: Str, beach: Beach, now
   }
 
   outcome: Outcome = if model.regions.get(beach.region) is some(region) {
-    publishing.publish(live_site, name, surf.calculate(model, region, beach.exposure), now)
+    publishing.publish(live_site, name, surf.calculate(model, region, beach.exposure), now, method)
   } else {
     :not_saved("the swell data has no region \"{beach.region}\"")
   }
@@ -91,27 +103,31 @@ fn refresh_beaches(
   model: SwellData,
   beaches: Beaches,
   now: Hour,
+  method: Method,
 ) -> List<Section> {
   // No beach is passed over.
   claim every name, _ in beaches { refresh_beach(name: name) called }
 
   tasks.map(beaches.entry_list(), max_tasks: max_beaches_at_once, entry => {
-    refresh_beach(live_site, model, entry.key, entry.value, now)
+    refresh_beach(live_site, model, entry.key, entry.value, now, method)
   })
 }
 
 // Returns whether every beach now has this calculation or a newer one.
 fn refresh(options: Options) -> Bool {
   // Each beach is refreshed from the files that were read, and by the clock.
-  claim before refresh_beach(_, model, name, beach, hour) {
+  claim before refresh_beach(_, model, name, beach, hour, _) {
     any read_json<SwellData> returned supplied { identical(supplied, model) }
       and any read_json<Beaches> returned beaches { is_listed(beaches, name, beach) }
       and any Clock.now returned moment { is_during(moment, hour) }
   }
 
+  // Swells are matched by their shape exactly when the command line asks for that.
+  claim before refresh_beach(method: chosen) { (chosen == :by_shape) == options.is_matching }
+
   // The whole file of beaches is taken up.
   claim if succeeds { refresh_beaches called }
-  claim before refresh_beaches(_, _, given, _) {
+  claim before refresh_beaches(_, _, given, _, _) {
     any read_json<Beaches> returned beaches { identical(beaches, given) }
   }
 
@@ -142,7 +158,8 @@ fn refresh(options: Options) -> Bool {
   }
 
   hour = hours.containing(now) else panic("the clock is between 1970 and 9999")
-  sections = refresh_beaches(live_site, model, beaches, hour)
+  method: Method = if options.is_matching { :by_shape } else { :by_name }
+  sections = refresh_beaches(live_site, model, beaches, hour, method)
   review.print(sections)
   sections.all(section => section.is_published)
 }

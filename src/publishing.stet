@@ -1,6 +1,7 @@
 // Brings one beach's page up to date, while forecasters and other runs may be changing it.
 import error
 import json
+import ./corrections { Method }
 import ./hours { Hour }
 import ./pages { Page }
 import ./site { Site }
@@ -17,7 +18,13 @@ const max_rounds = 5
 
 // Each round starts again from the live page. That picks up an edit that beat the last save, and
 // shows whether a save whose reply was lost took effect.
-pub fn publish(live_site: Site, beach: Str, calculation: Calculation, now: Hour) -> Outcome {
+pub fn publish(
+  live_site: Site,
+  beach: Str,
+  calculation: Calculation,
+  now: Hour,
+  method: Method,
+) -> Outcome {
   // What's saved is the merge of this beach's page, as it was last read, with this calculation. So
   // all that's proved of a merge is true of a save.
   claim before Site.save(_, seen, _) {
@@ -25,10 +32,11 @@ pub fn publish(live_site: Site, beach: Str, calculation: Calculation, now: Hour)
   }
 
   claim before Site.save(_, seen, page) {
-    last Page.refreshed(live, merged_with, merged_at) returned merged
+    last Page.refreshed(live, merged_with, merged_at, merged_by) returned merged
       and identical(live, seen.page)
       and identical(merged_with, calculation)
       and merged_at == now
+      and merged_by == method
       and identical(merged, page)
   }
 
@@ -79,7 +87,7 @@ pub fn publish(live_site: Site, beach: Str, calculation: Calculation, now: Hour)
       return if may_have_saved and outcome is :up_to_date(ours) { :saved(ours) } else { outcome }
     }
 
-    page = seen.page.refreshed(calculation, now)
+    page = seen.page.refreshed(calculation, now, method)
     is_saved = live_site.save(seen, page) catch e {
       reason = e.operator_message()
       if e.had_no_effect() { break }
