@@ -1,12 +1,13 @@
 // Long histories of one beach, beside a model that's written from README.md and NOTES.md. The model
 // is told of each edit, and shares no logic with the program.
+import arrays
 import json
 import random
-import ./corrections { Reason }
+import ./corrections { Method, Reason }
 import ./hours { Hour }
 import ./pages { Page }
 import ./review
-import ./samples { calculation, hour }
+import ./samples { calculation, hour, southerly }
 import ./surf { Calculation, Exposure, Height }
 import ./swells { Metres, Period, Seconds, Swell, SwellHeight }
 
@@ -72,7 +73,10 @@ fn Sea.calculated(self) -> Calculation {
 // ## The model
 
 // A correction: what was typed, for which hour, and the sea that was published then.
-data Typed { height: Int, made_for: Int, sea: Sea }
+data Typed { height: Int, made_for: Int, sea: Sea, outline: ModelOutline? = none }
+
+// What was published when a correction was first matched, and where it stood then.
+data ModelOutline { sea: Sea, stood: Int }
 
 data Note { at: Int, height: Int, reason: Reason }
 data Flag { note: Note, belonged_at: Int }
@@ -83,19 +87,59 @@ fn is_close(before: Int, after: Int) -> Bool {
   (after - before).abs() <= 2 or (after - before).abs() * 5 <= before
 }
 
-fn Typed.belongs_at(self, stood: Int, sea: Sea) -> Int {
-  if not @sea.covers(@made_for) { return stood }
-  name = @sea.strongest_at(@made_for) else return @made_for
-  swell = sea.swells.get(name) else return stood
-  @made_for + max(swell.arrives - @sea.swells[name].arrives, 0)
+// Where a correction belongs, and the swell that it's judged against there.
+data Finding { at: Int, swell: ModelSwell? = none }
+
+fn Typed.find_by_name(self, stood: Int, sea: Sea) -> Finding {
+  if not @sea.covers(@made_for) { return Finding { at: stood } }
+  name = @sea.strongest_at(@made_for) else return Finding { at: @made_for }
+  swell = sea.swells.get(name) else return Finding { at: stood }
+  Finding { at: @made_for + max(swell.arrives - @sea.swells[name].arrives, 0), swell }
 }
 
-fn Typed.why_outdated(self, at: Int, sea: Sea) -> Reason? {
+// It's in sixtieths of a centimetre, which makes a mean of up to six hours exact.
+fn misfit(was: ModelSwell, then: Sea, swell: ModelSwell, sea: Sea, shift: Int) -> Int? {
+  var total = 0, count = 0, do_both_run = false
+  for at in sea.start..sea.start + forecast_hours {
+    (before, after) = (was.height_at(at - shift), swell.height_at(at))
+    if not then.covers(at - shift) or (before is none and after is none) { continue }
+    if before is not none and after is not none { do_both_run = true }
+    total += 10 * ((before else 0) - (after else 0)).abs()
+    count += 1
+  }
+
+  if do_both_run { 60 * total / count + 60 * shift.abs() } else { none }
+}
+
+fn Typed.find_by_shape(self, stood: Int, sea: Sea) -> Finding {
+  outline = @outline else return @find_by_name(stood, sea)
+  name = @sea.strongest_at(@made_for) else panic("one with an outline has a swell")
+  was = @sea.swells[name]
+
+  var tries = List<((Int, Int, Int, Bool, Bool), Finding)>()
+  for _, swell in sea.swells {
+    if (swell.period - was.period).abs() > 2 or (swell.direction - was.direction).abs() > 20 {
+      continue
+    }
+
+    for shift in -24..=24 {
+      fit = misfit(outline.sea.swells[name], outline.sea, swell, sea, shift) else continue
+      found = Finding { at: outline.stood + shift, swell }
+      reason = @why_outdated(found, sea)
+      tries.push(((fit, shift.abs(), -shift, reason is not none, reason == :swell_gone), found))
+    }
+  }
+
+  tries.min_by(((rank, _)) => rank)?.1 else Finding { at: stood }
+}
+
+fn Typed.why_outdated(self, found: Finding, sea: Sea) -> Reason? {
+  at = found.at
   if not sea.covers(at) { return :outside_forecast }
   if not @sea.covers(@made_for) { return :swell_unknown }
   if @sea.strongest_at(@made_for) is some(name) {
     was = @sea.swells[name]
-    swell = sea.swells.get(name) else return :swell_gone
+    swell = found.swell else return :swell_gone
     height = swell.height_at(at) else return :swell_gone
     if not is_close(was.height_at(@made_for) else 0, height) { return :height_changed }
     if (swell.period - was.period).abs() > 2 { return :period_changed }
@@ -139,18 +183,34 @@ fn Model.take_edits(edit self) -> Map<Int, Typed> {
   standing
 }
 
-fn Model.refresh(edit self, sea: Sea, now: Int) {
+fn Model.refresh(edit self, sea: Sea, now: Int, method: Method) {
   @ended += @flags
     .filter(flag => flag.is_over(now))
     .map(flag => Note { ..flag.note, reason: :hour_passed })
   @flags.retain(flag => not flag.is_over(now))
 
-  var moves = @take_edits().map((stood, typed) => (stood, typed.belongs_at(stood, sea), typed))
-  moves.sort_by(((stood, to, _)) => ((to - stood).abs(), stood))
-  for (stood, to, typed) in moves {
+  var moves = List<(Int, Finding, Typed)>()
+  for stood, standing in @take_edits() {
+    var typed = copy standing
+    if method == :by_name {
+      moves.push((stood, typed.find_by_name(stood, sea), typed))
+      continue
+    }
+
+    has_swell = typed.sea.covers(typed.made_for) and typed.sea.height_at(typed.made_for) > 0
+    if has_swell and typed.outline is none {
+      typed.outline = ModelOutline { sea: @published, stood }
+    }
+
+    moves.push((stood, typed.find_by_shape(stood, sea), typed))
+  }
+
+  moves.sort_by(((stood, found, _)) => ((found.at - stood).abs(), stood))
+  for (stood, found, typed) in moves {
+    to = found.at
     if not sea.covers(to) and to < now and stood < now {
       @ended.push(Note { at: stood, height: typed.height, reason: :hour_passed })
-    } else if typed.why_outdated(to, sea) is some(reason) {
+    } else if typed.why_outdated(found, sea) is some(reason) {
       @flags.push(Flag { note: Note { at: stood, height: typed.height, reason }, belonged_at: to })
     } else if @live.has(to) {
       note = Note { at: stood, height: typed.height, reason: :hour_taken }
@@ -185,7 +245,8 @@ fn Model.review_list(self) -> List<Text> {
   } else if at == typed.made_for {
     line(at, typed.height, "kept      its swell is much the same")
   } else {
-    line(at, typed.height, "moved     made for {hour(typed.made_for)}, but its swell is later")
+    way = if at < typed.made_for { "earlier" } else { "later" }
+    line(at, typed.height, "moved     made for {hour(typed.made_for)}, but its swell is {way}")
   })
 
   recent = @endings.filter_map(((computed_at, note)) => match @published.computed_at - computed_at {
@@ -226,6 +287,8 @@ type Step =
   | lengthen(Name, Shift)
   | turn(Name, Shift)
   | change_exposure
+  | choose(Method)
+  | rename_swells
 
 // The real page and the model, which take each step together.
 data History {
@@ -233,6 +296,7 @@ data History {
   model: Model = Model {},
   sea: Sea = Sea {},
   now: Int = 10,
+  method: Method = :by_name,
   listed: List<Text> = [],  // by every refresh so far
 }
 
@@ -279,6 +343,11 @@ fn History.take_step(edit self, step: Step) {
     :lengthen(which, by) => @change(which, (edit swell) => swell.period = 10 + 2 * by)
     :turn(which, by) => @change(which, (edit swell) => swell.direction = 180 + 20 * by)
     :change_exposure => @sea.is_sheltered = not @sea.is_sheltered
+    :choose(method) => @method = method
+    :rename_swells => {
+      next = Map.of_pairs([("a", "b"), ("b", "c"), ("c", "a")])
+      @sea.swells = Map.of_pairs(@sea.swells.map((name, swell) => (next[name], swell)))
+    }
   }
 }
 
@@ -310,8 +379,8 @@ fn History.remove_flag(edit self, choice: Int) -> Note? {
 
 fn History.refresh(edit self, sea: Sea) {
   @check_list()  // This is what a run that saves nothing would print.
-  @model.refresh(sea, @now)
-  merged = @page.refreshed(sea.calculated(), hour(@now))
+  @model.refresh(sea, @now, @method)
+  merged = @page.refreshed(sea.calculated(), hour(@now), @method)
   @page = json.try_decode<Page>(json.encode(merged)) else panic("a saved page can be read")
   expect @page.heights.map((at, height) => (at, height)) == @model.heights()
   @check_list()
@@ -368,4 +437,62 @@ test "a long history gives every kind of line" {
       + Reason.all.map(reason => reason.explanation) {
     expect listed.any(each => each.contains(kind))
   }
+}
+
+// Most of its runs match swells by their shape, and the swells are often renamed.
+fn mixed_history(seed: Int, step_count: Int) -> History {
+  var history = History(), rng = random.new(seed)
+  for _ in 0..step_count {
+    history.take_step(match rng.below(20) {
+      0 => :choose(:by_name)
+      1..=3 => :choose(:by_shape)
+      4 => :rename_swells
+      else => likely_step(edit rng)
+    })
+  }
+
+  history
+}
+
+test "any long history with --match matches the model" (seed: Int) { _ = mixed_history(seed, 200) }
+
+test "a long history with --match moves corrections both ways" {
+  listed = mixed_history(1, 5000).listed
+  for kind in ["is earlier", "is later", "CHECK", Reason.hour_taken.explanation] {
+    expect listed.any(each => each.contains(kind))
+  }
+}
+
+test "with --match, a page is the same whatever its swells are called, or do outside the forecast" (
+  seed: Int,
+) {
+  history = mixed_history(seed, 60)
+  var rng = random.new(seed), named = List<(Text, Swell)>(), others = List<(Text, Swell)>()
+  start = history.model.published.start + rng.below(3)
+  for name, swell in history.model.published.swells {
+    arrives = swell.arrives + rng.below(5) - 2
+    heights =
+      List.filled_by(5, age => SwellHeight(metres(swell.height_at(swell.arrives + age) else 0)))
+    named.push((name, southerly(arrives, heights)))
+
+    var other = southerly(arrives, heights)
+    for age, _ in heights {
+      if not (start <= arrives + age < start + forecast_hours) { other.heights[age] = 9 }
+    }
+
+    if arrives <= start {
+      other = southerly(arrives - 1, [SwellHeight(7)] + other.heights)
+    }
+
+    others.insert(0, ("{9 - others.size}", other))
+  }
+
+  [one, another] = arrays.map([named, others], swells => {
+    computed_at = history.sea.computed_at + 1
+    next = calculation(swells.map(((name, swell)) => (name[..], swell)), computed_at, start)
+    history.page.refreshed(next, hour(history.now), :by_shape)
+  })
+
+  expect one.heights == another.heights
+  expect review.section("bondi", :saved(one)) == review.section("bondi", :saved(another))
 }

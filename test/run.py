@@ -6,6 +6,7 @@ import pathlib
 import subprocess
 import sys
 import threading
+import time
 
 example = pathlib.Path(__file__).resolve().parent.parent / "example"
 sys.dont_write_bytecode = True
@@ -17,10 +18,10 @@ threading.Thread(target=server.serve_forever, daemon=True).start()
 settings = {"SITE_URL": f"http://127.0.0.1:{server.server_port}", "SITE_TOKEN": "placeholder-token"}
 
 
-def refresh(swells, beaches):
+def refresh(swells, beaches, *options):
     pathlib.Path("swells.json").write_text(json.dumps(swells))
     pathlib.Path("beaches.json").write_text(json.dumps(beaches))
-    command = [os.environ["PROGRAM"], "swells.json", "beaches.json"]
+    command = [os.environ["PROGRAM"], *options, "swells.json", "beaches.json"]
     ran = subprocess.run(command, env={**os.environ, **settings}, capture_output=True, text=True)
     assert (ran.returncode, ran.stderr) == (0, ""), ran
     return ran.stdout.splitlines()
@@ -109,7 +110,35 @@ def test_size(beach_count, hours, swell_count):
         assert sum(line.endswith(ending) for line in review) == beach_count * (hours - 1)
 
 
+# A year with 20 swells that run throughout, and every hour corrected. Then the swells are renamed.
+def test_match_size(title, height_of):
+    hours = 366 * 24
+    heights = [[height_of(number, hour) for hour in range(hours)] for number in range(20)]
+
+    def swells(computed_at, prefix):
+        swell = {"arrives": "2027-01-01T00:00:00Z", "direction": 180, "period": 10}
+        region = {f"{prefix}-{number}": {**swell, "heights": each} for number, each in enumerate(heights)}
+        return {"computed_at": computed_at, "start": swell["arrives"], "hours": hours, "regions": {"r": region}}
+
+    sizes = []
+    for prefix, options in ("old", []), ("new", ["--match"]):
+        beach = f"{title}-{prefix}"
+        beaches = {beach: {"region": "r", "exposure": {"s": 1}}}
+        refresh(swells("2026-12-31T00:00:00Z", "old"), beaches)
+        edit(beach, {at: round(height + 0.1, 1) for at, height in page(beach)["heights"].items()})
+
+        started = time.monotonic()
+        review = refresh(swells("2026-12-31T06:00:00Z", prefix), beaches, *options)
+        assert time.monotonic() - started < 10
+        assert sum("kept" in line for line in review) == hours == len(review) - 1
+        sizes.append(len(demo_site.pages[f"/beaches/{beach}"][1]))
+
+    assert sizes[1] < 2 * sizes[0], sizes
+
+
 test_example()
 test_odd_names()
 test_size(beach_count=200, hours=240, swell_count=3)
 test_size(beach_count=1, hours=366 * 24, swell_count=20)  # The longest forecast, in a page of over 16 MB.
+test_match_size("alike", lambda number, hour: 2)
+test_match_size("in-turn", lambda number, hour: 3 if hour % 20 == number else 1)  # Each swell gets an outline.
