@@ -129,6 +129,16 @@ pub fn Correction.destination(
   made_for.at.number + max(delay, 0)
 }
 
+// Gives it an anchor where it stands in the upload with this computed_at, if it has a swell and
+// doesn't have one yet.
+pub fn Correction.anchored(self, computed_at: Moment) -> Correction {
+  if @anchor is none and @made_for?.main_swell() is not none {
+    Correction { ..self, anchor: Anchor { computed_at, at: @at } }
+  } else {
+    self
+  }
+}
+
 // Returns none if it has no outline.
 pub fn Correction.outline_id(self) -> OutlineId? {
   anchor = try @anchor
@@ -149,6 +159,8 @@ pub fn track(method: Method, saved: Map<OutlineId, Outline>, calculation: Calcul
 
 // Matches each outline once, however many corrections share it.
 fn find_matches(saved: Map<OutlineId, Outline>, calculation: Calculation) -> Map<OutlineId, Match> {
+  claim are_matches_of(result, saved, outlines.trace_all(calculation))
+
   swells = outlines.trace_all(calculation)
   var matches = Map<OutlineId, Match>()
   for id, outline in saved {
@@ -206,6 +218,11 @@ fn Correction.swell_change(self, was: Reading, after: Surf, tracking: Tracking) 
 }
 
 fn is_alike(outline: Outline, swell: Outline) -> Bool {
+  claim result == is_within_limits(
+    swell.period.units - outline.period.units,
+    swell.direction - outline.direction,
+  )
+
   (swell.period - outline.period).abs() <= period_tolerance
     and angle_between(outline.direction, swell.direction) <= direction_tolerance
 }
@@ -253,6 +270,22 @@ spec fn Correction.has_much_the_same_swell(
 
 spec fn is_within_limits(period_change: Int, turn: Int) -> Bool {
   -200 <= period_change <= 200 and (-20 <= turn <= 20 or turn <= -340 or turn >= 340)
+}
+
+// Each outline has its best match among the swells that are within the limits, and no other has
+// one.
+pub spec fn are_matches_of(
+  matches: Map<OutlineId, Match>,
+  saved: Map<OutlineId, Outline>,
+  swells: [Outline],
+) -> Bool {
+  every id, _ in matches { saved.has(id) } and every id, outline in saved {
+    outlines.is_best_match(
+      matches.get(id),
+      outline,
+      swells.filter(swell => is_alike(outline, swell)),
+    )
+  }
 }
 
 spec fn is_close(before_cm: Int, after_cm: Int) -> Bool {

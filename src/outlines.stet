@@ -2,8 +2,8 @@
 // outside its forecast, so a match can't depend on either.
 import json { Json }
 import ./hours { Hour }
-import ./surf { Calculation, Surf }
-import ./swells { Bearing, HourCount, Period, SwellHeight, max_hours }
+import ./surf { Calculation, Exposure, Surf }
+import ./swells { Bearing, HourCount, Period, Region, Swell, SwellData, SwellHeight, max_hours }
 
 // One swell, as far as one forecast shows it.
 pub data Outline {
@@ -19,9 +19,29 @@ pub Outline is Json
 
 // Returns none if no swell of this name runs during these hours.
 pub fn trace_swell(name: Str, direction: Bearing, period: Period, forecast: [Surf]) -> Outline? {
+  claim (result is not none)
+    == (forecast.size <= max_hours and forecast.any(surf => surf.swell_named(name) is not none))
+  claim if result is some(outline) {
+    outline.start == forecast[0].at
+      and outline.hours == forecast.size
+      and outline.direction == direction
+      and outline.period == period
+  }
+
+  claim if result is some(outline) and runs_without_gaps(name, forecast) {
+    outline.runs_from.number >= outline.start.number
+      and outline.runs_from.number + outline.heights.size <= outline.start.number + outline.hours
+      and every surf in forecast {
+        outline.height_at(surf.at.number) == surf.swell_named(name)?.height
+      }
+  }
+
   first = try forecast.find_where(surf => surf.swell_named(name) is not none)
   var heights = List<SwellHeight>()
-  for surf in forecast[first..] {
+  for index, surf in forecast[first..] {
+    invariant heights.size == index
+    invariant every i in 0..index { forecast[first + i].swell_named(name)?.height == heights[i] }
+
     reading = surf.swell_named(name) else break
     heights.push(reading.height)
   }
@@ -38,15 +58,21 @@ pub fn trace_swell(name: Str, direction: Bearing, period: Period, forecast: [Sur
 
 // Returns the outline of each swell that runs during this calculation's forecast.
 pub fn trace_all(calculation: Calculation) -> List<Outline> {
-  calculation.arrivals.filter_map((name, arrives) => {
-    first = try calculation.hours.get(max(arrives.number - calculation.start.number, 0))
-    swell = try first.swell_named(name)
-    trace_swell(name, swell.direction, swell.period, calculation.hours)
-  })
+  calculation.arrivals.filter_map((name, arrives) => trace_arrival(name, arrives, calculation))
+}
+
+fn trace_arrival(name: Str, arrives: Hour, calculation: Calculation) -> Outline? {
+  first = try calculation.at(max(arrives.number, calculation.start.number))
+  swell = try first.swell_named(name)
+  trace_swell(name, swell.direction, swell.period, calculation.hours)
 }
 
 // Returns none if the swell doesn't run at the hour with this number.
-pub fn Outline.height_at(self, hour: Int) -> SwellHeight? { @heights.get(hour - @runs_from.number) }
+pub fn Outline.height_at(self, hour: Int) -> SwellHeight? {
+  claim never panics
+
+  if hour < @runs_from.number { none } else { @heights.get(hour - @runs_from.number) }
+}
 
 // ## Matching
 
@@ -58,24 +84,7 @@ pub data Match { shift: Shift, swells: List<Outline> }
 
 // Tries each swell at each shift. Returns none if every try is skipped.
 pub fn Outline.best_match(self, swells: [Outline]) -> Match? {
-  claim (result is none) == every swell in swells {
-    every shift in -24..25 { not is_tried(self, swell, shift) }
-  }
-
-  // It has just the tries that no other one beats.
-  claim if result is some(found) {
-    not found.swells.is_empty()
-      and every swell in found.swells {
-        swells.has(swell) and is_best(self, swell, found.shift, swells)
-      }
-      and every swell in swells {
-        every shift in -24..25 {
-          if is_best(self, swell, shift, swells) {
-            shift == found.shift and found.swells.has(swell)
-          }
-        }
-      }
-  }
+  claim is_best_match(result, self, swells)
 
   var best: Rank? = none
   for index, swell in swells {
@@ -154,6 +163,82 @@ fn Outline.centimetres_at(self, hour: Int) -> Int { @height_at(hour)?.units else
 
 // ## Proofs
 
+// The forecast's hours are in order, and so are those at which the swell runs, with none missing.
+spec fn runs_without_gaps(name: Str, forecast: [Surf]) -> Bool {
+  every index, surf in forecast { surf.at.number == forecast[0].at.number + index }
+    and every first in 0..forecast.size {
+      every last in first..forecast.size {
+        if forecast[first].swell_named(name) is not none
+            and forecast[last].swell_named(name) is not none {
+          every between in first..last { forecast[between].swell_named(name) is not none }
+        }
+      }
+    }
+}
+
+// The swells that are tried are those of the swell data, with their heights inside the forecast.
+pub proof fn traces_the_swell_data(model: SwellData, region: Region, exposure: Exposure) {
+  claim if surf.calculate(model, region, exposure) returns calculation
+      and trace_all(calculation) returns traced {
+    every outline in traced {
+      any _, swell in region { is_outline_of(outline, swell, model) }
+    }
+      and every _, swell in region {
+        if runs_during(swell, model) {
+          any outline in traced { is_outline_of(outline, swell, model) }
+        }
+      }
+  }
+
+  if surf.calculate(model, region, exposure) returns calculation {
+    prove every name, swell in region {
+      every each in calculation.hours {
+        each.swell_named(name)?.height == swell.heights.get(each.at.number - swell.arrives.number)
+      }
+    }
+
+    prove every name, _ in region { runs_without_gaps(name, calculation.hours) }
+    prove every name, swell in region {
+      if trace_arrival(name, swell.arrives, calculation) returns traced {
+        if traced is some(outline) {
+          is_outline_of(outline, swell, model)
+        } else {
+          not runs_during(swell, model)
+        }
+      }
+    } by {
+      first = max(swell.arrives.number - model.start.number, 0)
+      prove every hour in model.start.number..model.start.number + model.hours {
+        calculation.hours[hour - model.start.number].at.number == hour
+          and calculation.hours[hour - model.start.number].swell_named(name)?.height
+            == swell.heights.get(hour - swell.arrives.number)
+      }
+
+      prove if first < model.hours and calculation.hours[first].swell_named(name) is some(reading) {
+        reading.direction == swell.direction and reading.period == swell.period
+      }
+    }
+  }
+}
+
+spec fn runs_during(swell: Swell, model: SwellData) -> Bool {
+  max(swell.arrives.number, model.start.number)
+    < min(swell.arrives.number + swell.heights.size, model.start.number + model.hours)
+}
+
+spec fn is_outline_of(outline: Outline, swell: Swell, model: SwellData) -> Bool {
+  (start, end) = (model.start.number, model.start.number + model.hours)
+  outline.start == model.start
+    and outline.hours == model.hours
+    and outline.direction == swell.direction
+    and outline.period == swell.period
+    and start <= outline.runs_from.number
+    and outline.runs_from.number + outline.heights.size <= end
+    and every hour in start..end {
+      outline.height_at(hour) == swell.heights.get(hour - swell.arrives.number)
+    }
+}
+
 // These are README.md's rules for a match, written apart from the code's.
 spec fn Outline.covers(self, hour: Int) -> Bool { @start.number <= hour < @start.number + @hours }
 
@@ -161,7 +246,7 @@ spec fn Outline.runs_at(self, hour: Int) -> Bool {
   @covers(hour) and @runs_from.number <= hour < @runs_from.number + @heights.size
 }
 
-pub spec fn is_tried(outline: Outline, swell: Outline, shift: Int) -> Bool {
+spec fn is_tried(outline: Outline, swell: Outline, shift: Int) -> Bool {
   any hour: Int { swell.runs_at(hour) and outline.runs_at(hour - shift) }
 }
 
@@ -205,13 +290,32 @@ spec fn beats(
   (ours, shift.abs(), -shift) < (theirs, rival_shift.abs(), -rival_shift)
 }
 
-pub spec fn is_best(outline: Outline, swell: Outline, shift: Int, swells: [Outline]) -> Bool {
+spec fn is_best(outline: Outline, swell: Outline, shift: Int, swells: [Outline]) -> Bool {
   is_tried(outline, swell, shift) and every rival in swells {
     every rival_shift in -24..25 {
       not (is_tried(outline, rival, rival_shift)
         and beats(outline, rival, rival_shift, swell, shift))
     }
   }
+}
+
+// It has just the tries that no other one beats, and is none only if every try is skipped.
+pub spec fn is_best_match(outcome: Match?, outline: Outline, swells: [Outline]) -> Bool {
+  found = outcome else return every swell in swells {
+    every shift in -24..25 { not is_tried(outline, swell, shift) }
+  }
+
+  not found.swells.is_empty()
+    and every swell in found.swells {
+      swells.has(swell) and is_best(outline, swell, found.shift, swells)
+    }
+    and every swell in swells {
+      every shift in -24..25 {
+        if is_best(outline, swell, shift, swells) {
+          shift == found.shift and found.swells.has(swell)
+        }
+      }
+    }
 }
 
 spec fn is_no_worse(best: Rank?, outline: Outline, swell: Outline, until: Int) -> Bool {

@@ -1,6 +1,6 @@
 // A beach's page on the site, and how a new calculation is merged into it.
 import json { Json }
-import ./corrections { Anchor, Correction, Fate, Method, OutlineId, Reason, Tracking }
+import ./corrections { Correction, Fate, Method, OutlineId, Reason, Tracking }
 import ./hours { Hour, last_hour }
 import ./outlines { Outline }
 import ./surf { Calculation, Height, Surf }
@@ -132,6 +132,16 @@ pub fn Page.refreshed(
 
   claim result.last_upload is some(saved) and has_distinct_hours(saved.corrections)
 
+  // A published correction keeps its outline, by either method, and no other outline is kept.
+  claim result.last_upload is some(saved) and every placed in saved.corrections {
+    if placed.outline_id() is some(id) {
+      saved.outlines.get(id) == @outlines_to_match(method).get(id)
+    }
+  }
+
+  claim result.last_upload is some(saved)
+    and every id, _ in saved.outlines { saved.corrections.any(placed => placed.outline_id() == id) }
+
   // Only matching puts one before the hour that it was made for.
   claim result.last_upload is some(saved) and every placed in saved.corrections {
     placed.made_for is some(made_for)
@@ -221,13 +231,12 @@ pub fn Page.refreshed(
   }
 
   heights = corrected_heights(calculation, live)
-  in_use = Set.of(live.filter_map(placed => placed.outline_id()))
   upload = Upload {
     computed_at: calculation.computed_at,
     hours: calculation.hours,
     corrections: live,
     ended,
-    outlines: @outlines_to_match(method).filter((id, _) => in_use.has(id)),
+    outlines: outlines_in_use(@outlines_to_match(method), live),
   }
 
   Page { ..self, heights, outdated, last_upload: upload }
@@ -236,43 +245,79 @@ pub fn Page.refreshed(
 // Returns the live corrections. To judge them by shape, any that has a swell and no anchor gets
 // one.
 pub fn Page.corrections_to_judge(self, method: Method) -> List<Correction> {
+  claim result.size == @corrections().size
+  claim every index, correction in @corrections() {
+    Correction { ..result[index], anchor: correction.anchor } == correction
+      and if method == :by_shape
+          and correction.anchor is none
+          and correction.made_for?.main_swell() is not none
+          and @last_upload is some(upload) {
+            result[index].anchor is some(anchor)
+              and anchor.computed_at == upload.computed_at
+              and anchor.at == correction.at
+          } else {
+            result[index].anchor == correction.anchor
+          }
+  }
+
   if method == :by_shape and @last_upload is some(upload) {
-    @corrections().map(correction => upload.anchored(correction))
+    @corrections().map(correction => correction.anchored(upload.computed_at))
   } else {
     @corrections()
   }
 }
 
-fn Upload.anchored(self, correction: Correction) -> Correction {
-  if correction.anchor is none and correction.made_for?.main_swell() is not none {
-    Correction { ..correction, anchor: Anchor { computed_at: @computed_at, at: correction.at } }
-  } else {
-    correction
-  }
-}
-
 // Returns the outlines that were saved, and one for each correction that's only now been anchored.
 fn Page.outlines_to_match(self, method: Method) -> Map<OutlineId, Outline> {
+  // A saved outline is never updated, and a new one is the last upload's.
+  claim if @last_upload is some(upload) {
+    every id, outline in upload.outlines { result.get(id) == outline }
+      and every correction in @corrections_to_judge(method) {
+        if method == :by_shape
+            and correction.outline_id() is some(id)
+            and id.computed_at == upload.computed_at
+            and not upload.outlines.has(id) {
+          result.get(id) == outlines.trace_swell(id.name, id.direction, id.period, upload.hours)
+        }
+      }
+  }
+
   upload = @last_upload else return Map()
   var known = copy upload.outlines
   if method == :by_name { return known }
-  for correction in @corrections_to_judge(method) {
-    id = correction.outline_id() else continue
-    if id.computed_at == upload.computed_at
-        and not known.has(id)
-        and upload.outline_of(id) is some(outline) {
-      known[id] = outline
+
+  ids = @corrections_to_judge(method).filter_map(correction => correction.outline_id())
+  for index, id in ids {
+    invariant every saved, outline in upload.outlines { known.get(saved) == outline }
+    invariant every each, outline in known {
+      upload.outlines.has(each) or upload.outline_of(each) == outline
     }
+
+    invariant every done in ids[..index] { known.has(done) or upload.outline_of(done) is none }
+
+    if not known.has(id) and upload.outline_of(id) is some(outline) { known[id] = outline }
   }
 
   known
 }
 
+// Returns none if the outline isn't from this upload.
 fn Upload.outline_of(self, id: OutlineId) -> Outline? {
+  if id.computed_at != @computed_at { return none }
   outlines.trace_swell(id.name, id.direction, id.period, @hours)
 }
 
 pub fn Page.tracking(self, calculation: Calculation, method: Method) -> Tracking {
+  claim match result {
+    :by_name => method == :by_name
+    :by_shape(matches) => method == :by_shape
+      and corrections.are_matches_of(
+        matches,
+        @outlines_to_match(method),
+        outlines.trace_all(calculation),
+      )
+  }
+
   corrections.track(method, @outlines_to_match(method), calculation)
 }
 
@@ -301,6 +346,10 @@ pub fn Page.corrections(self) -> List<Correction> {
     } else {
       found.made_for is none
     }
+  }
+
+  claim every found in result {
+    found.anchor is none or (@last_upload is some(upload) and upload.corrections.has(found))
   }
 
   // A published one is found for as long as its height is live, even if that's the computed one.
@@ -397,6 +446,17 @@ fn flag_for(
 
 fn notice(correction: Correction, reason: Reason) -> Notice {
   Notice { at: correction.at, height: correction.height, reason }
+}
+
+fn outlines_in_use(known: Map<OutlineId, Outline>, live: [Correction]) -> Map<OutlineId, Outline> {
+  claim every placed in live {
+    if placed.outline_id() is some(id) { result.get(id) == known.get(id) }
+  }
+
+  claim every id, _ in result { live.any(placed => placed.outline_id() == id) }
+
+  in_use = Set.of(live.filter_map(placed => placed.outline_id()))
+  known.filter((id, _) => in_use.has(id))
 }
 
 fn corrected_heights(calculation: Calculation, live: [Correction]) -> Map<Hour, Height> {
