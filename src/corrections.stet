@@ -141,6 +141,17 @@ pub fn Correction.anchored(self, computed_at: Moment) -> Correction {
 
 // Returns none if it has no outline.
 pub fn Correction.outline_id(self) -> OutlineId? {
+  claim if @anchor is some(anchor)
+      and @made_for is some(before)
+      and before.main_swell() is some(was) {
+    result is some(id)
+      and (id.computed_at, id.direction, id.period)
+        == (anchor.computed_at, was.direction, was.period)
+      and id.name == was.name
+  } else {
+    result is none
+  }
+
   anchor = try @anchor
   Reading { name, direction, period, .. } = try (try @made_for).main_swell()
   OutlineId { computed_at: anchor.computed_at, name, direction, period }
@@ -329,4 +340,87 @@ pub proof fn one_delay_moves_it_once(
   require first.arrivals == second.arrivals
 
   claim Correction { ..correction, at: to }.destination(second) == to.number
+}
+
+// Wherever earlier shifts had left a matched correction, it's now live at the same hour, or not at
+// all.
+pub proof fn earlier_shifts_leave_no_trace(
+  correction: Correction,
+  elsewhere: Hour,
+  calculation: Calculation,
+  now: Hour,
+  matches: Map<OutlineId, Match>,
+) {
+  claim if correction.fate(calculation, now, :by_shape(matches)) is :live(to) {
+    Correction { ..correction, at: elsewhere }.fate(calculation, now, :by_shape(matches))
+      == :live(to)
+  }
+}
+
+// Two that were typed for one swell between two saves begin in step.
+spec fn are_in_step(a: Correction, b: Correction) -> Bool {
+  (some(a_for), some(b_for)) = (a.made_for, b.made_for) else return false
+  (some(swell), some(other)) = (a_for.main_swell(), b_for.main_swell()) else return false
+  Reading { ..swell, height: other.height } == other
+    and a.at.number - a_for.at.number == b.at.number - b_for.at.number
+    and match (a.anchor, b.anchor) {
+      (none, none) => true
+      (some(ours), some(theirs)) => ours.computed_at == theirs.computed_at
+        and ours.at.number - a_for.at.number == theirs.at.number - b_for.at.number
+      else => false
+    }
+}
+
+// They're still in step once they're anchored, and after any save that leaves both live. So they're
+// always the same number of hours from where they were typed, however runs are mixed.
+pub proof fn corrections_move_together(
+  a: Correction,
+  b: Correction,
+  computed_at: Moment,
+  calculation: Calculation,
+  now: Hour,
+  tracking: Tracking,
+) {
+  require are_in_step(a, b)
+
+  claim are_in_step(a.anchored(computed_at), b.anchored(computed_at))
+  claim if a.fate(calculation, now, tracking) is :live(a_to)
+      and b.fate(calculation, now, tracking) is :live(b_to) {
+    are_in_step(Correction { ..a, at: a_to }, Correction { ..b, at: b_to })
+  }
+}
+
+// Two calculations whose swells have the same outlines, in any order, give a correction the same
+// hour, and both leave it live or neither does. An outline has no name, and no height from outside
+// its forecast.
+pub proof fn only_shapes_matter(
+  correction: Correction,
+  saved: Map<OutlineId, Outline>,
+  one: Calculation,
+  another: Calculation,
+  swells: [Outline],
+  other_swells: [Outline],
+  matches: Map<OutlineId, Match>,
+  other_matches: Map<OutlineId, Match>,
+  now: Hour,
+) {
+  require one.start == another.start and one.exposure == another.exposure
+  require one.hours.size == another.hours.size
+  require every index, surf in one.hours { surf.height == another.hours[index].height }
+  require every swell in swells { other_swells.has(swell) }
+  require every swell in other_swells { swells.has(swell) }
+  require are_matches_of(matches, saved, swells)
+  require are_matches_of(other_matches, saved, other_swells)
+
+  claim correction.destination(one, :by_shape(matches))
+    == correction.destination(another, :by_shape(other_matches))
+  claim if correction.fate(one, now, :by_shape(matches)) is :live(to) {
+    correction.fate(another, now, :by_shape(other_matches)) == :live(to)
+  }
+
+  if correction.outline_id() is some(id) and saved.get(id) is some(outline) {
+    alike = swells.filter(swell => is_alike(outline, swell))
+    other_alike = other_swells.filter(swell => is_alike(outline, swell))
+    outlines.order_is_ignored(outline, alike, other_alike, matches.get(id), other_matches.get(id))
+  }
 }

@@ -318,6 +318,32 @@ pub spec fn is_best_match(outcome: Match?, outline: Outline, swells: [Outline]) 
     }
 }
 
+pub proof fn order_is_ignored(
+  outline: Outline,
+  swells: [Outline],
+  reordered: [Outline],
+  one: Match?,
+  another: Match?,
+) {
+  require every swell in swells { reordered.has(swell) }
+  require every swell in reordered { swells.has(swell) }
+  require is_best_match(one, outline, swells) and is_best_match(another, outline, reordered)
+
+  claim one?.shift == another?.shift
+  claim if one is some(ours) and another is some(theirs) {
+    every swell in ours.swells { theirs.swells.has(swell) }
+  }
+
+  if one is some(ours) {
+    prove every swell in ours.swells { is_best(outline, swell, ours.shift, reordered) }
+    prove reordered.has(ours.swells[0]) and is_best(outline, ours.swells[0], ours.shift, reordered)
+  }
+
+  if another is some(theirs) {
+    prove swells.has(theirs.swells[0]) and is_tried(outline, theirs.swells[0], theirs.shift)
+  }
+}
+
 spec fn is_no_worse(best: Rank?, outline: Outline, swell: Outline, until: Int) -> Bool {
   every shift in -24..min(until, 25) {
     if outline.rank(swell, shift) is some(rank) { best is some(least) and least <= rank }
