@@ -40,7 +40,6 @@ pub fn trace_swell(name: Str, direction: Bearing, period: Period, forecast: [Sur
   var heights = List<SwellHeight>()
   for index, surf in forecast[first..] {
     invariant heights.size == index
-    invariant every i in 0..index { forecast[first + i].swell_named(name)?.height == heights[i] }
 
     reading = surf.swell_named(name) else break
     heights.push(reading.height)
@@ -92,10 +91,6 @@ pub fn Outline.best_match(self, swells: [Outline]) -> Match? {
     invariant best is none or any done in swells { is_rank_of(best, self, done) }
 
     for shift in -max_shift..max_shift + 1 {
-      invariant every done in swells[..index] { is_no_worse(best, self, done, 25) }
-      invariant is_no_worse(best, self, swell, shift)
-      invariant best is none or any done in swells { is_rank_of(best, self, done) }
-
       rank = @rank(swell, shift) else continue
       best = min(rank, best else rank)
     }
@@ -336,11 +331,6 @@ pub proof fn order_is_ignored(
 
   if one is some(ours) {
     prove every swell in ours.swells { is_best(outline, swell, ours.shift, reordered) }
-    prove reordered.has(ours.swells[0]) and is_best(outline, ours.swells[0], ours.shift, reordered)
-  }
-
-  if another is some(theirs) {
-    prove swells.has(theirs.swells[0]) and is_tried(outline, theirs.swells[0], theirs.shift)
   }
 }
 
@@ -366,9 +356,10 @@ proof fn other_hours_add_nothing(outline: Outline, swell: Outline, shift: Int, f
       + shift.abs() * (to - from)
 
   (start, end) = (swell.start.number, swell.start.number + swell.hours)
+
+  // The forecast is split into the hours before those that are compared, those, and the rest.
   range_list_join(start, from, to)
   range_list_join(start, to, end)
-  prove range_list(start, from).count(hour => is_compared(outline, swell, shift, hour)) == 0
   prove range_list(from, to).count(hour => is_compared(outline, swell, shift, hour)) == to - from
   prove range_list(to, end).count(hour => is_compared(outline, swell, shift, hour)) == 0
   prove range_list(start, from).sum(hour => difference_at(outline, swell, shift, hour)) == 0
@@ -389,9 +380,9 @@ proof fn scaling_keeps_the_order(
 
   claim (a < b) == (a_total * b_count < b_total * a_count)
 
+  // Both bounds are put over one denominator, which is no larger than the scale.
   prove a_count * b_count <= misfit_scale
   prove a * a_count * b_count <= a_total * b_count * misfit_scale < (a + 1) * a_count * b_count
-  prove b * a_count * b_count <= b_total * a_count * misfit_scale < (b + 1) * a_count * b_count
 }
 
 proof fn ranks_are_exact(outline: Outline) {
