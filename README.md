@@ -38,7 +38,8 @@ that sum, or the first by name on a tie.
 
 ### If you supply the swell data
 A swell is known by its name, and `arrives` is its real arrival. So keep its name from one
-calculation to the next, and keep its first hours after they've passed.
+calculation to the next, and keep its first hours after they've passed. If you can't, use
+[`--match`](#matching-swells-by-their-shape). Without it:
 - **If you rename a swell,** it counts as gone. Its corrections are taken off the site as `OUTDATED`,
   and don't come back if you restore the name.
 - **If you cut off its first hours** and move `arrives` to match, it looks late by that many hours.
@@ -60,10 +61,11 @@ a bearer token.
 ## Corrections
 A live height that differs from the last upload is a correction. The swell behind it is the one that
 was strongest at that beach and hour. It belongs at the hour that it was made for, plus however late
-that swell is now, compared with when it was made. So it comes back when a delay shrinks, but it
-doesn't follow an early swell to before that hour. Each refresh judges it where it belongs:
+that swell is now, compared with when it was made. So it comes back when a delay shrinks, but without
+`--match` it doesn't follow an early swell to before that hour. Each refresh judges it where it
+belongs:
 - **kept**, at the hour that it was made for, and exactly the height that was typed.
-- **moved**, to as many hours after that as its swell is late.
+- **moved**, to as many hours after that as its swell is late, or with `--match`, to an earlier hour.
 - **CHECK**, in place of either, while the computed height has left it behind, as after a beach's
   exposure is mended. It stays live, and moves as before. That's when the height now computed at its
   hour differs by over 20% and over 0.2 m from both the correction and the height that was published
@@ -86,6 +88,40 @@ A swell has really changed if, since the correction was made, its period differs
 direction by over 20°, or its height by over 20% and over 0.2 m. The same limit applies to the
 height that all the swells add up to at the beach.
 
+## Matching swells by their shape
+    tmp/main --match example/swells.json example/beaches.json
+
+Use `--match` if your swell data comes straight from a wave model that numbers its swells afresh each
+run or leaves out the hours that have passed, or if corrections should follow swells that come early.
+It finds a correction's swell by its heights, whatever it's called.
+
+**Matching is a guess,** so read the `moved` lines.
+- It looks only 24 hours each way from where a correction stood when it was first matched. A swell
+  that has shifted further counts as gone, or is matched at the wrong hour if part of it is in reach.
+- It can confuse two swells that are alike. If a correction's swell has passed or been dropped, and a
+  similar one is in reach, the correction may move to that one.
+
+The first `--match` save to judge a correction gives it an *outline*: the offshore heights that the
+last upload had for its swell. Shifts count from the hour where the correction then stood, and neither
+is ever updated. A swell *runs* at the hours that it has a height for, inside its forecast.
+1. Each swell of the region is tried, if its direction and period are within the limits above, at
+   each whole shift of the outline from 24 hours earlier to 24 hours later. A try is skipped unless
+   the swell and the shifted outline both run at some hour.
+2. The hours where either runs are compared, leaving out any that the new forecast or the shifted old
+   one doesn't cover. One that isn't running is 0 m.
+3. The misfit is the mean of the absolute differences, plus 0.01 m for each hour of shift, unrounded.
+   The least wins. Ties go to the smaller shift, then the later one, then a swell that keeps the
+   correction live.
+
+The correction belongs at that shift, and is judged there against that swell, as above. If that's
+before the hour that it was made for, its line says `made for HOUR, but its swell is earlier`. If
+every try is skipped, its swell is gone. A correction to a flat hour, or with no record of its swell,
+has no outline, and the option makes no difference to it.
+
+Runs with and without the option can be mixed, and the option alone is no reason to save a beach. A
+save without it keeps the outlines, but judges every correction by name. So if names change, give the
+option every time, even to fill in a deleted hour, or the corrections are `OUTDATED`.
+
 ## What's proved, and what's tested
 ### Proved
 Of every calculation:
@@ -101,7 +137,7 @@ Of finding the corrections on any page:
 - On a page that nobody has edited since it was saved, the corrections are just those that were
   published. No computed height is taken for one.
 
-Of the merge of any page with any calculation:
+Of the merge of any page with any calculation, with or without `--match`:
 - Each correction stays live, is flagged, or is recorded as ended on the terms above. One that a
   forecaster has changed or removed is recorded as ended. None is used twice.
 - A new flag records the hour where its correction belongs, whatever its reason. It stays unchanged
@@ -109,15 +145,30 @@ Of the merge of any page with any calculation:
 - A new ending is dated by the calculation. An earlier one stays, with its date, unless the
   calculation is over 24 hours newer, and then it goes.
 - Each height that's published is either the computed one or a correction's, unchanged.
-- A live correction is at the hour that it was made for, plus however late its swell is now, and
-  never earlier. Where earlier delays had left it makes no difference to that hour.
+- Without `--match`, a live correction is at the hour that it was made for, plus however late its
+  swell is now, and never earlier. With it, one with an outline is at the winning shift. Where earlier
+  delays or shifts had left it makes no difference to that hour.
 - A correction stays live only while its swell is within the limits above. It then does stay live,
   unless its hour is outside the forecast or goes to a correction that stood nearer to it, or as
   near and earlier.
 
+Of `--match`:
+- A correction that has a swell gets the hour that its shifts count from at the first such save, and
+  the last upload's heights for that swell as its outline. While it's live, no save changes either.
+  No outline is saved that a live correction doesn't use.
+- The swells that are tried are those of the swell data that are within the limits of direction and
+  period, with just their heights inside the forecast.
+- The winning shift and swells are those of the rules above, with misfits compared exactly. There's
+  none only if every try is skipped.
+- If two calculations have the same hours, exposure and heights at the beach, and swells with the same
+  directions, periods and heights inside the forecast, a correction belongs at the same hour in both,
+  and is fit to stay live in both or in neither. Names, order and other hours play no part.
+- Two corrections for one swell of one upload that have moved together so far do so again, if a save
+  leaves both live. That holds without the option too.
+
 Of every save that the command sends:
-- It's the merge of that beach's page, as it was last read, with that beach's calculation. This holds
-  when a save is tried again too.
+- It's the merge of that beach's page, as it was last read, with that beach's calculation, and it
+  matches swells exactly if `--match` was given. This holds when a save is tried again too.
 - It's sent on condition of the strong ETag that came with that page, or of there still being no page.
 - The page has one height for each hour of its calculation, and for no other.
 - Its calculation is newer than the one on the page that was read, or is that very one and fills in
@@ -138,10 +189,11 @@ Of the review list:
 ### Where the proofs stop
 - They're about calls that return. A run that's killed prints no list, and the next run lists what's
   on the page by then.
-- Five claims also assume that `Exposure.height_of` and `Correction.fate` return. They're those that
-  say when a correction stays live, at which hour and with which height. Neither function is proved
-  never to panic, since the sum of an hour's swells could overflow. That takes 600 million swells in
-  one region, or tens of gigabytes of swell data, whose size isn't limited.
+- Ten claims also assume that `Exposure.height_of`, `Correction.fate`, `Page.tracking` or
+  `Page.refreshed` returns. They're about when a correction stays live, at which hour and with which
+  height. These functions aren't proved never to panic, since the sum of an hour's swells could
+  overflow, or a list outgrow its limit. That takes 600 million swells in one region, or tens of
+  gigabytes of swell data, whose size isn't limited.
 - They end at the request. That it replaces the page that was read depends on the site honouring the
   condition, and storing the whole page. They also trust `last_upload`, which nobody else should edit.
 - They rely on Stet's libraries for JSON, HTTP and tasks.
@@ -153,11 +205,14 @@ Of the review list:
 - The wording of a beach's heading, and the order of the list.
 - Which reason a new flag or a new `ended` line gives, and that two endings that read alike are
   listed once each.
-- That a page that was saved without those dates and hours can still be read.
+- That a page that was saved without those dates and hours, or without outlines, can still be read.
 - What happens over several runs. Long histories are compared with a model, with swells that come, go
   and change, hours that pass, gaps in the swell data, and a forecaster who makes, withdraws and
-  restores corrections and deletes flags. The command is also run with a forecaster and two runs
-  acting at once, with lost replies, late saves and kills, and on the longest forecast.
+  restores corrections and deletes flags. Some rename the swells, and mix runs with and without
+  `--match`. The command is also run with a forecaster and two runs acting at once, with lost
+  replies, late saves and kills, and on the longest forecast.
+- That with `--match` the whole page's heights and list are the same for swells that are renamed, or
+  differ outside the forecast. Whether a match is the swell that a forecaster meant isn't checked.
 
 ### Checked as it runs
 The ranges of the input and of each page, and that `computed_at` isn't in the future.
