@@ -89,7 +89,7 @@ direction by over 20°, or its height by over 20% and over 0.2 m. The same limit
 height that all the swells add up to at the beach.
 
 ## Matching swells by their shape
-    tmp/main --match example/swells.json example/beaches.json
+    SITE_URL=http://127.0.0.1:8080 SITE_TOKEN=demo tmp/main --match example/swells.json example/beaches.json
 
 Use `--match` if your swell data comes straight from a wave model that numbers its swells afresh each
 run or leaves out the hours that have passed, or if corrections should follow swells that come early.

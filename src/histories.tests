@@ -1,6 +1,5 @@
 // Long histories of one beach, beside a model that's written from README.md and NOTES.md. The model
 // is told of each edit, and shares no logic with the program.
-import arrays
 import json
 import random
 import ./corrections { Method, Reason }
@@ -463,6 +462,11 @@ test "a long history with --match moves corrections both ways" {
   }
 }
 
+fn History.matched(self, swells: [(Text, Swell)], start: Int) -> Page {
+  named = swells.map(((name, swell)) => (name[..], swell))
+  @page.refreshed(calculation(named, @sea.computed_at + 1, start), hour(@now), :by_shape)
+}
+
 test "with --match, a page is the same whatever its swells are called, or do outside the forecast" (
   seed: Int,
 ) {
@@ -487,12 +491,7 @@ test "with --match, a page is the same whatever its swells are called, or do out
     others.insert(0, ("{9 - others.size}", other))
   }
 
-  [one, another] = arrays.map([named, others], swells => {
-    computed_at = history.sea.computed_at + 1
-    next = calculation(swells.map(((name, swell)) => (name[..], swell)), computed_at, start)
-    history.page.refreshed(next, hour(history.now), :by_shape)
-  })
-
+  (one, another) = (history.matched(named, start), history.matched(others, start))
   expect one.heights == another.heights
   expect review.section("bondi", :saved(one)) == review.section("bondi", :saved(another))
 }
