@@ -1,7 +1,10 @@
 # Notes
 
 ## Open questions
-None.
+- Should `--force` replace a *newer* calculation too? The ticket says that it saves a beach whose page
+  has "a different calculation", but SPEC.md and rule 5 say that an older one never replaces a newer
+  one, and the ticket doesn't name that rule. So the rule stands: the beach is `left alone`, with exit
+  code 0, as without the option. That includes a page whose `computed_at` was faked to be later.
 
 ## Rules that must always hold
 1. My correction is never silently dropped. It stays live, or the review list says what became of it.
@@ -9,7 +12,7 @@ None.
    two hours, and it's never moved twice for one delay.
 3. My correction stays live until the swell behind it has really changed, and no longer.
 4. Every published beach has exactly one height for each hour of its forecast.
-5. An older calculation never replaces a newer one.
+5. An older calculation never replaces a newer one, even with `--force`.
 6. Hand-written hazard warnings always stay.
 7. Where my live correction stands depends on how late its swell is now, and not on the delays in
    between. Only a save with `--match` puts it before the hour that I made it for.
@@ -23,6 +26,8 @@ None.
     what its swells are called, or on their heights outside its forecast.
 13. With `--match`, corrections that I typed for one swell between two saves move together: those that
     stay live all have the same shift.
+14. A forced save judges my corrections just as any other save does.
+15. If nothing else changes, running the same forced command twice saves a beach once at most.
 
 ## Other rules
 - The site's API is as README.md describes it. The site has to store the whole page, because the
@@ -37,6 +42,7 @@ None.
   has passed. With it, a swell is known by its heights, as README.md describes.
 - A correction's outline, and the hour that its shifts count from, are fixed by the first `--match`
   save to judge it. A run without the option keeps them. They go when the correction does.
+- An outline is from the very upload that the save replaces, even if others had the same `computed_at`.
 - The swells that `--match` tries are those within the limits of the direction and the period that the
   correction was made for, even if its outline is from a later upload.
 - A swell with a height of 0 m at an hour runs at that hour.
@@ -49,8 +55,12 @@ None.
 - A forecast covers 1 hour to 366 days. A swell is up to 50 m high, with a period of up to 60 s, and
   an exposure is 0 to 10. Numbers have at most two decimal places, and an unknown field is refused.
 - A `computed_at` that's over 5 minutes ahead of the clock is refused, since it would block real ones.
-- Of two different calculations with the same `computed_at`, the first stays and the second is `NOT
-  SAVED`. So a new exposure is published with the next swell data.
+- Of two different calculations with the same `computed_at`, the one on the page stays and the other
+  is `NOT SAVED`, unless its run has `--force`. Of two forced runs, the last to save wins.
+- Two calculations with one `computed_at` are the same if they have the same hours, each with the same
+  height and swells. So a mend that changes none of those is `already up to date`, even with `--force`.
+- A run without `--force` that finds another calculation with its `computed_at` is `NOT SAVED`, even if
+  its own unconfirmed save took effect before a forced run replaced it.
 - A page's heights are compared with those that its last upload saved, even if the formula would now
   give others. The swell that was saved as strongest stays the one behind a correction.
 - The swells of then and now are both added up with today's exposure. So a new exposure only outdates
@@ -61,7 +71,8 @@ None.
 - A beach whose region isn't in the swell data is `NOT SAVED`. A region with no swells is flat.
 - A page that can't be read is left as it is, and is `NOT SAVED`. That includes one with an hour
   twice, or a height that's negative or has over two decimal places.
-- A missing hour is filled in by the page's own calculation or a newer one. An older one leaves it.
+- A missing hour is filled in by the page's own calculation, a forced one with the same `computed_at`,
+  or a newer one. An older one leaves it.
 - A height for an hour that the last upload didn't have is flagged. So is every height on a page that
   the command has never saved.
 - A correction to a flat hour never moves, and with the same exposure it lasts until over 0.2 m is
