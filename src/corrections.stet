@@ -17,11 +17,17 @@ pub data Correction {
 }
 
 // The upload that a correction's outline is from, and the hour where the correction stood in it.
-pub data Anchor { computed_at: Moment, at: Hour }
+pub data Anchor { computed_at: Moment, revision: Int = 0, at: Hour }
 
 // Corrections with the same id share an outline, which makes them move together. The name is the
 // swell's in that upload, and the direction and the period are those that they were made for.
-pub data OutlineId { computed_at: Moment, name: Text, direction: Bearing, period: Period }
+pub data OutlineId {
+  computed_at: Moment,
+  revision: Int = 0,
+  name: Text,
+  direction: Bearing,
+  period: Period,
+}
 
 // How a run finds each correction's swell in its calculation.
 pub type Method = by_name | by_shape
@@ -44,8 +50,8 @@ pub table Reason    | explanation: Str {
 }
 
 pub Correction is Json
-pub Anchor is Json
-pub OutlineId is Json
+pub Anchor is Json { omits_defaults = true }
+pub OutlineId is Json { omits_defaults = true }
 pub Reason is Json
 
 pub type Fate = live(Hour) | outdated(Reason) | expired
@@ -129,11 +135,11 @@ pub fn Correction.destination(
   made_for.at.number + max(delay, 0)
 }
 
-// Gives it an anchor where it stands in the upload with this computed_at, if it has a swell and
-// doesn't have one yet.
-pub fn Correction.anchored(self, computed_at: Moment) -> Correction {
+// Gives it an anchor where it stands in the upload with this computed_at and revision, if it has a
+// swell and doesn't have one yet.
+pub fn Correction.anchored(self, computed_at: Moment, revision: Int) -> Correction {
   if @anchor is none and @made_for?.main_swell() is not none {
-    Correction { ..self, anchor: Anchor { computed_at, at: @at } }
+    Correction { ..self, anchor: Anchor { computed_at, revision, at: @at } }
   } else {
     self
   }
@@ -145,16 +151,16 @@ pub fn Correction.outline_id(self) -> OutlineId? {
       and @made_for is some(before)
       and before.main_swell() is some(was) {
     result is some(id)
-      and (id.computed_at, id.direction, id.period)
-        == (anchor.computed_at, was.direction, was.period)
+      and (id.computed_at, id.revision, id.direction, id.period)
+        == (anchor.computed_at, anchor.revision, was.direction, was.period)
       and id.name == was.name
   } else {
     result is none
   }
 
-  anchor = try @anchor
+  Anchor { computed_at, revision, .. } = try @anchor
   Reading { name, direction, period, .. } = try (try @made_for).main_swell()
-  OutlineId { computed_at: anchor.computed_at, name, direction, period }
+  OutlineId { computed_at, revision, name, direction, period }
 }
 
 fn Correction.match_in(self, matches: Map<OutlineId, Match>) -> read Match? {
@@ -366,6 +372,7 @@ spec fn are_in_step(a: Correction, b: Correction) -> Bool {
     and match (a.anchor, b.anchor) {
       (none, none) => true
       (some(ours), some(theirs)) => ours.computed_at == theirs.computed_at
+        and ours.revision == theirs.revision
         and ours.at.number - a_for.at.number == theirs.at.number - b_for.at.number
       else => false
     }
@@ -377,13 +384,14 @@ pub proof fn corrections_move_together(
   a: Correction,
   b: Correction,
   computed_at: Moment,
+  revision: Int,
   calculation: Calculation,
   now: Hour,
   tracking: Tracking,
 ) {
   require are_in_step(a, b)
 
-  claim are_in_step(a.anchored(computed_at), b.anchored(computed_at))
+  claim are_in_step(a.anchored(computed_at, revision), b.anchored(computed_at, revision))
   claim if a.fate(calculation, now, tracking) is :live(a_to)
       and b.fate(calculation, now, tracking) is :live(b_to) {
     are_in_step(Correction { ..a, at: a_to }, Correction { ..b, at: b_to })

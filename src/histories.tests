@@ -272,6 +272,7 @@ type Gap = Int where 0 <= it <= 25   // the hours for which no swell data comes
 type Step =
   | refresh(Lead)
   | save_again
+  | force(Lead)
   | skip_calculations(Gap)
   | wait_an_hour
   | correct(Slot, Tenths)
@@ -317,6 +318,8 @@ fn History.take_step(edit self, step: Step) {
       @refresh(@sea)
     }
     :save_again => @refresh(@model.published)
+    :force(lead) =>
+      @refresh(Sea { ..@sea, computed_at: @model.published.computed_at, start: @now + lead })
     :skip_calculations(gap) => @sea.computed_at += gap
     :wait_an_hour => @now += 1
     :correct(slot, height) => @set_height(first + slot, height)
@@ -460,6 +463,28 @@ test "a long history with --match moves corrections both ways" {
   for kind in ["is earlier", "is later", "CHECK", Reason.hour_taken.explanation] {
     expect listed.any(each => each.contains(kind))
   }
+}
+
+// Most of its saves have the page's own computed_at, and most match swells by their shape.
+fn forced_history(seed: Int, step_count: Int) -> History {
+  var history = History(), rng = random.new(seed)
+  for _ in 0..step_count {
+    history.take_step(match rng.below(20) {
+      0 => :choose(:by_name)
+      1..=3 => :choose(:by_shape)
+      4 => :rename_swells
+      else => match likely_step(edit rng) {
+        :refresh(lead) if rng.below(5) > 0 => :force(lead)
+        step => step
+      }
+    })
+  }
+
+  history
+}
+
+test "any long history with forced saves matches the model" (seed: Int) {
+  _ = forced_history(seed, 200)
 }
 
 fn History.matched(self, swells: [(Text, Swell)], start: Int) -> Page {

@@ -16,6 +16,9 @@ pub data Page {
 // This is saved in the same write as the heights, so any difference from them is a hand edit.
 pub data Upload {
   computed_at: Moment,
+  // How many times the page's calculation has been replaced by another with this computed_at. It
+  // tells their outlines apart, or a new correction could be matched by an earlier one's heights.
+  revision: Int = 0,
   hours: List<Surf>,
   corrections: List<Correction>,  // those that it published
   ended: List<Notice>,  // those that it or a recent one took off the page, for the list
@@ -233,6 +236,7 @@ pub fn Page.refreshed(
   heights = corrected_heights(calculation, live)
   upload = Upload {
     computed_at: calculation.computed_at,
+    revision: @revision_for(calculation),
     hours: calculation.hours,
     corrections: live,
     ended,
@@ -240,6 +244,12 @@ pub fn Page.refreshed(
   }
 
   Page { ..self, heights, outdated, last_upload: upload }
+}
+
+fn Page.revision_for(self, calculation: Calculation) -> Int {
+  upload = @last_upload else return 0
+  if upload.computed_at != calculation.computed_at { return 0 }
+  if upload.hours == calculation.hours { upload.revision } else { upload.revision + 1 }
 }
 
 // Returns the live corrections. To judge them by shape, any that has a swell and no anchor gets
@@ -254,6 +264,7 @@ pub fn Page.corrections_to_judge(self, method: Method) -> List<Correction> {
           and @last_upload is some(upload) {
             result[index].anchor is some(anchor)
               and anchor.computed_at == upload.computed_at
+              and anchor.revision == upload.revision
               and anchor.at == correction.at
           } else {
             result[index].anchor == correction.anchor
@@ -261,7 +272,7 @@ pub fn Page.corrections_to_judge(self, method: Method) -> List<Correction> {
   }
 
   if method == :by_shape and @last_upload is some(upload) {
-    @corrections().map(correction => correction.anchored(upload.computed_at))
+    @corrections().map(correction => correction.anchored(upload.computed_at, upload.revision))
   } else {
     @corrections()
   }
@@ -276,6 +287,7 @@ fn Page.outlines_to_match(self, method: Method) -> Map<OutlineId, Outline> {
         if method == :by_shape
             and correction.outline_id() is some(id)
             and id.computed_at == upload.computed_at
+            and id.revision == upload.revision
             and not upload.outlines.has(id) {
           result.get(id) == outlines.trace_swell(id.name, id.direction, id.period, upload.hours)
         }
@@ -303,7 +315,7 @@ fn Page.outlines_to_match(self, method: Method) -> Map<OutlineId, Outline> {
 
 // Returns none if the outline isn't from this upload.
 fn Upload.outline_of(self, id: OutlineId) -> Outline? {
-  if id.computed_at != @computed_at { return none }
+  if id.computed_at != @computed_at or id.revision != @revision { return none }
   outlines.trace_swell(id.name, id.direction, id.period, @hours)
 }
 

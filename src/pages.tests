@@ -231,6 +231,42 @@ test "a later correction gets its own outline, even if its swell has the same na
   expect page.outlines() == [[1, 2, 1], [1, 2.1, 1]]
 }
 
+// Saves a calculation with the page's own computed_at, and reads the page back.
+fn Page.with_mended(self, arrives: Int, method: Method = :by_shape) -> Page {
+  mended = calculation([("a", southerly(arrives, [1, 2, 1]))])
+  json.decode<Page>(json.encode(@refreshed(mended, hour(0), method)))
+}
+
+test "a correction to a mended calculation isn't moved by the shift that mended it" {
+  var page = corrected_page().with_mended(12)
+  page.heights[hour(14)] = 1.4
+  page = if each(true, false) {
+    page.with_mended(12)
+  } else {
+    page.with_next([("b", southerly(12, [1, 2, 1]))])
+  }
+
+  expect page.heights.values() == [0, 0, 1, 2.5, 1.4, 0]
+  expect page.outdated.is_empty()
+}
+
+test "each calculation with one computed_at has its own outlines, however it was saved" {
+  var page = corrected_page().with_mended(12).with_mended(13, each(Method.all))
+  page.heights[hour(15)] = 1.4
+  page = page.with_mended(11)
+  page.heights[hour(11)] = 1.3
+  expect page.with_mended(13).heights.values() == [0, 0, 0, 1.3, 2.5, 1.4]
+}
+
+test "only a mended calculation has a revision, which filling in an hour doesn't change" {
+  late = [("a", southerly(12, [1, 2, 1]))]
+  expect not json.encode(corrected_page().with_mended(11).with_next(late)).contains("revision")
+
+  page = corrected_page().with_mended(12)
+  expect page.last_upload?.revision == 1 and page.with_mended(12) == page
+  expect page.with_next(late).last_upload?.revision == 0
+}
+
 test "a save by name gives no outline, and keeps one that's there" {
   late = [("a", southerly(12, [1, 2.1, 1]))]
   text = json.encode(corrected_page().with_next(late, :by_name))
