@@ -1,4 +1,4 @@
-// surf-refresh [--match] SWELLS BEACHES
+// surf-refresh [--match] [--force] SWELLS BEACHES
 //
 // Publishes a new forecast for each beach on the site at SITE_URL, and prints a review list.
 import cli
@@ -29,10 +29,11 @@ data Options {
   swells: cli.File,   // the swell data, in JSON
   beaches: cli.File,  // each beach's region and exposure, in JSON
   is_matching: Bool,  // find each correction's swell by its heights, whatever it's called
+  is_forced: Bool,    // replace a different calculation with the same computed_at, but no newer one
 }
 
 Options is cli.Cli {
-  swells as "SWELLS", beaches as "BEACHES", is_matching as "--match"
+  swells as "SWELLS", beaches as "BEACHES", is_matching as "--match", is_forced as "--force"
 }
 
 // A beach's name is the last part of its page's address.
@@ -62,13 +63,15 @@ fn refresh_beach(
   beach: Beach,
   now: Hour,
   method: Method,
+  is_forced: Bool,
 ) -> Section {
   // It's calculated from its own region's swells and its own exposure, if that region is there.
   claim (publishing.publish called) == model.regions.has(beach.region)
-  claim before publishing.publish(_, published, calculation, at, merged_by) {
+  claim before publishing.publish(_, published, calculation, at, merged_by, may_mend) {
     published == name
       and at == now
       and merged_by == method
+      and may_mend == is_forced
       and last surf.calculate(source, region, exposure) returned calculated
       and identical(calculated, calculation)
       and identical(source, model)
@@ -90,7 +93,8 @@ fn refresh_beach(
   }
 
   outcome: Outcome = if model.regions.get(beach.region) is some(region) {
-    publishing.publish(live_site, name, surf.calculate(model, region, beach.exposure), now, method)
+    calculation = surf.calculate(model, region, beach.exposure)
+    publishing.publish(live_site, name, calculation, now, method, is_forced)
   } else {
     :not_saved("the swell data has no region \"{beach.region}\"")
   }
@@ -104,19 +108,20 @@ fn refresh_beaches(
   beaches: Beaches,
   now: Hour,
   method: Method,
+  is_forced: Bool,
 ) -> List<Section> {
   // No beach is passed over.
   claim every name, _ in beaches { refresh_beach(name: name) called }
 
   tasks.map(beaches.entry_list(), max_tasks: max_beaches_at_once, entry => {
-    refresh_beach(live_site, model, entry.key, entry.value, now, method)
+    refresh_beach(live_site, model, entry.key, entry.value, now, method, is_forced)
   })
 }
 
 // Returns whether every beach now has this calculation or a newer one.
 fn refresh(options: Options) -> Bool {
   // Each beach is refreshed from the files that were read, and by the clock.
-  claim before refresh_beach(_, model, name, beach, hour, _) {
+  claim before refresh_beach(_, model, name, beach, hour, _, _) {
     any read_json<SwellData> returned supplied { identical(supplied, model) }
       and any read_json<Beaches> returned beaches { is_listed(beaches, name, beach) }
       and any Clock.now returned moment { is_during(moment, hour) }
@@ -125,9 +130,12 @@ fn refresh(options: Options) -> Bool {
   // Swells are matched by their shape exactly when the command line asks for that.
   claim before refresh_beach(method: chosen) { (chosen == :by_shape) == options.is_matching }
 
+  // The same goes for forcing a save.
+  claim before refresh_beach(is_forced: chosen) { chosen == options.is_forced }
+
   // The whole file of beaches is taken up.
   claim if succeeds { refresh_beaches called }
-  claim before refresh_beaches(_, _, given, _, _) {
+  claim before refresh_beaches(_, _, given, _, _, _) {
     any read_json<Beaches> returned beaches { identical(beaches, given) }
   }
 
@@ -159,7 +167,7 @@ fn refresh(options: Options) -> Bool {
 
   hour = hours.containing(now) else panic("the clock is between 1970 and 9999")
   method: Method = if options.is_matching { :by_shape } else { :by_name }
-  sections = refresh_beaches(live_site, model, beaches, hour, method)
+  sections = refresh_beaches(live_site, model, beaches, hour, method, options.is_forced)
   review.print(sections)
   sections.all(section => section.is_published)
 }

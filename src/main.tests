@@ -31,9 +31,11 @@ fn hours_from(start: Int, count: Int) -> List<Hour> {
 shared type FakeSite {
   stored: Map<Text, Stored> = Map(),
   etag_substitute: (Text, Text)? = none,  // a header that's sent in place of the ETag
-  mishaps: List<Mishap> = [],             // for the next saves, in order
+  mishaps: List<Mishap> = [],  // for the next saves, in order
   hours: List<Hour> = hours_from(10, 6),  // those that each save has to have
-  missing_status: Int = 404,              // for a beach that has no page
+  missing_status: Int = 404,  // for a beach that has no page
+  expects_mends: Bool = false,  // whether a save may change a calculation and not its computed_at
+  saves_sent: Int = 0,
 }
 
 FakeSite is Peers {
@@ -70,6 +72,7 @@ FakeSite is Peers {
 
 fn FakeSite.put(edit self, beach: Str, request: PeerRequest) -> FakeResponse {
   expect request.header("if-match") is not none or request.header("if-none-match") == "*"
+  @saves_sent += 1
   if request.header("if-match") != @stored.get(beach)?.etag() {
     return FakeResponse { status: 412 }
   }
@@ -82,7 +85,8 @@ fn FakeSite.put(edit self, beach: Str, request: PeerRequest) -> FakeResponse {
   if before.last_upload is some(replaced) {
     upload = after.last_upload else panic("a save records its upload")
     expect upload.computed_at >= replaced.computed_at
-    if upload.computed_at == replaced.computed_at {
+    is_mend = @expects_mends and upload.hours != replaced.hours
+    if upload.computed_at == replaced.computed_at and not is_mend {
       expect upload.hours == replaced.hours and @hours.any(at => not before.heights.has(at))
     }
   }
@@ -104,6 +108,8 @@ fn FakeSite.require_hours(edit self, start: Int, count: Int) { @hours = hours_fr
 fn FakeSite.substitute_etag(edit self, name: Str, value: Str) { @etag_substitute = (name, value) }
 
 fn FakeSite.answer_missing_with(edit self, status: Int) { @missing_status = status }
+
+fn FakeSite.expect_mends(edit self) { @expects_mends = true }
 
 // A forecaster corrects an hour, and writes a warning about it.
 fn FakeSite.correct(edit self, at: Int, height: Height, beach: Str = "bondi") {
@@ -1070,4 +1076,145 @@ test "with --match, two runs and a forecaster can act at once on a flaky site" {
 fn FakeSite.correct_onset(edit self, height: Height) {
   index = @heights().find_where(each => each > 0) else panic("the page has a swell")
   @correct(12 + index, height)
+}
+
+// ## Forcing
+// The clock is at 12:10, and each forecast has 14 hours from 12:00.
+
+const noon = moment(12)
+
+const rival_refused = CommandResult {
+  exit_code: 1,
+  stdout: "bondi: NOT SAVED: the site has a different calculation with the same computed_at\n",
+}
+
+fn write_swell(swell: Swell, computed_at: Moment = noon, name: Str = "low", file: Str = "swells") {
+  write_file(file, one_swell(swell, computed_at, start: 12, count: 14).replace("low", name))
+}
+
+// Starts from a saved calculation whose swell arrives at 14:00, and then has these heights typed.
+fn with_saved(typed: [(Int, Height)], story: fn()) {
+  with_afternoon(() => {
+    Peers.require_hours(12, 14)
+    write_swell(peaking(14))
+    expect lines_under("saved", "").is_empty()
+    for (at, height) in typed { Peers.correct(at, height) }
+    Peers.expect_mends()
+    story()
+  })
+}
+
+fn forced(options: Str = "--force ") -> List<Text> { lines_under("saved", options) }
+
+test "a mended exposure is saved with --force, and only once" {
+  with_saved([], () => {
+    before = Peers.stored["bondi"]
+    expose("0.8")
+    expect run_command("swells beaches") == rival_refused
+    expect Peers.stored["bondi"] == before
+
+    expect run_command("--force swells beaches") == CommandResult { stdout: "bondi: saved\n" }
+    expect Peers.heights()[2..9] == [0.4, 0.8, 1.2, 1.6, 1.2, 0.8, 0.4]
+    expect Peers.page("bondi").last_upload?.computed_at == noon
+
+    for options in ["--force ", ""] { expect lines_under("already up to date", options).is_empty() }
+    expose("1")
+    expect run_command("swells beaches") == rival_refused
+    expect Peers.saves_sent == 2
+  })
+}
+
+test "a forced save keeps a warning, and marks a correction that it leaves behind" {
+  with_saved([(17, 2.6)], () => {
+    expose("1.6")
+    expect forced() == [
+      "  2027-03-01T17:00:00Z  2.60 m  CHECK     made for 2027-03-01T17:00:00Z against a computed 2.00 m, which is now 3.20 m",
+    ]
+    expect Peers.heights()[4..6] == [2.4, 2.6]
+    expect Peers.page("bondi").warnings?.text() == `["Strong rip at 17"]`
+  })
+}
+
+test "a forced save moves a correction whose swell is mended to be later" {
+  with_saved([(17, 2.6)], () => {
+    write_swell(peaking(16))
+    expect forced() == [moved(19, "later")]
+    expect Peers.heights()[5..8] == [1, 1.5, 2.6]
+  })
+}
+
+test "a forced save flags a correction whose swell is mended to be higher" {
+  with_saved([(17, 2.6)], () => {
+    write_swell(southerly(14, [0.75, 1.5, 2.25, 3, 2.25, 1.5, 0.75]))
+    expect forced() == [flagged(17, changed)]
+    expect Peers.heights()[5] == 3
+  })
+}
+
+test "--force can be given with --match, in either order" {
+  with_saved([(17, 2.6)], () => {
+    write_swell(peaking(13), name: "a")
+    expect forced(each("--force --match ", "--match --force ")) == [moved(16, "earlier")]
+  })
+}
+
+test "a forced save that loses a race is merged again" {
+  with_saved([], () => {
+    expose("0.8")
+    Peers.plan(:edited_first(16, 1.9))
+    expect forced() == [kept(16, 1.9)]
+    expect Peers.heights()[4..6] == [1.9, 1.6] and Peers.saves_sent == 3
+  })
+}
+
+test "--force saves only the beaches whose calculation is different" {
+  with_saved([], () => {
+    usual = Beach { region: "sydney", exposure: Exposure { s: 1 } }
+    var beaches = Map.of_pairs([("b", usual), ("c", usual), ("d", usual)])
+    write_file("beaches", json.encode(beaches))
+    expect run_command("swells beaches").exit_code == 0
+
+    before = Peers.stored
+    beaches["b"].exposure.s = 0.8
+    beaches["d"].region = "otway"
+    write_file("beaches", json.encode(beaches))
+    expect run_command("--force swells beaches") == CommandResult {
+      exit_code: 1,
+      stdout: "b: saved\nc: already up to date\nd: NOT SAVED: the swell data has no region \"otway\"\n",
+    }
+
+    expect before.keys().filter(beach => Peers.stored[beach] != before[beach]) == ["b"]
+  })
+}
+
+test "--force makes no difference to a newer calculation, or to a new beach" {
+  with_saved([(17, 2.6)], () => {
+    before = Peers.stored["bondi"].body
+    wait_until(18)
+    write_swell(peaking(16), noon + 6h)
+    write_file("beaches", `{"manly": {"region": "sydney", "exposure": {"s": 1}},` + bondi[1..])
+
+    results = ["", "--force "].map(options => {
+      Peers.store("bondi", before)
+      Peers.remove_page("manly")
+      ran = run_command("{options}swells beaches")
+      expect ran.exit_code == 0
+      expect ran.stdout.lines() == ["manly: saved", "bondi: saved", moved(19, "later")]
+      (Peers.stored["bondi"].body, Peers.stored["manly"].body)
+    })
+
+    expect results[0] == results[1]
+  })
+}
+
+fn FakeSite.remove_page(edit self, beach: Str) { _ = @stored.swap_remove(beach) }
+
+test "--force doesn't put an older calculation over a newer one" {
+  with_saved([(17, 2.6)], () => {
+    if each(true, false) { Peers.delete_hour(22) }
+    write_swell(peaking(16), noon - each(1s, 6h))
+    expect lines_under("left alone, since the site has a newer calculation", "--force ")
+      == ["  2027-03-01T17:00:00Z  2.60 m  new       typed since the last upload"]
+    expect Peers.saves_sent == 1
+  })
 }

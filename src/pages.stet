@@ -64,6 +64,13 @@ pub spec fn Page.fills_in(self, other: Page) -> Bool {
     and replaced.hours.any(surf => not other.heights.has(surf.at))
 }
 
+// They have different calculations with the same computed_at.
+pub spec fn Page.mends(self, other: Page) -> Bool {
+  upload = @last_upload else return false
+  replaced = other.last_upload else return false
+  upload.computed_at == replaced.computed_at and upload.hours != replaced.hours
+}
+
 // Returns the page that should replace this one.
 pub fn Page.refreshed(
   self,

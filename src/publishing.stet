@@ -24,6 +24,7 @@ pub fn publish(
   calculation: Calculation,
   now: Hour,
   method: Method,
+  is_forced: Bool,
 ) -> Outcome {
   // What's saved is the merge of this beach's page, as it was last read, with this calculation. So
   // all that's proved of a merge is true of a save.
@@ -40,6 +41,11 @@ pub fn publish(
       and identical(merged, page)
   }
 
+  // Only a forced save replaces a different calculation with the same computed_at.
+  claim before Site.save(_, seen, page) {
+    is_forced or page.is_newer_than(seen.page) or page.fills_in(seen.page)
+  }
+
   // The outcome is true, and its page is the one that the site last took or gave.
   claim if result is :saved(page) {
     was_accepted(page) or (is_in_doubt() and was_read_last(page) and shows(page, calculation))
@@ -53,7 +59,8 @@ pub fn publish(
   }
 
   claim if result is :not_saved(_) {
-    Site.save never returned true and (not is_in_doubt() or lost_to_a_rival(calculation))
+    Site.save never returned true
+      and (not is_in_doubt() or (not is_forced and lost_to_a_rival(calculation)))
   }
 
   claim if result is :unconfirmed(_) { is_in_doubt() }
@@ -83,7 +90,7 @@ pub fn publish(
       break
     }
 
-    if outcome_without_saving(seen.page, calculation) is some(outcome) {
+    if outcome_without_saving(seen.page, calculation, is_forced) is some(outcome) {
       return if may_have_saved and outcome is :up_to_date(ours) { :saved(ours) } else { outcome }
     }
 
@@ -103,12 +110,13 @@ pub fn publish(
 }
 
 // Returns none if the calculation should be saved, because it's newer than the page's, or is the
-// page's own and an hour has been deleted since.
-fn outcome_without_saving(page: Page, calculation: Calculation) -> Outcome? {
+// page's own and an hour has been deleted since, or is forced over another that's no newer.
+fn outcome_without_saving(page: Page, calculation: Calculation, is_forced: Bool) -> Outcome? {
   upload = try page.last_upload
   if upload.computed_at < calculation.computed_at { return none }
   if upload.computed_at > calculation.computed_at { return :superseded(page) }
   if upload.hours != calculation.hours {
+    if is_forced { return none }
     return :not_saved("the site has a different calculation with the same computed_at")
   }
 
@@ -129,7 +137,8 @@ spec fn is_in_doubt() -> Bool {
   any Site.save failed failure { not failure.had_no_effect() }
 }
 
-// The first of two calculations with one computed_at stays, so the other can't have been saved.
+// The page has another calculation with this computed_at. So a save that's in doubt can no longer
+// take effect, and if it did, a forced one has replaced it.
 spec fn lost_to_a_rival(calculation: Calculation) -> Bool {
   last Site.fetch returned seen
     and seen.page.last_upload is some(upload)

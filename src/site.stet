@@ -63,7 +63,7 @@ pub fn Site.fetch(self, beach: Str) -> Snapshot {
 pub fn Site.save(self, seen: Snapshot, page: Page) -> Bool {
   // These hold of the page that's replaced too, because the site only saves if that's `seen.page`.
   proved require page.has_every_hour()
-  proved require page.is_newer_than(seen.page) or page.fills_in(seen.page)
+  proved require page.is_newer_than(seen.page) or page.fills_in(seen.page) or page.mends(seen.page)
   proved require identical(page.warnings, seen.page.warnings)
     and identical(page.rest, seen.page.rest)
 
