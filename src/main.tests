@@ -1218,3 +1218,127 @@ test "--force doesn't put an older calculation over a newer one" {
     expect Peers.saves_sent == 1
   })
 }
+
+test "--force is no reason to save a beach, even one with an edit, unless an hour is missing" {
+  with_saved([(17, 2.6)], () => {
+    expect lines_under("already up to date", "--force ")
+      == ["  2027-03-01T17:00:00Z  2.60 m  new       typed since the last upload"]
+
+    Peers.delete_hour(22)
+    expose(each("1", "0.9"))
+    expect forced() == [kept(17)]
+    expect lines_under("already up to date", "--force ") == [kept(17)]
+    expect Peers.saves_sent == 2
+  })
+}
+
+test "a forced command saves once, however finely its computed_at is written" {
+  with_saved([], () => {
+    moment_text = each("12:00:00.0005Z", "12:00:00.123456Z", "23:00:00.123456789+11:00")
+    for arrives in [14, 16] {
+      model = one_swell(peaking(arrives), noon + 1s, start: 12, count: 14)
+      write_file("swells", model.replace("12:00:01Z", moment_text))
+      expect forced().is_empty() and lines_under("already up to date", "--force ").is_empty()
+    }
+
+    expect Peers.saves_sent == 3
+  })
+}
+
+test "--force doesn't get past bad input, or a page that can't be read" {
+  with_saved([(17, 2.6)], () => {
+    expose("0.8")
+    Peers.store("bondi", Peers.stored["bondi"].body.replace("2.60", "-2.60"))
+    ran = run_command("--force swells beaches")
+    expect ran.exit_code == 1 and ran.stdout.starts_with("bondi: NOT SAVED: its page can't be read")
+
+    if each(true, false) { expose("10.01") } else { write_swell(peaking(14), noon + 1h) }
+    expect run_command("--force swells beaches").exit_code == 2
+    expect Peers.saves_sent == 1
+  })
+}
+
+test "a forced save dates an ending by its computed_at, which is still the page's after another" {
+  with_saved([(15, 2.6)], () => {
+    expose("0.9")
+    expect forced() == [kept_at_three]
+    Peers.delete_hour(15)
+    for share in ["0.8", "0.7"] {
+      expose(share)
+      expect forced() == [withdrawn]
+    }
+
+    wait_until(tomorrow + 13)
+    write_swell(peaking(14), noon + 24h)
+    expect lines_under("saved", "") == [withdrawn_earlier]
+    expose("1")
+    expect forced() == [withdrawn_earlier]
+    write_swell(peaking(14), noon + 24h + 1s)
+    expect forced().is_empty()
+  })
+}
+
+test "with --match, a correction that's typed between two forced saves moves only with its swell" {
+  with_saved([(17, 2.6)], () => {
+    write_swell(peaking(16))
+    expect forced("--force --match ") == [moved(19, "later")]
+
+    Peers.correct(18, 1.9)
+    expose("0.9")
+    expect forced("--force --match ") == [kept(18, 1.9), moved(19, "later")]
+
+    write_swell(peaking(15), noon + 1m, name: "a")
+    expect lines_under("saved", "--match ") == [moved(17, "earlier", 18, 1.9), moved(18, "later")]
+  })
+}
+
+test "a forced save whose reply is lost is confirmed, or made again if a rival's has come since" {
+  with_saved([(17, 2.6)], () => {
+    rival = samples.calculation([("low", peaking(15))], computed_at: 12, start: 12, count: 14)
+    rival_page = json.encode(Peers.page("bondi").refreshed(rival, hour(12)))
+    Peers.plan(each(Mishap.reply_lost, :stored_then_failed(after: 1s), :lost_to(rival_page)))
+    write_swell(peaking(16))
+    expect forced() == [moved(19, "later")]
+    expect Peers.heights()[4..11] == [0.5, 1, 1.5, 2.6, 1.5, 1, 0.5]
+  })
+}
+
+test "whatever fails, a forced run's report is true, and two runs save the beach once" {
+  with_saved([(17, 2.6)], () => {
+    before = Peers.stored["bondi"]
+    write_swell(peaking(16))
+    first = simulate(() => run_command("--force swells beaches"))
+    scenarios.wait(1m)  // A save that's still on its way arrives.
+    if first.stdout.contains("NOT SAVED") { expect Peers.stored["bondi"] == before }
+    if first.exit_code == 0 { expect Peers.heights()[7] == 2.6 }
+
+    again = run_command("--force swells beaches")
+    expect again.exit_code == 0 and again.stdout.lines()[1..] == [moved(19, "later")]
+    expect Peers.stored["bondi"].version == before.version + 1
+  })
+}
+
+test "two forced runs, a newer one and a forecaster can act at once on a flaky site" {
+  with_saved([(17, 2.6)], () => {
+    write_swell(peaking(16), file: "late")
+    write_swell(peaking(13), file: "early")
+    write_swell(peaking(15), noon + 1m, file: "newer")
+    commands = ["--force late", "--force early", "newer"]
+
+    set_peer("site", :flaky(30))
+    _ = simulate(only: [], () => tasks.map_index(4, actor => {
+      _ = tasks.sleep(1ms * Sim.below(20))
+      if commands.get(actor) is some(command) {
+        _ = run_command("--match {command} beaches")
+      } else {
+        Peers.correct_onset(0.7)
+      }
+    }))
+
+    set_peer("site", :ok)
+    expect run_command("--match newer beaches").exit_code == 0
+    scenarios.wait(1m)  // A save that's still on its way arrives.
+    expect Peers.heights() == [0, 0, 0, 0.7, 1, 1.5, 2.6, 1.5, 1, 0.5, 0, 0, 0, 0]
+    expect Peers.page("bondi").outdated.is_empty()
+  })
+}

@@ -136,9 +136,38 @@ def test_match_size(title, height_of):
     assert sizes[1] < 2 * sizes[0], sizes
 
 
+# The longest forecast with 20 swells and every hour corrected, whose swell data is mended twice.
+def test_force_size(*options):
+    hours = 366 * 24
+    beach = "forced" + "".join(options)
+    beaches = {beach: {"region": "r", "exposure": {"s": 10}}}
+
+    # The heights rise and fall, since a year of steady ones has no shape to match.
+    def swells(arrives):
+        model = steady_swells(hours, 20, "2026-12-31T00:00:00Z", arrives)
+        for swell in model["regions"]["r"].values():
+            swell["heights"] = [1 + hour % 50 for hour in range(hours)]
+        return model
+
+    refresh(swells("2027-01-01T01:00:00Z"), beaches)
+    edit(beach, dict.fromkeys(list(page(beach)["heights"])[1:-1], 1.25))
+
+    for arrives, label in ("2027-01-01T02:00:00Z", "moved"), ("2027-01-01T01:00:00Z", "kept"):
+        mended = swells(arrives)
+        heading, *lines = refresh(mended, beaches, "--force", *options)
+        assert heading == f"{beach}: saved"
+        assert sum(label in line for line in lines) == hours - 2 == len(lines)
+
+    saved = demo_site.pages[f"/beaches/{beach}"]
+    assert refresh(mended, beaches, "--force", *options) == [f"{beach}: already up to date", *lines]
+    assert demo_site.pages[f"/beaches/{beach}"] == saved
+
+
 test_example()
 test_odd_names()
 test_size(beach_count=200, hours=240, swell_count=3)
 test_size(beach_count=1, hours=366 * 24, swell_count=20)  # The longest forecast, in a page of over 16 MB.
 test_match_size("alike", lambda number, hour: 2)
 test_match_size("in-turn", lambda number, hour: 3 if hour % 20 == number else 1)  # Each swell gets an outline.
+test_force_size()
+test_force_size("--match")
