@@ -87,6 +87,16 @@ pub fn Page.refreshed(
     and saved.computed_at == calculation.computed_at
     and saved.hours == calculation.hours
 
+  // A different calculation with the same computed_at is a later revision.
+  claim if @last_upload is some(replaced) and replaced.computed_at == calculation.computed_at {
+    result.last_upload is some(saved)
+      and if replaced.hours == calculation.hours {
+        saved.revision == replaced.revision
+      } else {
+        saved.revision > replaced.revision
+      }
+  }
+
   // No correction is dropped.
   claim every correction in judged {
     result.last_upload is some(saved)
@@ -287,6 +297,11 @@ pub fn Page.corrections_to_judge(self, method: Method) -> List<Correction> {
 
 // Returns the outlines that were saved, and one for each correction that's only now been anchored.
 fn Page.outlines_to_match(self, method: Method) -> Map<OutlineId, Outline> {
+  claim every id, outline in result {
+    @last_upload is some(upload)
+      and (upload.outlines.get(id) == outline or upload.outline_of(id) == outline)
+  }
+
   // A saved outline is never updated, and a new one is the last upload's.
   claim if @last_upload is some(upload) {
     every id, outline in upload.outlines { result.get(id) == outline }
@@ -539,6 +554,58 @@ pub proof fn flag_waits_for_the_surf(
         or max(correction.at.number, correction.destination(first, page.tracking(first, method)))
           < later.number
         or mentions(after.outdated, correction.at, correction.height)
+    }
+  }
+}
+
+// No saved outline can pass for one from the page's own upload, or from an upload to come.
+spec fn Page.has_true_outlines(self) -> Bool {
+  upload = @last_upload else return true
+  every id, outline in upload.outlines { upload.is_true_outline(id, outline) }
+}
+
+spec fn Upload.is_true_outline(self, id: OutlineId, outline: Outline) -> Bool {
+  if id.computed_at != @computed_at { return id.computed_at < @computed_at }
+  if id.revision != @revision { return id.revision < @revision }
+  outlines.trace_swell(id.name, id.direction, id.period, @hours) == outline
+}
+
+// That's true of a page with no outlines, and every save keeps it so.
+pub proof fn outlines_stay_true(page: Page, calculation: Calculation, now: Hour, method: Method) {
+  require page.has_true_outlines()
+  require if page.last_upload is some(upload) { upload.computed_at <= calculation.computed_at }
+
+  // The merge makes the second call itself.
+  claim if page.refreshed(calculation, now, method) returns next
+      and page.outlines_to_match(method) returns _ {
+    next.has_true_outlines()
+  }
+
+  if page.refreshed(calculation, now, method) returns next
+      and next.last_upload is some(saved)
+      and page.outlines_to_match(method) returns known {
+    prove every id, outline in saved.outlines { known.get(id) == outline }
+    if page.last_upload is some(upload) {
+      prove every id, outline in known { upload.is_true_outline(id, outline) }
+      prove every id, outline in known { saved.is_true_outline(id, outline) } by {
+        cases upload.computed_at == saved.computed_at
+        cases upload.hours == saved.hours
+      }
+    }
+  }
+}
+
+// So a correction that's matched for the first time goes by the upload that it stood on, and never
+// by an earlier one with the same computed_at.
+pub proof fn first_match_goes_by_the_last_upload(page: Page) {
+  require page.has_true_outlines()
+
+  claim every index, correction in page.corrections() {
+    if correction.anchor is none
+        and page.corrections_to_judge(:by_shape)[index].outline_id() is some(id)
+        and page.last_upload is some(upload) {
+      page.outlines_to_match(:by_shape).get(id)
+        == outlines.trace_swell(id.name, id.direction, id.period, upload.hours)
     }
   }
 }

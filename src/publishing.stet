@@ -46,6 +46,13 @@ pub fn publish(
     is_forced or page.is_newer_than(seen.page) or page.fills_in(seen.page)
   }
 
+  // Forced or not, it sends no save over a newer calculation, or over this one if it's all there.
+  claim before Site.save(_, seen, _) {
+    if seen.page.last_upload is some(upload) {
+      upload.computed_at <= calculation.computed_at and not has_all_of(seen.page, calculation)
+    }
+  }
+
   // The outcome is true, and its page is the one that the site last took or gave.
   claim if result is :saved(page) {
     was_accepted(page) or (is_in_doubt() and was_read_last(page) and shows(page, calculation))
@@ -75,6 +82,14 @@ pub fn publish(
   claim after Site.fetch returned seen {
     Site.save called
       or (seen.page.last_upload is some(upload) and upload.computed_at >= calculation.computed_at)
+  }
+
+  // A forced run tries to save any page that has neither a newer calculation nor all of this one.
+  claim after Site.fetch returned seen {
+    not is_forced
+      or Site.save called
+      or has_all_of(seen.page, calculation)
+      or (seen.page.last_upload is some(upload) and upload.computed_at > calculation.computed_at)
   }
 
   var may_have_saved = false, reason = ""
@@ -125,6 +140,11 @@ fn outcome_without_saving(page: Page, calculation: Calculation, is_forced: Bool)
 
 // ## Proofs
 
+// So `publish` never saves a calculation over the page that it has just saved.
+pub proof fn one_save_is_enough(page: Page, calculation: Calculation, now: Hour, method: Method) {
+  claim if page.refreshed(calculation, now, method) returns next { has_all_of(next, calculation) }
+}
+
 spec fn was_accepted(page: Page) -> Bool {
   last Site.save(_, _, sent) returned true and identical(sent, page)
 }
@@ -150,4 +170,8 @@ spec fn shows(page: Page, calculation: Calculation) -> Bool {
   page.last_upload is some(upload)
     and upload.computed_at == calculation.computed_at
     and upload.hours == calculation.hours
+}
+
+spec fn has_all_of(page: Page, calculation: Calculation) -> Bool {
+  shows(page, calculation) and every surf in calculation.hours { page.heights.has(surf.at) }
 }
