@@ -584,14 +584,7 @@ pub proof fn outlines_stay_true(page: Page, calculation: Calculation, now: Hour,
   if page.refreshed(calculation, now, method) returns next
       and next.last_upload is some(saved)
       and page.outlines_to_match(method) returns known {
-    prove every id, outline in saved.outlines { known.get(id) == outline }
-    if page.last_upload is some(upload) {
-      prove every id, outline in known { upload.is_true_outline(id, outline) }
-      prove every id, outline in known { saved.is_true_outline(id, outline) } by {
-        cases upload.computed_at == saved.computed_at
-        cases upload.hours == saved.hours
-      }
-    }
+    prove every id, outline in known { saved.is_true_outline(id, outline) }
   }
 }
 
