@@ -78,8 +78,8 @@ belongs:
   over. It's also ended if a forecaster has changed or removed it.
 
 An `ended` line stays on the page, and is listed once by each run, until a calculation is saved whose
-`computed_at` is over 24 hours after that of the one that ended it. The clock plays no part. If an
-earlier calculation than the page's ended it, the line finishes with `(earlier refresh)`.
+`computed_at` is over 24 hours after that of the one that ended it. The clock plays no part. If that
+`computed_at` is earlier than the page's, the line finishes with `(earlier refresh)`.
 
 A beach that needs no save is listed as its page stands. A correction that was typed since the last
 upload hasn't been judged yet, and is listed as **new**.
@@ -122,6 +122,20 @@ Runs with and without the option can be mixed, and the option alone is no reason
 save without it keeps the outlines, but judges every correction by name. So if names change, give the
 option every time, even to fill in a deleted hour, or the corrections are `OUTDATED`.
 
+## Publishing a mended calculation
+    SITE_URL=http://127.0.0.1:8080 SITE_TOKEN=demo tmp/main --force example/swells.json example/beaches.json
+
+Use `--force` when you've mended a beach's exposure or a slip in the swell data, and a run says
+`NOT SAVED: the site has a different calculation with the same computed_at`. Each such beach is then
+merged and saved as usual, with the swell data's own `computed_at`. Corrections are judged as by any
+other save, so if you use `--match`, give that too.
+- **It never replaces a newer calculation.** That beach is still `left alone`. To mend it, force the
+  newest swell data.
+- It's no reason to save a beach that has this very calculation, with no hour missing. So it's safe
+  to run again. Bad input, a page that can't be read and a missing region are refused as ever.
+- **Leave it out of scheduled runs.** It can't tell which of two calculations with one `computed_at` is
+  the mended one, so a forced run with the old files would put the wrong heights back.
+
 ## What's proved, and what's tested
 ### Proved
 Of every calculation:
@@ -156,6 +170,8 @@ Of `--match`:
 - A correction that has a swell gets the hour that its shifts count from at the first such save, and
   the last upload's heights for that swell as its outline. While it's live, no save changes either.
   No outline is saved that a live correction doesn't use.
+- That outline is never one from an earlier upload with the same `computed_at`, on a page whose
+  outlines were all left by such saves.
 - The swells that are tried are those of the swell data that are within the limits of direction and
   period, with just their heights inside the forecast.
 - The winning shift and swells are those of the rules above, with misfits compared exactly. There's
@@ -168,15 +184,20 @@ Of `--match`:
 
 Of every save that the command sends:
 - It's the merge of that beach's page, as it was last read, with that beach's calculation, and it
-  matches swells exactly if `--match` was given. This holds when a save is tried again too.
+  matches swells exactly if `--match` was given. This holds when a save is tried again too, and
+  `--force` plays no part in the merge.
 - It's sent on condition of the strong ETag that came with that page, or of there still being no page.
 - The page has one height for each hour of its calculation, and for no other.
 - Its calculation is newer than the one on the page that was read, or is that very one and fills in
-  an hour that the page lacks. Its warnings are that page's.
+  an hour that the page lacks. Only with `--force` may it be a different one with the same
+  `computed_at`, and it's never an older one. Its warnings are that page's.
+- Its page has all of its calculation, and no save is sent over a page that was read with all of the
+  run's calculation. So a second run, forced or not, saves nothing if it reads back what the first sent.
 
 Of the review list:
 - A beach counts as published only if the site accepted the save, or its page was read and had this
-  calculation or a newer one. A page that's read and is older always gets a try at a save.
+  calculation or a newer one. A page that's read and is older always gets a try at a save. With
+  `--force`, so does any that has neither a newer calculation nor all of this one.
 - A beach that's `saved` or `already up to date` has a height for each hour of this calculation.
 - Under a published beach there's a line for each flag, each live correction and each that ended, and
   no other. They're those of the page that the site last took or gave.
@@ -193,7 +214,8 @@ Of the review list:
   `Page.refreshed` returns. They're about when a correction stays live, at which hour and with which
   height. These functions aren't proved never to panic, since the sum of an hour's swells could
   overflow, or a list outgrow its limit. That takes 600 million swells in one region, or tens of
-  gigabytes of swell data, whose size isn't limited.
+  gigabytes of swell data, whose size isn't limited. A page's count of forced saves could overflow
+  too, if someone edited it in `last_upload`.
 - They end at the request. That it replaces the page that was read depends on the site honouring the
   condition, and storing the whole page. They also trust `last_upload`, which nobody else should edit.
 - They rely on Stet's libraries for JSON, HTTP and tasks.
@@ -209,8 +231,8 @@ Of the review list:
 - What happens over several runs. Long histories are compared with a model, with swells that come, go
   and change, hours that pass, gaps in the swell data, and a forecaster who makes, withdraws and
   restores corrections and deletes flags. Some rename the swells, and mix runs with and without
-  `--match`. The command is also run with a forecaster and two runs acting at once, with lost
-  replies, late saves and kills, and on the longest forecast.
+  `--match` and `--force`. The command is also run with a forecaster and up to three runs acting at
+  once, with lost replies, late saves and kills, and on the longest forecast.
 - That with `--match` the whole page's heights and list are the same for swells that are renamed, or
   differ outside the forecast. Whether a match is the swell that a forecaster meant isn't checked.
 
