@@ -160,18 +160,20 @@ Of the merge of any page with any calculation, with or without `--match`:
   calculation is over 24 hours newer, and then it goes.
 - Each height that's published is either the computed one or a correction's, unchanged.
 - Without `--match`, a live correction is at the hour that it was made for, plus however late its
-  swell is now, and never earlier. With it, one with an outline is at the winning shift. Where earlier
-  delays or shifts had left it makes no difference to that hour.
+  swell is now, and never earlier. The delays in between make no difference.
+- With `--match`, a live correction with an outline is at the winning shift from where it stood when
+  it was first matched. The shifts since then make no difference, but **the runs before then can.** If
+  the last of those had its swell early, the correction is that many hours late once the swell is back
+  on time. [REVIEWS.md](REVIEWS.md) has the case.
 - A correction stays live only while its swell is within the limits above. It then does stay live,
   unless its hour is outside the forecast or goes to a correction that stood nearer to it, or as
   near and earlier.
 
 Of `--match`:
-- A correction that has a swell gets the hour that its shifts count from at the first such save, and
-  the last upload's heights for that swell as its outline. While it's live, no save changes either.
-  No outline is saved that a live correction doesn't use.
-- That outline is never one from an earlier upload with the same `computed_at`, on a page whose
-  outlines were all left by such saves.
+- A correction that has a swell gets its outline, and the hour that its shifts count from, when it's
+  first matched. While it's live, no save changes either. Only live corrections' outlines are saved.
+- That outline has the last upload's heights for the swell. After a forced mend, those are the mended
+  heights.
 - The swells that are tried are those of the swell data that are within the limits of direction and
   period, with just their heights inside the forecast.
 - The winning shift and swells are those of the rules above, with misfits compared exactly. There's
@@ -179,26 +181,28 @@ Of `--match`:
 - If two calculations have the same hours, exposure and heights at the beach, and swells with the same
   directions, periods and heights inside the forecast, a correction belongs at the same hour in both,
   and is fit to stay live in both or in neither. Names, order and other hours play no part.
-- Two corrections for one swell of one upload that have moved together so far do so again, if a save
-  leaves both live. That holds without the option too.
+- If two corrections were typed for one swell between two saves, and have moved together so far, any
+  save that leaves both live moves them together. That holds without the option too.
 
 Of every save that the command sends:
-- It's the merge of that beach's page, as it was last read, with that beach's calculation, and it
-  matches swells exactly if `--match` was given. This holds when a save is tried again too, and
-  `--force` plays no part in the merge.
+- It's the merge of that beach's page, as it was last read, with that beach's calculation, even when a
+  save is tried again. The merge goes by shape with `--match`, and by name without it. `--force` plays
+  no part in it.
 - It's sent on condition of the strong ETag that came with that page, or of there still being no page.
 - The page has one height for each hour of its calculation, and for no other.
-- Its calculation is newer than the one on the page that was read, or is that very one and fills in
-  an hour that the page lacks. Only with `--force` may it be a different one with the same
-  `computed_at`, and it's never an older one. Its warnings are that page's.
-- Its page has all of its calculation, and no save is sent over a page that was read with all of the
-  run's calculation. So a second run, forced or not, saves nothing if it reads back what the first sent.
+- Its warnings are those of the page that was read.
+- It never replaces a newer calculation. Only with `--force` does it replace a different one with the
+  same `computed_at`.
+- It replaces the very same calculation only to fill in a missing hour. So a second run, forced or not,
+  saves nothing if it reads back what the first sent.
 
 Of the review list:
 - A beach counts as published only if the site accepted the save, or its page was read and had this
-  calculation or a newer one. A page that's read and is older always gets a try at a save. With
-  `--force`, so does any that has neither a newer calculation nor all of this one.
-- A beach that's `saved` or `already up to date` has a height for each hour of this calculation.
+  calculation or a newer one.
+- A save is always tried if the page that's read is older. With `--force`, one is also tried if the
+  page has the same `computed_at`, and a different calculation or a missing hour.
+- A beach that's `saved` or `already up to date` has a height for each hour of this calculation. One
+  that's `left alone` may lack an hour that a forecaster has deleted.
 - Under a published beach there's a line for each flag, each live correction and each that ended, and
   no other. They're those of the page that the site last took or gave.
 - A published correction that the page's computed height has left behind has a `CHECK` line, and any
@@ -208,33 +212,34 @@ Of the review list:
   If the files or the settings are refused, it's 2, and no beach has been refreshed.
 
 ### Where the proofs stop
-- They're about calls that return. A run that's killed prints no list, and the next run lists what's
-  on the page by then.
-- Ten claims also assume that `Exposure.height_of`, `Correction.fate`, `Page.tracking` or
-  `Page.refreshed` returns. They're about when a correction stays live, at which hour and with which
-  height. These functions aren't proved never to panic, since the sum of an hour's swells could
-  overflow, or a list outgrow its limit. That takes 600 million swells in one region, or tens of
-  gigabytes of swell data, whose size isn't limited. A page's count of forced saves could overflow
-  too, if someone edited it in `last_upload`.
-- They end at the request. That it replaces the page that was read depends on the site honouring the
-  condition, and storing the whole page. They also trust `last_upload`, which nobody else should edit.
+- "Its swell" is the one with the same name, or with `--match`, the best fit. Nothing checks that this
+  is the swell, or the hour, that the forecaster meant. So `--match` can move or outdate a correction
+  whose real swell is on time and within the limits, as when it has grown by 10%, or a slip at another
+  hour has been mended.
+- The proofs are about runs that finish. A run that's killed prints no list, and the next run lists
+  what's on the page by then.
+- The command isn't proved never to crash, and the rules on when and where a correction stays live
+  assume that it doesn't. The known causes are 600 million swells in one region, tens of gigabytes of
+  swell data, and an edit to the count of forced saves in `last_upload`.
+- The proofs end at the request. They trust the site to honour its condition, to store the whole page,
+  and to leave `last_upload` as it was sent. A page that has lost it counts as older than any run.
 - They rely on Stet's libraries for JSON, HTTP and tasks.
 
 ### Only tested
 - Reading and writing JSON, including that warnings and unknown fields come back as they were; the
-  text of an hour; and the address of a beach's page.
+  text of an hour; the address of a beach's page; and reading the command line.
 - That good input and a sound page are accepted, and that a save that loses a race is tried again.
-- The wording of a beach's heading, and the order of the list.
+- That a beach's heading, such as `saved` or `NOT SAVED`, is the right one, and the order of the list.
 - Which reason a new flag or a new `ended` line gives, and that two endings that read alike are
   listed once each.
-- That a page that was saved without those dates and hours, or without outlines, can still be read.
+- That a page that was saved by an earlier release can still be read.
 - What happens over several runs. Long histories are compared with a model, with swells that come, go
   and change, hours that pass, gaps in the swell data, and a forecaster who makes, withdraws and
   restores corrections and deletes flags. Some rename the swells, and mix runs with and without
   `--match` and `--force`. The command is also run with a forecaster and up to three runs acting at
   once, with lost replies, late saves and kills, and on the longest forecast.
 - That with `--match` the whole page's heights and list are the same for swells that are renamed, or
-  differ outside the forecast. Whether a match is the swell that a forecaster meant isn't checked.
+  differ outside the forecast.
 
 ### Checked as it runs
 The ranges of the input and of each page, and that `computed_at` isn't in the future.
