@@ -1342,3 +1342,74 @@ test "two forced runs, a newer one and a forecaster can act at once on a flaky s
     expect Peers.page("bondi").outdated.is_empty()
   })
 }
+
+// ## A delay that a forecaster has typed in
+// The clock is at 12:10, and each forecast has 14 hours from 12:00, unless a test says otherwise.
+
+const caught_up = "the forecast has caught up with it"
+
+fn typed_from(first: Int, heights: [Height]) -> List<(Int, Height)> {
+  List.filled_by(heights.size, index => (first + index, heights[index]))
+}
+
+// The swell that arrives at 14:00 is typed two hours later. That leaves 18:00 as it was.
+const typed_delay: List<Height> = [0, 0, 0.5, 1, 1.5, 2, 1.5, 1, 0.5]
+
+fn typed_delay_flags() -> List<Text> {
+  typed_from(14, typed_delay).filter(((at, _)) => at != 18).map(((at, height)) => {
+    why: Str = if at <= 20 { caught_up } else { "the swells now add up to a different height" }
+    flagged(at, why, height)
+  })
+}
+
+test "a delay that's typed in isn't counted again when the forecast agrees" {
+  with_typed(typed_from(14, typed_delay), peaking(14), 14, () => {
+    start = each(12, 16)
+    lines = if each(true, false) {
+      matched([("a", peaking(16))], start)
+    } else {
+      unmatched([("low", peaking(16))], start)
+    }
+
+    expect lines == typed_delay_flags()
+    expect Peers.heights()
+      == List.filled(16 - start, Height(0)) + typed_delay[2..] + List.filled(start - 9, Height(0))
+    expect Peers.page("bondi").corrections().is_empty()
+  })
+}
+
+test "three corrections are caught up with at a third of their distance, and no further" {
+  last = each(Height(1.25), 1.26)
+  typed = typed_from(15, [0.25, 0.75, last])
+  with_typed(typed, peaking(14), 14, () => {
+    expect unmatched([("low", peaking(16))]) == typed.map(((at, height)) => {
+      if last == 1.25 { flagged(at, caught_up, height) } else { moved(at + 2, "later", at, height) }
+    })
+  })
+}
+
+test "two corrections are too few to be caught up with" {
+  with_typed(typed_from(16, [0.5, 1]), peaking(14), 14, () => {
+    expect unmatched([("low", peaking(16))])
+      == [moved(18, "later", 16, 0.5), moved(19, "later", 17, 1)]
+  })
+}
+
+fn two_swells(late_by: Int) -> List<(Str, Swell)> {
+  [
+    ("low", peaking(14 + late_by)),
+    ("long", Swell { ..peaking(tomorrow + 6 + late_by), period: 14 }),
+  ]
+}
+
+test "a correction to another swell still moves, beside those that are caught up with" {
+  with_afternoon(() => {
+    _ = unmatched(two_swells(0), count: 48)
+    for (at, height) in typed_from(14, typed_delay) { Peers.correct(at, height) }
+    Peers.correct(tomorrow + 9, 2.6)
+
+    write_swells(two_swells(2), count: 48)
+    expect lines_under("saved", each("", "--match "))
+      == typed_delay_flags() + [moved(tomorrow + 11, "later", tomorrow + 9)]
+  })
+}
