@@ -94,6 +94,23 @@ pub fn Correction.fate(
   if is_similar(before, surf.height) { :live(surf.at) } else { :outdated(:surf_changed) }
 }
 
+// Returns those that are fit to stay live, each judged by itself.
+pub fn still_fit(
+  judged: [Correction],
+  calculation: Calculation,
+  now: Hour,
+  tracking: Tracking,
+) -> List<Correction> {
+  claim every each in judged {
+    result.has(each) == (each.fate(calculation, now, tracking) is :live(_))
+  }
+
+  claim every each in result { judged.has(each) }
+  claim if judged.all_distinct(each => each.at) { result.all_distinct(each => each.at) }
+
+  judged.filter(each => each.fate(calculation, now, tracking) is :live(_))
+}
+
 // Returns the number of the hour at which this belongs now. By name, that's the one that it was
 // made for, plus however late its swell is. By shape, it's its anchor plus its outline's shift.
 // With no record or no swell to go by, it's judged where it stands.

@@ -1,5 +1,6 @@
 // A beach's page on the site, and how a new calculation is merged into it.
 import json { Json }
+import ./catching_up { is_caught_up }
 import ./corrections { Correction, Fate, Method, OutlineId, Reason, Tracking }
 import ./hours { Hour, last_hour }
 import ./outlines { Outline }
@@ -80,6 +81,7 @@ pub fn Page.refreshed(
 ) -> Page {
   spec judged = @corrections_to_judge(method)
   spec tracked = @tracking(calculation, method)
+  spec valid = corrections.still_fit(judged, calculation, now, tracked)
 
   claim every hour: Hour { result.heights.has(hour) == calculation.covers(hour) }
   claim identical(result.warnings, @warnings) and identical(result.rest, @rest)
@@ -134,8 +136,8 @@ pub fn Page.refreshed(
     each.ended_by is some(ended_by) and not is_over_a_day_after(calculation, ended_by)
   }
 
-  // None is used twice, and each that's published is still valid, and has the height that was
-  // typed.
+  // None is used twice. Each that's published is still valid, has the height that was typed, and
+  // isn't one that the forecast has caught up with.
   claim result.last_upload is some(saved)
     and saved.corrections.size + result.outdated.size + saved.ended.size
       == judged.size
@@ -147,6 +149,7 @@ pub fn Page.refreshed(
       and judged.any(
         correction => continues(placed, correction)
           and correction.fate(calculation, now, tracked) == :live(placed.at)
+          and not is_caught_up(correction, valid, calculation, tracked)
       )
   }
 
