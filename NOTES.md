@@ -10,7 +10,8 @@
 1. My correction is never silently dropped. It stays live, or the review list says what became of it.
 2. My correction is never applied on top of itself. It's the height that I typed, it's never live at
    two hours, and it's never moved twice for one delay.
-3. My correction stays live until the swell behind it has really changed, and no longer.
+3. My correction stays live until the swell behind it has really changed or the forecast has caught
+   up with it, and no longer.
 4. Every published beach has exactly one height for each hour of its forecast.
 5. An older calculation never replaces a newer one, even with `--force`.
 6. Hand-written hazard warnings always stay.
@@ -28,6 +29,7 @@
     stay live all have the same shift.
 14. A forced save judges my corrections just as any other save does.
 15. If nothing else changes, running the same forced command twice saves a beach once at most.
+16. Corrections that the forecast has caught up with are flagged, and never moved.
 
 ## Other rules
 - The site's API is as README.md describes it. The site has to store the whole page, because the
@@ -79,6 +81,10 @@
   computed there.
 - If two corrections need one hour, the one that moves fewer hours from where it stood gets it, in
   either direction. On a tie, the one that stood earlier gets it. The other is flagged.
+- For catching up, swells from 0° and from 360° have the same direction, and the height that a
+  correction corrected is the one that was published, whatever the exposure is now.
+- Every save looks for catching up afresh, so it can flag corrections that an earlier one moved. Their
+  flags record the hours that they would have moved to.
 - A correction whose swell is no longer in the swell data is judged at the hour where it stood.
 - A forecaster who changes a moved correction makes a new one, for the hour where they typed it.
 - A forecaster withdraws a correction by typing the computed height, or by deleting the hour. To

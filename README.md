@@ -70,10 +70,11 @@ belongs:
   exposure is mended. It stays live, and moves as before. That's when the height now computed at its
   hour differs by over 20% and over 0.2 m from both the correction and the height that was published
   when it was made. Each 20% is of that height, and not of the new one.
-- **OUTDATED**, if its swell is gone or has really changed, or the hour where it belongs is outside
-  the forecast or goes to another correction. The computed height goes live, and the correction
-  doesn't come back by itself. The flag names the hour where it stood. It stays until both that hour
-  and the one where it belonged when it was flagged are over, or a forecaster deletes it.
+- **OUTDATED**, if its swell is gone or has really changed, the forecast has
+  [caught up with it](#when-the-forecast-catches-up), or the hour where it belongs is outside the
+  forecast or goes to another correction. The computed height goes live, and the correction doesn't
+  come back by itself. The flag names the hour where it stood. It stays until both that hour and the
+  one where it belonged when it was flagged are over, or a forecaster deletes it.
 - **ended**, if it belongs outside the forecast, and both that hour and the one where it stood are
   over. It's also ended if a forecaster has changed or removed it.
 
@@ -87,6 +88,24 @@ upload hasn't been judged yet, and is listed as **new**.
 A swell has really changed if, since the correction was made, its period differs by over 2 s, its
 direction by over 20°, or its height by over 20% and over 0.2 m. The same limit applies to the
 height that all the swells add up to at the beach.
+
+### When the forecast catches up
+If you type a swell's heights two hours later, and the next calculation agrees, moving them would
+count the delay twice. So with or without `--match`:
+1. The corrections that are fit to stay live, but away from the hours that they were made for, are
+   grouped. A group has one shift from that hour, and its swells had one direction and period when
+   they were made.
+2. Only those made for an hour that's in the new forecast count. One sum is how far each is from the
+   height now computed at that hour. The other is how far each is from the height that it corrected.
+3. If at least three count, and the first sum is at most a third of the second, the whole group is
+   `OUTDATED` with `the forecast has caught up with it`. They take no hour from another correction.
+
+**This is a guess,** so read the `moved` and `OUTDATED` lines.
+- A delay that you typed is still counted twice if fewer than three of its corrections count, as when
+  their hours have passed or were flat. So it is if the forecast agrees only roughly, as when you typed
+  two hours and it says one, or you changed the swell's size too.
+- Corrections that were about a swell's size are flagged if they happen to be near the new heights. So
+  is any other in their group, even for another swell with the same direction, period and shift.
 
 ## Matching swells by their shape
     SITE_URL=http://127.0.0.1:8080 SITE_TOKEN=demo tmp/main --match example/swells.json example/beaches.json
@@ -166,8 +185,10 @@ Of the merge of any page with any calculation, with or without `--match`:
   the last of those had its swell early, the correction is that many hours late once the swell is back
   on time. [REVIEWS.md](REVIEWS.md) has the case.
 - A correction stays live only while its swell is within the limits above. It then does stay live,
-  unless its hour is outside the forecast or goes to a correction that stood nearer to it, or as
-  near and earlier.
+  unless the forecast has caught up with it, or its hour is outside the forecast or goes to a
+  correction that stood nearer to it, or as near and earlier.
+- Each correction that the forecast has caught up with, by the rule above, is flagged with that
+  reason. None is published, and none takes an hour from another.
 
 Of `--match`:
 - A correction that has a swell gets its outline, and the hour that its shifts count from, when it's
@@ -230,7 +251,7 @@ Of the review list:
   text of an hour; the address of a beach's page; and reading the command line.
 - That good input and a sound page are accepted, and that a save that loses a race is tried again.
 - That a beach's heading, such as `saved` or `NOT SAVED`, is the right one, and the order of the list.
-- Which reason a new flag or a new `ended` line gives, and that two endings that read alike are
+- Which reason any other new flag or a new `ended` line gives, and that two endings that read alike are
   listed once each.
 - That a page that was saved by an earlier release can still be read.
 - What happens over several runs. Long histories are compared with a model, with swells that come, go

@@ -44,6 +44,7 @@ pub table Reason    | explanation: Str {
   surf_changed      | "the swells now add up to a different height"
   outside_forecast  | "it now falls outside the forecast"
   hour_taken        | "it would move onto another correction"
+  caught_up         | "the forecast has caught up with it"
   swell_unknown     | "there's no record of the swell that it was made for"
   hour_passed       | "its hour has passed"
   changed_by_hand   | "a forecaster changed or removed it"

@@ -155,6 +155,26 @@ fn Typed.why_to_check(self, computed: Int) -> Text? {
   "made for {hour(@made_for)} against a computed {metres(was)} m, which is now {metres(computed)} m"
 }
 
+// Of the corrections that are fit to stay live, returns whether this one's group is caught up with.
+fn Typed.is_caught_up(self, to: Int, fit: [(Int, Typed)], sea: Sea) -> Bool {
+  if to == @made_for { return false }
+  counted = fit.filter(((other_to, other)) => {
+    other_to - other.made_for == to - @made_for
+      and other.direction_and_period() == @direction_and_period()
+      and sea.covers(other.made_for)
+  })
+
+  from_computed = counted.sum(((_, each)) => (each.height - sea.height_at(each.made_for)).abs())
+  from_corrected =
+    counted.sum(((_, each)) => (each.height - each.sea.height_at(each.made_for)).abs())
+  counted.size >= 3 and 3 * from_computed <= from_corrected
+}
+
+fn Typed.direction_and_period(self) -> (Int, Int)? {
+  swell = @sea.swells[try @sea.strongest_at(@made_for)]
+  (swell.direction, swell.period)
+}
+
 data Model {
   published: Sea = Sea { start: -100 },
   live: Map<Int, Typed> = Map(),  // by the hour where each was published
@@ -205,12 +225,18 @@ fn Model.refresh(edit self, sea: Sea, now: Int, method: Method) {
   }
 
   moves.sort_by(((stood, found, _)) => ((found.at - stood).abs(), stood))
+  fit = moves
+    .filter(((_, found, typed)) => typed.why_outdated(found, sea) is none)
+    .map(((_, found, typed)) => (found.at, typed))
   for (stood, found, typed) in moves {
     to = found.at
     if not sea.covers(to) and to < now and stood < now {
       @ended.push(Note { at: stood, height: typed.height, reason: :hour_passed })
     } else if typed.why_outdated(found, sea) is some(reason) {
       @flags.push(Flag { note: Note { at: stood, height: typed.height, reason }, belonged_at: to })
+    } else if typed.is_caught_up(to, fit, sea) {
+      note = Note { at: stood, height: typed.height, reason: :caught_up }
+      @flags.push(Flag { note, belonged_at: to })
     } else if @live.has(to) {
       note = Note { at: stood, height: typed.height, reason: :hour_taken }
       @flags.push(Flag { note, belonged_at: to })
@@ -283,6 +309,7 @@ type Step =
   | forecast_swell(Name, Slot, Tenths)
   | drop_swell(Name)
   | delay(Name, Shift)
+  | type_delay(Name, Shift)  // A forecaster types it in before it's in the swell data.
   | grow(Name, Shift)
   | lengthen(Name, Shift)
   | turn(Name, Shift)
@@ -340,6 +367,10 @@ fn History.take_step(edit self, step: Step) {
     }
     :drop_swell(which) => _ = @sea.swells.swap_remove(which.name)
     :delay(which, by) => @change(which, (edit swell) => swell.arrives += by)
+    :type_delay(which, by) => {
+      @take_step(:delay(which, by))
+      for at in first..first + forecast_hours { @set_height(at, @sea.height_at(at)) }
+    }
     :grow(which, by) =>
       @change(which, (edit swell) => swell.peak = (swell.peak + 2 * by).clamp(0, 30))
     :lengthen(which, by) => @change(which, (edit swell) => swell.period = 10 + 2 * by)
@@ -405,7 +436,7 @@ fn likely_step(edit rng: random.Rng) -> Step {
   slot = Slot(rng.below(forecast_hours + 2) - 1)
   height = Tenths(rng.below(31))
   by = Shift(rng.below(5) - 2)
-  match rng.below(43) {
+  match rng.below(46) {
     0..=9 => :refresh(Lead(rng.below(3) - 1))
     10..=11 => :wait_an_hour
     12..=21 => :correct(slot, height)
@@ -421,6 +452,7 @@ fn likely_step(edit rng: random.Rng) -> Step {
     38 => :turn(which, by)
     39 => :save_again
     40..=41 => :skip_calculations(Gap(rng.below(26)))
+    42..=44 => :type_delay(which, by)
     else => :change_exposure
   }
 }
@@ -460,7 +492,7 @@ test "any long history with --match matches the model" (seed: Int) { _ = mixed_h
 
 test "a long history with --match moves corrections both ways" {
   listed = mixed_history(1, 5000).listed
-  for kind in ["is earlier", "is later", "CHECK", Reason.hour_taken.explanation] {
+  for kind in ["is earlier", "is later", "CHECK", "caught up", Reason.hour_taken.explanation] {
     expect listed.any(each => each.contains(kind))
   }
 }

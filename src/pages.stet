@@ -171,17 +171,22 @@ pub fn Page.refreshed(
       and (method == :by_shape or placed.at.number >= made_for.at.number)
   }
 
-  // One that's still valid is published, unless another has its hour.
+  // One that the forecast has caught up with is flagged as such. Any other that's still valid is
+  // published, unless another has its hour.
   claim every correction in judged {
-    result.last_upload is some(saved)
-      and is_placed_if_valid(correction.fate(calculation, now, tracked), saved.corrections)
+    if valid.has(correction) and is_caught_up(correction, valid, calculation, tracked) {
+      is_flagged_as_caught_up(result.outdated, correction)
+    } else {
+      result.last_upload is some(saved)
+        and is_placed_if_valid(correction.fate(calculation, now, tracked), saved.corrections)
+    }
   }
 
   // The one that has an hour is the nearest of those that need it.
   claim result.last_upload is some(saved) and every placed in saved.corrections {
     judged.any(
       winner => continues(placed, winner)
-        and is_nearest(winner.at, placed.at, judged, calculation, now, tracked)
+        and is_nearest(winner.at, placed.at, valid, calculation, now, tracked)
     )
   }
 
@@ -204,7 +209,14 @@ pub fn Page.refreshed(
   }
 
   tracking = @tracking(calculation, method)
-  found = @corrections_to_judge(method).sorted_by(each => each.rank(calculation, tracking))
+  standing = @corrections_to_judge(method)
+  fit = corrections.still_fit(standing, calculation, now, tracking)
+  caught_up = catching_up.find(fit, calculation, tracking)
+  prove every each in standing {
+    caught_up.has(each.at) == (fit.has(each) and is_caught_up(each, fit, calculation, tracking))
+  }
+
+  found = standing.sorted_by(each => each.rank(calculation, tracking))
   for index, correction in found {
     invariant every placed in live { calculation.covers(placed.at) }
     invariant has_distinct_hours(live)
@@ -216,36 +228,44 @@ pub fn Page.refreshed(
       found.any(
         each => continues(placed, each)
           and each.fate(calculation, now, tracking) == :live(placed.at)
+          and not caught_up.has(each.at)
       )
     }
 
     invariant every placed in live {
       found.any(
         each => continues(placed, each)
-          and is_nearest(each.at, placed.at, found, calculation, now, tracking)
+          and is_nearest(each.at, placed.at, fit, calculation, now, tracking)
       )
     }
 
     invariant every done in found[..index] {
-      is_placed_if_valid(done.fate(calculation, now, tracking), live)
+      if caught_up.has(done.at) {
+        is_flagged_as_caught_up(outdated, done)
+      } else {
+        is_placed_if_valid(done.fate(calculation, now, tracking), live)
+      }
     }
 
     invariant live.size + outdated.size + ended.size == notice_count + index
 
     match correction.fate(calculation, now, tracking) {
+      _ if caught_up.has(correction.at) => {
+        outdated.push(flag_for(correction, :caught_up, calculation, tracking))
+      }
       :live(hour) if live.any(other => other.at == hour) => {
         outdated.push(flag_for(correction, :hour_taken, calculation, tracking))
       }
       :live(hour) => {
         prove every rival in found[..index] {
-          rival.fate(calculation, now, tracking) != :live(hour)
+          caught_up.has(rival.at) or rival.fate(calculation, now, tracking) != :live(hour)
         }
 
         prove every rival in found[index..] {
           correction.rank(calculation, tracking) <= rival.rank(calculation, tracking)
         }
 
-        prove is_nearest(correction.at, hour, found, calculation, now, tracking)
+        prove is_nearest(correction.at, hour, fit, calculation, now, tracking)
         live.push(Correction { ..correction, at: hour })
       }
       :outdated(reason) => outdated.push(flag_for(correction, reason, calculation, tracking))
@@ -638,12 +658,21 @@ spec fn is_flagged(outdated: [Notice], correction: Correction, belongs: Int) -> 
   )
 }
 
+spec fn is_flagged_as_caught_up(outdated: [Notice], correction: Correction) -> Bool {
+  outdated.any(
+    flag => flag.at == correction.at
+      and flag.height == correction.height
+      and flag.reason == :caught_up
+  )
+}
+
 spec fn is_placed_if_valid(fate: Fate, live: [Correction]) -> Bool {
   :live(hour) = fate else return true
   live.any(placed => placed.at == hour)
 }
 
-// No rival for the hour stood nearer to it, or as near and earlier.
+// No rival for the hour stood nearer to it, or as near and earlier. One that the forecast has
+// caught up with is no rival.
 spec fn is_nearest(
   stood: Hour,
   hour: Hour,
@@ -656,6 +685,7 @@ spec fn is_nearest(
   every rival in rivals {
     if rival.fate(calculation, now, tracking) returns fate {
       fate != :live(hour)
+        or is_caught_up(rival, rivals, calculation, tracking)
         or (distance, stood.number) <= ((rival.at.number - hour.number).abs(), rival.at.number)
     }
   }
