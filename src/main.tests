@@ -1413,3 +1413,19 @@ test "a correction to another swell still moves, beside those that are caught up
       == typed_delay_flags() + [moved(tomorrow + 11, "later", tomorrow + 9)]
   })
 }
+
+// ## A name that's used again
+// The clock is at 12:10, and each forecast has 168 hours from 12:00.
+
+test "a correction follows its swell for 48 hours, and no further" {
+  with_typed([(17, 0.8)], peaking(14), 168, () => {
+    late_by = each(48, 49, 120)
+    lines = unmatched([("low", peaking(14 + late_by))], count: 168)
+    peak = Peers.page("bondi").heights.get(hour(17 + late_by))
+    if late_by == 48 {
+      expect lines == [moved(17 + 48, "later", 17, 0.8)] and peak == 0.8
+    } else {
+      expect lines == [flagged(17, gone, 0.8)] and peak == 2
+    }
+  })
+}
