@@ -165,10 +165,10 @@ pub fn Page.refreshed(
   claim result.last_upload is some(saved)
     and every id, _ in saved.outlines { saved.corrections.any(placed => placed.outline_id() == id) }
 
-  // Only matching puts one before the hour that it was made for.
+  // Only matching puts one before the hour that it was made for, or over 48 hours after it.
   claim result.last_upload is some(saved) and every placed in saved.corrections {
     placed.made_for is some(made_for)
-      and (method == :by_shape or placed.at.number >= made_for.at.number)
+      and (method == :by_shape or 0 <= placed.at.number - made_for.at.number <= 48)
   }
 
   // One that the forecast has caught up with is flagged as such. Any other that's still valid is

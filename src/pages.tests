@@ -108,6 +108,34 @@ test "a renamed swell counts as gone, and one whose first hours are cut off look
   expect cut.heights.values() == [0, 2, 2, 2.5, 0, 0]
 }
 
+type HoursInto = Int where 0 <= it < 100
+type ShortDelay = Int where 0 <= it <= 48
+type LongDelay = Int where 49 <= it <= 150
+
+// Refreshes the page with a week in which one swell is steady for 100 hours.
+fn Page.with_long_swell(self, name: Str, late_by: Int, start: Int = 0) -> Page {
+  swell = southerly(late_by, List.filled(100, 2))
+  @refreshed(calculation([(name, swell)], start: start, count: 168), hour(start))
+}
+
+// The swell is long enough that it may still run at the hour where the correction stands.
+test "a swell that's over 48 hours late counts as renamed, in one step or in two" (
+  made_for: HoursInto,
+  first: ShortDelay,
+  second: LongDelay,
+  start: HoursInto,
+) {
+  var page = Page {}.with_long_swell("a", 0)
+  page.heights[hour(made_for)] = 2.5
+  page = page.with_long_swell("a", first)
+  expect page.heights.get(hour(made_for + first)) == 2.5
+
+  (reused, renamed) =
+    (page.with_long_swell("a", second, start), page.with_long_swell("b", second, start))
+  expect reused.heights == renamed.heights
+  expect reused.outdated == renamed.outdated and reused.ended() == renamed.ended()
+}
+
 test "a flag stays until its hour is over" {
   page = corrected_page().with_swell(11, 3).with_swell(11, 3, now: 12)
   expect page.outdated == [about_peak(:height_changed)]
