@@ -40,8 +40,9 @@
 - A live correction is listed as `CHECK` while the height that's computed at its hour is over 20% and
   over 0.2 m from both the correction and the height that was published when it was made. It stays
   live and moves as any other, and the exit code is the same.
-- Without `--match`, a swell is known by its name, and `arrives` is its real arrival, even once that
-  has passed. With it, a swell is known by its heights, as README.md describes.
+- Without `--match`, a swell is known by its name while it's up to 48 hours late, and `arrives` is its
+  real arrival, even once that has passed. With it, a swell is known by its heights, as README.md
+  describes.
 - A correction's outline, and the hour that its shifts count from, are fixed by the first `--match`
   save to judge it. A run without the option keeps them. They go when the correction does.
 - An outline is from the very upload that the save replaces, even if others had the same `computed_at`.
@@ -85,7 +86,8 @@
   correction corrected is the one that was published, whatever the exposure is now.
 - Every save looks for catching up afresh, so it can flag corrections that an earlier one moved. Their
   flags record the hours that they would have moved to.
-- A correction whose swell is no longer in the swell data is judged at the hour where it stood.
+- A correction whose swell is no longer in the swell data, or is over 48 hours late without `--match`,
+  is judged at the hour where it stood.
 - A forecaster who changes a moved correction makes a new one, for the hour where they typed it.
 - A forecaster withdraws a correction by typing the computed height, or by deleting the hour. To
   restore a flagged one, they type it again and delete the flag.

@@ -42,6 +42,9 @@ calculation to the next, and keep its first hours after they've passed. If you c
 [`--match`](#matching-swells-by-their-shape). Without it:
 - **If you rename a swell,** it counts as gone. Its corrections are taken off the site as `OUTDATED`,
   and don't come back if you restore the name.
+- **If it arrives over 48 hours later** than it did when a correction was made, it counts as renamed
+  for that correction, even if it really is that late. Up to 48 hours, a like swell that's given an
+  old name still takes that name's corrections.
 - **If you cut off its first hours** and move `arrives` to match, it looks late by that many hours.
   Its corrections move that much later, and are judged there. So each is either live at the wrong
   hour or `OUTDATED`. If you leave `arrives` as it was, the swell's heights are published too early.
@@ -179,7 +182,7 @@ Of the merge of any page with any calculation, with or without `--match`:
   calculation is over 24 hours newer, and then it goes.
 - Each height that's published is either the computed one or a correction's, unchanged.
 - Without `--match`, a live correction is at the hour that it was made for, plus however late its
-  swell is now, and never earlier. The delays in between make no difference.
+  swell is now. It's never earlier, or over 48 hours later. The delays in between make no difference.
 - With `--match`, a live correction with an outline is at the winning shift from where it stood when
   it was first matched. The shifts since then make no difference, but **the runs before then can.** If
   the last of those had its swell early, the correction is that many hours late once the swell is back

@@ -70,7 +70,7 @@ pub fn Correction.fate(
     == (@made_for is some(before)
       and calculation.hours.get(belongs - calculation.start.number) is some(after)
       and is_close(calculation.exposure.height_of(before.swells).units, after.height.units)
-      and @has_much_the_same_swell(before, after, tracking))
+      and @has_much_the_same_swell(before, after, calculation, tracking))
   claim if result is :live(to) { calculation.covers(to) and to.number == belongs }
 
   // It never expires while it could still matter to a surfer, where it stands or where it belongs.
@@ -86,7 +86,8 @@ pub fn Correction.fate(
   }
 
   made_for = @made_for else return :outdated(:swell_unknown)
-  if made_for.main_swell() is some(was) and @swell_change(was, surf, tracking) is some(reason) {
+  if made_for.main_swell() is some(was)
+      and @swell_change(was, surf, calculation, tracking) is some(reason) {
     return :outdated(reason)
   }
 
@@ -130,6 +131,7 @@ pub fn Correction.destination(
       }
     } else {
       match calculation.arrivals.get(swell.name) {
+        some(arrives) if arrives.number > swell.arrives.number + 48 => result == @at.number
         some(arrives) if arrives.number > swell.arrives.number =>
           result - arrives.number == made_for.at.number - swell.arrives.number
         some(_) => result == made_for.at.number
@@ -148,9 +150,18 @@ pub fn Correction.destination(
     return anchor.at.number + found.shift
   }
 
-  arrives = calculation.arrivals.get(swell.name) else return @at.number
-  delay = arrives.number - swell.arrives.number
+  delay = delay_of(swell, calculation) else return @at.number
   made_for.at.number + max(delay, 0)
+}
+
+const max_delay = 48
+
+// Returns how many hours later this swell now arrives, or none if it's gone. One that's later than
+// `max_delay` is taken for another swell that has been given its name.
+fn delay_of(was: Reading, calculation: Calculation) -> Int? {
+  arrives = try calculation.arrivals.get(was.name)
+  delay = arrives.number - was.arrives.number
+  if delay <= max_delay { delay } else { none }
 }
 
 // Gives it an anchor where it stands in the upload with this computed_at and revision, if it has a
@@ -230,9 +241,16 @@ pub fn Correction.is_left_behind(self, computed: Height) -> Bool {
 }
 
 // Returns how its swell has really changed, or none if it hasn't.
-fn Correction.swell_change(self, was: Reading, after: Surf, tracking: Tracking) -> Reason? {
+fn Correction.swell_change(
+  self,
+  was: Reading,
+  after: Surf,
+  calculation: Calculation,
+  tracking: Tracking,
+) -> Reason? {
   match tracking {
     :by_name => {
+      if delay_of(was, calculation) is none { return :swell_gone }
       swell = after.swell_named(was.name) else return :swell_gone
       if not is_similar(was.height, swell.height) { return :height_changed }
       if (swell.period - was.period).abs() > period_tolerance { return :period_changed }
@@ -287,6 +305,7 @@ spec fn Correction.has_much_the_same_swell(
   self,
   before: Surf,
   after: Surf,
+  calculation: Calculation,
   tracking: Tracking,
 ) -> Bool {
   was = before.main_swell() else return true
@@ -299,7 +318,9 @@ spec fn Correction.has_much_the_same_swell(
   }
 
   swell = after.swells.first_where(reading => reading.name == was.name) else return false
-  is_close(was.height.units, swell.height.units)
+  arrives = calculation.arrivals.get(was.name) else return false
+  arrives.number <= was.arrives.number + 48
+    and is_close(was.height.units, swell.height.units)
     and is_within_limits(swell.period.units - was.period.units, swell.direction - was.direction)
 }
 

@@ -133,9 +133,15 @@ test "it's judged without a panic, whatever its record says" (
   expect fate == :live(hour(12)) or (fate == :outdated(:surf_changed) and not swells.is_empty())
 }
 
-test "one that would move past the year 9999 is outside the forecast" {
+test "one that would move past the year 9999 is outside the forecast, unless its swell counts as gone" {
   last = Hour.read("9999-12-31T23:00:00Z") else panic("that's an hour")
-  expect fate_with([("a", Swell { ..swell, arrives: last })]) == :outdated(:outside_forecast)
+  expect fate_with([("a", Swell { ..swell, arrives: last })]) == :outdated(:swell_gone)
+
+  start = last.number - hour(0).number - 5
+  made_for = calculation([("a", southerly(start, [1, 2, 1]))], start: start).hours[1]
+  late = calculation([("a", Swell { ..swell, arrives: last })], start: start)
+  expect Correction { at: made_for.at, height: 2.5, made_for }.fate(late, hour(0))
+    == :outdated(:outside_forecast)
 }
 
 test "it's outdated if nothing says what it was made for" {

@@ -93,6 +93,7 @@ fn Typed.find_by_name(self, stood: Int, sea: Sea) -> Finding {
   if not @sea.covers(@made_for) { return Finding { at: stood } }
   name = @sea.strongest_at(@made_for) else return Finding { at: @made_for }
   swell = sea.swells.get(name) else return Finding { at: stood }
+  if swell.arrives > @sea.swells[name].arrives + 48 { return Finding { at: stood } }
   Finding { at: @made_for + max(swell.arrives - @sea.swells[name].arrives, 0), swell }
 }
 
@@ -310,6 +311,7 @@ type Step =
   | drop_swell(Name)
   | delay(Name, Shift)
   | type_delay(Name, Shift)  // A forecaster types it in before it's in the swell data.
+  | delay_two_days(Name, Shift)
   | grow(Name, Shift)
   | lengthen(Name, Shift)
   | turn(Name, Shift)
@@ -371,6 +373,7 @@ fn History.take_step(edit self, step: Step) {
       @take_step(:delay(which, by))
       for at in first..first + forecast_hours { @set_height(at, @sea.height_at(at)) }
     }
+    :delay_two_days(which, by) => @change(which, (edit swell) => swell.arrives += 48 + by)
     :grow(which, by) =>
       @change(which, (edit swell) => swell.peak = (swell.peak + 2 * by).clamp(0, 30))
     :lengthen(which, by) => @change(which, (edit swell) => swell.period = 10 + 2 * by)
@@ -436,7 +439,7 @@ fn likely_step(edit rng: random.Rng) -> Step {
   slot = Slot(rng.below(forecast_hours + 2) - 1)
   height = Tenths(rng.below(31))
   by = Shift(rng.below(5) - 2)
-  match rng.below(46) {
+  match rng.below(47) {
     0..=9 => :refresh(Lead(rng.below(3) - 1))
     10..=11 => :wait_an_hour
     12..=21 => :correct(slot, height)
@@ -453,6 +456,7 @@ fn likely_step(edit rng: random.Rng) -> Step {
     39 => :save_again
     40..=41 => :skip_calculations(Gap(rng.below(26)))
     42..=44 => :type_delay(which, by)
+    45 => :delay_two_days(which, by)
     else => :change_exposure
   }
 }
@@ -466,7 +470,7 @@ fn long_history(seed: Int, step_count: Int) -> History {
 test "any long history matches the model" (seed: Int) { _ = long_history(seed, 200) }
 
 test "a long history gives every kind of line" {
-  listed = long_history(1, 5000).listed
+  listed = long_history(1, 5000).listed + long_history(2, 5000).listed
   for kind in ["kept", "moved", "CHECK", "new", "(earlier refresh)"]
       + Reason.all.map(reason => reason.explanation) {
     expect listed.any(each => each.contains(kind))

@@ -247,6 +247,11 @@ pub fn Page.refreshed(
       }
     }
 
+    invariant every each in ended {
+      each.ended_by is some(ended_by) and not is_over_a_day_after(calculation, ended_by)
+    }
+
+    invariant every each in @recent_endings(calculation) { ended.has(each) }
     invariant live.size + outdated.size + ended.size == notice_count + index
 
     match correction.fate(calculation, now, tracking) {

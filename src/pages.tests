@@ -154,10 +154,16 @@ test "a flag that belonged at an earlier hour stays until the one where it stood
 
 test "a flag that belonged after the year 9999 can be saved, and never passes" {
   expect HourNumber.of(last_hour.number + 1) is none
-  late = calculation([("a", Swell { ..southerly(11, [1, 2, 1]), arrives: last_hour })])
-  page = json.decode<Page>(json.encode(corrected_page().refreshed(late, hour(0))))
-  expect page.refreshed(late, last_hour).outdated
-    == [Notice { ..about_peak(:outside_forecast), belonged_at: last_hour }]
+  start = last_hour.number - hour(0).number - 5
+  var page =
+    Page {}.refreshed(calculation([("a", southerly(start, [1, 2, 1]))], start: start), hour(0))
+  page.heights[hour(start + 1)] = 2.5
+
+  late = calculation([("a", southerly(start + 5, [1, 2, 1]))], start: start)
+  page = json.decode<Page>(json.encode(page.refreshed(late, hour(0))))
+  expect page.refreshed(late, last_hour).outdated == [
+    Notice { at: hour(start + 1), height: 2.5, reason: :outside_forecast, belonged_at: last_hour },
+  ]
 }
 
 test "a forecaster withdraws a correction by typing the computed height, or deleting the hour" {
@@ -371,7 +377,8 @@ test "any run of edits and delays matches a simple model" (steps: List<Step>) {
         page = json.decode<Page>(json.encode(page.refreshed(next, hour(0))))
 
         var moves = typed.map((stood, correction) => {
-          to = correction.made_for + max(arrives - correction.arrives, 0)
+          late_by = arrives - correction.arrives
+          to = if late_by > 48 { stood } else { correction.made_for + max(late_by, 0) }
           (stood, to, correction)
         })
 
@@ -380,7 +387,8 @@ test "any run of edits and delays matches a simple model" (steps: List<Step>) {
         typed = Map()
         for (stood, to, correction) in moves {
           is_changed = (swell_cm - correction.swell_cm).abs() * 5 > correction.swell_cm
-          if is_changed or to > arrives + 2 or typed.has(to) {
+          is_renamed = arrives - correction.arrives > 48
+          if is_changed or is_renamed or to > arrives + 2 or typed.has(to) {
             flagged.push((hour(stood).number, correction.height))
           } else {
             typed[to] = correction
