@@ -1429,3 +1429,32 @@ test "a correction follows its swell for 48 hours, and no further" {
     }
   })
 }
+
+// ## A swell that was early
+// The clock is at 12:10, and each forecast has 14 hours from 12:00.
+
+fn rounded_swell(arrives: Int) -> Swell { southerly(arrives, [1, 1.5, 1.8, 2, 1.8, 1.5, 1]) }
+
+// Starts from a correction to the peak at 17:00, which was kept there when its swell was at 13:00.
+fn with_early_swell(story: fn()) {
+  with_typed([(17, 2.6)], rounded_swell(14), 14, () => {
+    expect unmatched([("low", rounded_swell(13))]) == [kept(17)]
+    story()
+  })
+}
+
+test "with --match, a shift counts from the correction's own place in a swell that was early" {
+  with_early_swell(() => {
+    (arrives, line) = each((14, kept(17)), (13, moved(16, "earlier")), (16, moved(19, "later")))
+    expect matched([("low", rounded_swell(arrives))]) == [line]
+  })
+}
+
+test "a mend that puts an early swell back on time keeps its correction" {
+  with_early_swell(() => {
+    saved_at = Peers.page("bondi").last_upload?.computed_at else panic("it has an upload")
+    write_swell(rounded_swell(14), saved_at)
+    Peers.expect_mends()
+    expect forced("--force --match ") == [kept(17)]
+  })
+}
