@@ -346,6 +346,33 @@ test "a correction that belongs before 1970 is flagged, or ended once its hour i
     == [:hour_passed]
 }
 
+type Lateness = Int where -6 <= it <= 6
+data Run { late_by: Lateness, method: Method }
+
+// The swell is steady, so that a save by name keeps a correction even when it's early. The forecast
+// may start too late to show its first hours, but always shows its last.
+fn Page.after(self, run: Run, computed_at: Int, start: Int = 0) -> Page {
+  swell = southerly(10 + run.late_by, List.filled(16, 2))
+  next = calculation([("a", swell)], computed_at, start, count: 36 - start)
+  json.decode<Page>(json.encode(@refreshed(next, hour(0), run.method)))
+}
+
+test "where a correction stands depends on the last run alone, however runs are mixed" (
+  between: List<Run>,
+  last: Run,
+  is_forced: Bool,
+  starts_late: Bool,
+) {
+  var page = Page {}.after(Run { late_by: 0, method: :by_name }, computed_at: 0)
+  page.heights[hour(18)] = 2.6
+  for index, run in between + [last] {
+    page = page.after(run, if is_forced { 0 } else { index + 1 }, if starts_late { 12 } else { 0 })
+  }
+
+  shift = if last.method == :by_shape { last.late_by } else { max(last.late_by, 0) }
+  expect page.corrections().map(each => (each.at, each.height)) == [(hour(18 + shift), 2.6)]
+}
+
 // ## Long histories
 
 type Delay = Int where -2 <= it <= 2  // since the calculation before
