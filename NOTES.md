@@ -5,6 +5,10 @@
   has "a different calculation", but SPEC.md and rule 5 say that an older one never replaces a newer
   one, and the ticket doesn't name that rule. So the rule stands: the beach is `left alone`, with exit
   code 0, as without the option. That includes a page whose `computed_at` was faked to be later.
+- Is rule 7 meant to hold when `--match` can't find a swell's real shift? A correction's outline is
+  from the upload before its first match. If the swell has shifted over 24 hours since that one, or is
+  steady all through the forecast, how early or late it was then still shows in the correction's hour.
+  README.md gives both as limits of matching.
 
 ## Rules that must always hold
 1. My correction is never silently dropped. It stays live, or the review list says what became of it.
@@ -15,8 +19,8 @@
 4. Every published beach has exactly one height for each hour of its forecast.
 5. An older calculation never replaces a newer one, even with `--force`.
 6. Hand-written hazard warnings always stay.
-7. Where my live correction stands depends on how late its swell is now, and not on the delays in
-   between. Only a save with `--match` puts it before the hour that I made it for.
+7. Where my live correction stands doesn't depend on how early or late its swell was in between,
+   however runs are mixed. Only a save with `--match` puts it before the hour that I made it for.
 8. Every computed height is the formula's, to the nearest 0.1 m.
 9. A live correction that the computed height has left behind is never listed as just `kept` or
    `moved`.
@@ -44,7 +48,8 @@
   real arrival, even once that has passed. With it, a swell is known by its heights, as README.md
   describes.
 - A correction's outline, and the hour that its shifts count from, are fixed by the first `--match`
-  save to judge it. A run without the option keeps them. They go when the correction does.
+  save to judge it. A run without the option keeps them. They go when the correction does. One that an
+  earlier release matched still counts from where it stood then.
 - An outline is from the very upload that the save replaces, even if others had the same `computed_at`.
 - The swells that `--match` tries are those within the limits of the direction and the period that the
   correction was made for, even if its outline is from a later upload.

@@ -118,14 +118,17 @@ run or leaves out the hours that have passed, or if corrections should follow sw
 It finds a correction's swell by its heights, whatever it's called.
 
 **Matching is a guess,** so read the `moved` lines.
-- It looks only 24 hours each way from where a correction stood when it was first matched. A swell
+- It looks only 24 hours each way from where the swell was when a correction was first matched. A swell
   that has shifted further counts as gone, or is matched at the wrong hour if part of it is in reach.
+- It can't see a shift in a swell that's steady all through the forecast. So the correction then stays
+  at the hour that its shifts count from, however early or late the swell was at that time.
 - It can confuse two swells that are alike. If a correction's swell has passed or been dropped, and a
   similar one is in reach, the correction may move to that one.
 
 The first `--match` save to judge a correction gives it an *outline*: the offshore heights that the
-last upload had for its swell. Shifts count from the hour where the correction then stood, and neither
-is ever updated. A swell *runs* at the hours that it has a height for, inside its forecast.
+last upload had for its swell. Shifts count from the correction's own place in that outline, which is
+as many hours after the swell's arrival as when it was made, even if the swell was early. Neither is
+ever updated. A swell *runs* at the hours that it has a height for, inside its forecast.
 1. Each swell of the region is tried, if its direction and period are within the limits above, at
    each whole shift of the outline from 24 hours earlier to 24 hours later. A try is skipped unless
    the swell and the shifted outline both run at some hour.
@@ -183,10 +186,8 @@ Of the merge of any page with any calculation, with or without `--match`:
 - Each height that's published is either the computed one or a correction's, unchanged.
 - Without `--match`, a live correction is at the hour that it was made for, plus however late its
   swell is now. It's never earlier, or over 48 hours later. The delays in between make no difference.
-- With `--match`, a live correction with an outline is at the winning shift from where it stood when
-  it was first matched. The shifts since then make no difference, but **the runs before then can.** If
-  the last of those had its swell early, the correction is that many hours late once the swell is back
-  on time. [REVIEWS.md](REVIEWS.md) has the case.
+- With `--match`, a live correction with an outline is at the winning shift from the hour that its
+  shifts count from. The shifts in between make no difference.
 - A correction stays live only while its swell is within the limits above. It then does stay live,
   unless the forecast has caught up with it, or its hour is outside the forecast or goes to a
   correction that stood nearer to it, or as near and earlier.
@@ -194,8 +195,9 @@ Of the merge of any page with any calculation, with or without `--match`:
   reason. None is published, and none takes an hour from another.
 
 Of `--match`:
-- A correction that has a swell gets its outline, and the hour that its shifts count from, when it's
-  first matched. While it's live, no save changes either. Only live corrections' outlines are saved.
+- A correction whose swell is in the last upload gets its outline, and the hour that its shifts count
+  from, when it's first matched. That hour is its own place in the swell, however early or late that
+  upload had it. While it's live, no save changes either. Only live corrections' outlines are saved.
 - That outline has the last upload's heights for the swell. After a forced mend, those are the mended
   heights.
 - The swells that are tried are those of the swell data that are within the limits of direction and
@@ -262,6 +264,8 @@ Of the review list:
   restores corrections and deletes flags. Some rename the swells, and mix runs with and without
   `--match` and `--force`. The command is also run with a forecaster and up to three runs acting at
   once, with lost replies, late saves and kills, and on the longest forecast.
+- That a correction ends up at the same hour after any mix of runs whose swell is early or late. That
+  needs a match to find the swell's real shift, so it's tested on a swell that ends inside the forecast.
 - That with `--match` the whole page's heights and list are the same for swells that are renamed, or
   differ outside the forecast.
 

@@ -1,6 +1,6 @@
 // Decides what a new calculation means for one forecaster's correction.
 import json { Json }
-import ./hours { Hour }
+import ./hours { Hour, HourNumber }
 import ./outlines { Match, Outline }
 import ./surf { Calculation, Height, Surf }
 import ./swells { Bearing, Period, Reading, Seconds }
@@ -16,7 +16,7 @@ pub data Correction {
   anchor: Anchor? = none,
 }
 
-// The upload that a correction's outline is from, and the hour where the correction stood in it.
+// The upload that a correction's outline is from, and the hour that its shifts count from.
 pub data Anchor { computed_at: Moment, revision: Int = 0, at: Hour }
 
 // Corrections with the same id share an outline, which makes them move together. The name is the
@@ -164,14 +164,29 @@ fn delay_of(was: Reading, calculation: Calculation) -> Int? {
   if delay <= max_delay { delay } else { none }
 }
 
-// Gives it an anchor where it stands in the upload with this computed_at and revision, if it has a
-// swell and doesn't have one yet.
-pub fn Correction.anchored(self, computed_at: Moment, revision: Int) -> Correction {
-  if @anchor is none and @made_for?.main_swell() is not none {
-    Correction { ..self, anchor: Anchor { computed_at, revision, at: @at } }
+// Gives it an anchor at its own place in its swell, unless it has one. The arguments are those of
+// the upload that it stands on.
+pub fn Correction.anchored(
+  self,
+  computed_at: Moment,
+  revision: Int,
+  arrivals: Map<Text, Hour>,
+) -> Correction {
+  if @anchor is none and @place_in_swell(arrivals) is some(at) {
+    Correction { ..self, anchor: Anchor { computed_at, revision, at } }
   } else {
     self
   }
+}
+
+// Returns the hour that's as far into its swell as when it was made. That's before the one where it
+// stands if a save by name had the swell early. Returns none if it has no swell among these, or its
+// record is too damaged to give an hour.
+fn Correction.place_in_swell(self, arrivals: Map<Text, Hour>) -> Hour? {
+  made_for = try @made_for
+  was = try made_for.main_swell()
+  arrives = try arrivals.get(was.name)
+  Hour { number: try HourNumber.of(arrives.number + (made_for.at.number - was.arrives.number)) }
 }
 
 // Returns none if it has no outline.
@@ -417,20 +432,28 @@ spec fn are_in_step(a: Correction, b: Correction) -> Bool {
     }
 }
 
-// They're still in step once they're anchored, and after any save that leaves both live. So they're
-// always the same number of hours from where they were typed, however runs are mixed.
+// Any save that leaves both live keeps them in step, both as it anchors and as it moves them. So
+// they're always the same number of hours from where they were typed, however runs are mixed.
 pub proof fn corrections_move_together(
   a: Correction,
   b: Correction,
   computed_at: Moment,
   revision: Int,
+  arrivals: Map<Text, Hour>,
   calculation: Calculation,
   now: Hour,
   tracking: Tracking,
 ) {
   require are_in_step(a, b)
 
-  claim are_in_step(a.anchored(computed_at, revision), b.anchored(computed_at, revision))
+  spec a_anchored = a.anchored(computed_at, revision, arrivals)
+  spec b_anchored = b.anchored(computed_at, revision, arrivals)
+  claim if tracking is :by_shape(_)
+      and a_anchored.fate(calculation, now, tracking) is :live(_)
+      and b_anchored.fate(calculation, now, tracking) is :live(_) {
+    are_in_step(a_anchored, b_anchored)
+  }
+
   claim if a.fate(calculation, now, tracking) is :live(a_to)
       and b.fate(calculation, now, tracking) is :live(b_to) {
     are_in_step(Correction { ..a, at: a_to }, Correction { ..b, at: b_to })

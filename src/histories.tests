@@ -74,8 +74,8 @@ fn Sea.calculated(self) -> Calculation {
 // A correction: what was typed, for which hour, and the sea that was published then.
 data Typed { height: Int, made_for: Int, sea: Sea, outline: ModelOutline? = none }
 
-// What was published when a correction was first matched, and where it stood then.
-data ModelOutline { sea: Sea, stood: Int }
+// What was published when a correction was first matched, and its own place in its swell then.
+data ModelOutline { sea: Sea, place: Int }
 
 data Note { at: Int, height: Int, reason: Reason }
 data Flag { note: Note, belonged_at: Int }
@@ -124,7 +124,7 @@ fn Typed.find_by_shape(self, stood: Int, sea: Sea) -> Finding {
 
     for shift in -24..=24 {
       fit = misfit(outline.sea.swells[name], outline.sea, swell, sea, shift) else continue
-      found = Finding { at: outline.stood + shift, swell }
+      found = Finding { at: outline.place + shift, swell }
       reason = @why_outdated(found, sea)
       tries.push(((fit, shift.abs(), -shift, reason is not none, reason == :swell_gone), found))
     }
@@ -219,7 +219,10 @@ fn Model.refresh(edit self, sea: Sea, now: Int, method: Method) {
 
     has_swell = typed.sea.covers(typed.made_for) and typed.sea.height_at(typed.made_for) > 0
     if has_swell and typed.outline is none {
-      typed.outline = ModelOutline { sea: @published, stood }
+      name = typed.sea.strongest_at(typed.made_for) else panic("it has a swell")
+      hours_in = typed.made_for - typed.sea.swells[name].arrives
+      place = @published.swells[name].arrives + hours_in
+      typed.outline = ModelOutline { sea: @published, place }
     }
 
     moves.push((stood, typed.find_by_shape(stood, sea), typed))

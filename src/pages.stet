@@ -298,29 +298,51 @@ fn Page.revision_for(self, calculation: Calculation) -> Int {
 }
 
 // Returns the live corrections. To judge them by shape, any that has a swell and no anchor gets
-// one.
+// one, at its own place in the last upload's swell.
 pub fn Page.corrections_to_judge(self, method: Method) -> List<Correction> {
   claim result.size == @corrections().size
   claim every index, correction in @corrections() {
     Correction { ..result[index], anchor: correction.anchor } == correction
       and if method == :by_shape
           and correction.anchor is none
-          and correction.made_for?.main_swell() is not none
-          and @last_upload is some(upload) {
+          and correction.made_for is some(made_for)
+          and made_for.main_swell() is some(was)
+          and @last_upload is some(upload)
+          and upload.arrivals().get(was.name) is some(arrives)
+          and 0 <= arrives.number + made_for.at.number - was.arrives.number <= last_hour.number {
             result[index].anchor is some(anchor)
               and anchor.computed_at == upload.computed_at
               and anchor.revision == upload.revision
-              and anchor.at == correction.at
+              and anchor.at.number - arrives.number == made_for.at.number - was.arrives.number
           } else {
             result[index].anchor == correction.anchor
           }
   }
 
   if method == :by_shape and @last_upload is some(upload) {
-    @corrections().map(correction => correction.anchored(upload.computed_at, upload.revision))
+    arrivals = upload.arrivals()
+    @corrections().map(each => each.anchored(upload.computed_at, upload.revision, arrivals))
   } else {
     @corrections()
   }
+}
+
+// Returns the arrival of each swell that runs during its hours, by name.
+fn Upload.arrivals(self) -> Map<Text, Hour> {
+  claim every surf in @hours {
+    every reading in surf.swells { result.has(reading.name) }
+  }
+
+  claim every name, arrives in result {
+    @hours.any(surf => surf.swells.any(each => each.name == name and each.arrives == arrives))
+  }
+
+  var arrivals = Map<Text, Hour>()
+  for surf in @hours {
+    for reading in surf.swells { arrivals[reading.name] = reading.arrives }
+  }
+
+  arrivals
 }
 
 // Returns the outlines that were saved, and one for each correction that's only now been anchored.

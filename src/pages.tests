@@ -346,6 +346,27 @@ test "a correction that belongs before 1970 is flagged, or ended once its hour i
     == [:hour_passed]
 }
 
+test "a correction that an earlier release matched keeps the hour that it counts from" {
+  early = [("a", southerly(10, [1, 2, 2]))]
+  var page = corrected_page().with_next(early, :by_name).with_next(early)
+  expect page.heights.values() == [1, 2.5, 2, 0, 0, 0]
+
+  // That release anchored it where it stood.
+  edit upload = page.last_upload else panic("it was refreshed")
+  edit anchor = upload.corrections[0].anchor else panic("it was matched")
+  anchor.at = hour(12)
+  expect page.with_next([("b", southerly(11, [1, 2, 2]))]).heights.values() == [0, 1, 2, 2.5, 0, 0]
+}
+
+test "a correction whose record puts it before 1970 in its swell is flagged" {
+  named = [("a", southerly(11, [1, 2, 1]))]
+  var page = corrected_page().with_next(named, :by_name)
+  edit upload = page.last_upload else panic("it was refreshed")
+  edit made_for = upload.corrections[0].made_for else panic("it has a record")
+  made_for.swells[0].arrives = last_hour
+  expect page.with_next(named).outdated == [about_peak(:swell_gone)]
+}
+
 type Lateness = Int where -6 <= it <= 6
 data Run { late_by: Lateness, method: Method }
 
