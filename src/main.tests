@@ -1458,3 +1458,32 @@ test "a mend that puts an early swell back on time keeps its correction" {
     expect forced("--force --match ") == [kept(17)]
   })
 }
+
+// ## A start that's far from computed_at
+// The clock is at 12:10, and each forecast has 14 hours.
+
+const year = 365 * 24
+
+// Runs the command on a swell that arrives two hours into the forecast.
+fn run_from(start: Int, computed_at: Moment, options: Str = "") -> CommandResult {
+  write_file("swells", one_swell(peaking(start + 2), computed_at, start, count: 14))
+  Peers.require_hours(start, 14)
+  run_command("{options}swells beaches")
+}
+
+test "a forecast that's over by its computed_at, or starts over 7 days after it, is bad input" {
+  with_afternoon(() => {
+    (start, computed_at) =
+      each((12 - year, noon), (12 + year, noon), (-2, noon), (12 + 7 * 24, noon - 1s))
+    ran = run_from(start, computed_at, each("", "--force "))
+    expect ran.exit_code == 2 and ran.stdout == "" and ran.stderr.contains("start")
+    expect Peers.respond never called
+  })
+}
+
+test "a forecast may end just after its computed_at, or start just 7 days after it" {
+  with_afternoon(() => {
+    (start, computed_at) = each((12 + 7 * 24, noon), (-2, noon - 1s))
+    expect run_from(start, computed_at) == CommandResult { stdout: "bondi: saved\n" }
+  })
+}
