@@ -3,6 +3,7 @@ import error
 import json
 import web
 import ./pages { Page }
+import ./swells
 
 pub type Site { api: web.Client }
 
@@ -66,6 +67,11 @@ pub fn Site.save(self, seen: Snapshot, page: Page) -> Bool {
   proved require page.is_newer_than(seen.page) or page.fills_in(seen.page) or page.mends(seen.page)
   proved require identical(page.warnings, seen.page.warnings)
     and identical(page.rest, seen.page.rest)
+
+  // Whatever it replaces, a forecast is never far from the time when it was computed.
+  proved require page.last_upload is some(upload)
+    and upload.hours.first() is some(first)
+    and swells.is_timely(upload.computed_at, first.at, upload.hours.size)
 
   // It sends this very page, to the beach that was read, on condition that nothing has changed.
   claim before web.Client.request(_, path, call) {

@@ -71,6 +71,14 @@ pub spec fn are_readings_at(readings: [Reading], region: Region, hour: Hour) -> 
     and readings.all_distinct(reading => reading.name)
 }
 
+// A forecast of this many hours isn't over when it's computed, and starts within 7 days.
+pub spec fn is_timely(computed_at: Moment, start: Hour, hours: Int) -> Bool {
+  hour_micros = 3600 * 1_000_000
+  (start.number - 7 * 24) * hour_micros
+    <= computed_at.micros()
+    < (start.number + hours) * hour_micros
+}
+
 spec fn is_running(swell: Swell, hour: Hour) -> Bool {
   swell.arrives.number <= hour.number < swell.arrives.number + swell.heights.size
 }
