@@ -34,6 +34,7 @@
 14. A forced save judges my corrections just as any other save does.
 15. If nothing else changes, running the same forced command twice saves a beach once at most.
 16. Corrections that the forecast has caught up with are flagged, and never moved.
+17. A forecast that was over when it was computed is never published.
 
 ## Other rules
 - The site's API is as README.md describes it. The site has to store the whole page, because the
@@ -63,6 +64,7 @@
 - A forecast covers 1 hour to 366 days. A swell is up to 50 m high, with a period of up to 60 s, and
   an exposure is 0 to 10. Numbers have at most two decimal places, and an unknown field is refused.
 - A `computed_at` that's over 5 minutes ahead of the clock is refused, since it would block real ones.
+- Whether a forecast is over goes by its `computed_at`, and not by the clock, so an old file still runs.
 - Of two different calculations with the same `computed_at`, the one on the page stays and the other
   is `NOT SAVED`, unless its run has `--force`. Of two forced runs, the last to save wins.
 - Two calculations with one `computed_at` are the same if they have the same hours, each with the same

@@ -28,6 +28,8 @@ a calculation is saved that's over 24 hours newer.
 - [The swell data](example/swells.json) says when it was computed, which hours to publish, and each
   region's swells. Each has a name, an arrival hour, the direction that it comes from in whole
   degrees, a period in seconds, and an offshore height in metres for each hour from its arrival.
+  It's bad input, even with `--force`, if its last hour is over by its `computed_at`, or its `start` is
+  over 7 days after that.
 - [The beaches](example/beaches.json) each have a region and an exposure. That's the share of a
   swell's height that reaches the beach from `n`, `ne`, `e`, `se`, `s`, `sw`, `w` and `nw`. A point
   that's left out is 0, and directions in between are interpolated exactly.
@@ -216,6 +218,7 @@ Of every save that the command sends:
   no part in it.
 - It's sent on condition of the strong ETag that came with that page, or of there still being no page.
 - The page has one height for each hour of its calculation, and for no other.
+- Its forecast wasn't over at its `computed_at`, and starts no more than 7 days after it.
 - Its warnings are those of the page that was read.
 - It never replaces a newer calculation. Only with `--force` does it replace a different one with the
   same `computed_at`.

@@ -30,4 +30,4 @@ pub fn containing(moment: Moment) -> Hour? {
   Hour { number: try HourNumber.of(moment.seconds().floor_div(seconds_per_hour)) }
 }
 
-fn Hour.start(self) -> Moment { Moment.from_seconds(@number * seconds_per_hour) }
+pub fn Hour.start(self) -> Moment { Moment.from_seconds(@number * seconds_per_hour) }

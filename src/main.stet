@@ -65,6 +65,8 @@ fn refresh_beach(
   method: Method,
   is_forced: Bool,
 ) -> Section {
+  proved require swells.is_timely(model.computed_at, model.start, model.hours)
+
   // It's calculated from its own region's swells and its own exposure, if that region is there.
   claim (publishing.publish called) == model.regions.has(beach.region)
   claim before publishing.publish(_, published, calculation, at, merged_by, may_mend) {
@@ -110,6 +112,8 @@ fn refresh_beaches(
   method: Method,
   is_forced: Bool,
 ) -> List<Section> {
+  proved require swells.is_timely(model.computed_at, model.start, model.hours)
+
   // No beach is passed over.
   claim every name, _ in beaches { refresh_beach(name: name) called }
 
@@ -163,6 +167,10 @@ fn refresh(options: Options) -> Bool {
   now = Clock.now()
   if model.computed_at > now + max_clock_skew {
     fail BadInput { message: "the swell data: computed_at is in the future" }
+  }
+
+  if model.start_problem() is some(problem) {
+    fail BadInput { message: "the swell data: {problem}" }
   }
 
   hour = hours.containing(now) else panic("the clock is between 1970 and 9999")

@@ -407,7 +407,7 @@ test "the review list follows a correction as it's kept, moved and outdated" {
     expect run(7).stdout.lines() == ["bondi: saved", "{ended} (earlier refresh)"]
 
     scenarios.wait(24h)
-    expect run(31).stdout == "bondi: saved\n"
+    expect list_for(moment(31), start: 31) == ["bondi: saved"]
   })
 }
 
@@ -751,7 +751,11 @@ const undated_page: Str = embed "golden/page-with-undated-notices.json"
 
 test "a saved page's ended line counts as its calculation's, and its flag goes by the hour named" {
   with_afternoon(() => {
-    Peers.store("bondi", undated_page)
+    // It was computed two months before its forecast, which is no longer accepted.
+    Peers.store(
+      "bondi",
+      undated_page.replace(`"computed_at":"2027-01-01`, `"computed_at":"2027-02-26`),
+    )
     saved_at = Peers.page("bondi").last_upload?.computed_at else panic("it has an upload")
     ended = "  2027-03-01T19:00:00Z  0.50 m  ended     a forecaster changed or removed it"
     expect list_for(saved_at, height: 3) == ["bondi: already up to date", flagged_at_nine, ended]
@@ -1088,8 +1092,14 @@ const rival_refused = CommandResult {
   stdout: "bondi: NOT SAVED: the site has a different calculation with the same computed_at\n",
 }
 
-fn write_swell(swell: Swell, computed_at: Moment = noon, name: Str = "low", file: Str = "swells") {
-  write_file(file, one_swell(swell, computed_at, start: 12, count: 14).replace("low", name))
+fn write_swell(
+  swell: Swell,
+  computed_at: Moment = noon,
+  name: Str = "low",
+  file: Str = "swells",
+  start: Int = 12,
+) {
+  write_file(file, one_swell(swell, computed_at, start, count: 14).replace("low", name))
 }
 
 // Starts from a saved calculation whose swell arrives at 14:00, and then has these heights typed.
@@ -1269,11 +1279,12 @@ test "a forced save dates an ending by its computed_at, which is still the page'
     }
 
     wait_until(tomorrow + 13)
-    write_swell(peaking(14), noon + 24h)
+    Peers.require_hours(tomorrow + 12, 14)
+    write_swell(peaking(tomorrow + 14), noon + 24h, start: tomorrow + 12)
     expect lines_under("saved", "") == [withdrawn_earlier]
     expose("1")
     expect forced() == [withdrawn_earlier]
-    write_swell(peaking(14), noon + 24h + 1s)
+    write_swell(peaking(tomorrow + 14), noon + 24h + 1s, start: tomorrow + 12)
     expect forced().is_empty()
   })
 }

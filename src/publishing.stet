@@ -6,6 +6,7 @@ import ./hours { Hour }
 import ./pages { Page }
 import ./site { Site }
 import ./surf { Calculation }
+import ./swells
 
 pub type Outcome =
   | saved(Page)
@@ -26,6 +27,10 @@ pub fn publish(
   method: Method,
   is_forced: Bool,
 ) -> Outcome {
+  proved require swells.is_timely(
+    calculation.computed_at, calculation.start, calculation.hours.size,
+  )
+
   // What's saved is the merge of this beach's page, as it was last read, with this calculation. So
   // all that's proved of a merge is true of a save.
   claim before Site.save(_, seen, _) {

@@ -42,6 +42,21 @@ pub Swell is Json
 pub SwellData is Json
 pub Reading is Json
 
+const max_lead = 24h * 7
+
+// Returns what's wrong with `start`, if it's too far from `computed_at` to be meant.
+pub fn SwellData.start_problem(self) -> Str? {
+  claim (result is none) == is_timely(@computed_at, @start, @hours)
+
+  lead = @start.start() - @computed_at
+  if lead + 1h * @hours <= 0s {
+    return "start is so early that the forecast is over by its computed_at"
+  }
+
+  if lead > max_lead { return "start is over 7 days after computed_at" }
+  none
+}
+
 // Returns a reading of each swell that has arrived by this hour and isn't over.
 pub fn readings_at(region: Region, hour: Hour) -> List<Reading> {
   claim are_readings_at(result, region, hour)
