@@ -1498,3 +1498,52 @@ test "a forecast may end just after its computed_at, or start just 7 days after 
     expect run_from(start, computed_at) == CommandResult { stdout: "bondi: saved\n" }
   })
 }
+
+// ## Odd heights on a page
+// The clock is at 12:10, and each forecast has 14 hours from 12:00.
+
+// Puts this very JSON in place of an hour's height.
+fn FakeSite.write_height(edit self, at: Int, written: Str) {
+  (before, after) = @stored["bondi"].body.cut_text("\"{hour(at)}\":")
+  rest = after else panic("the page has that hour")
+  end = rest.find(',') else panic("it's not the last hour")
+  @store("bondi", "{before}\"{hour(at)}\":{written}{rest[end..]}")
+}
+
+fn typed_since(at: Int, height: Height) -> Text {
+  "  {hour(at)}  {height} m  new       typed since the last upload"
+}
+
+test "a live height is read to the nearest 0.01 m, which is no reason to save" {
+  with_typed([], peaking(14), 14, () => {
+    Peers.write_height(15, "1.0000000000000002")
+    Peers.write_height(16, "1.555")
+    Peers.write_height(17, "2.4000000000000004")
+    expect lines_under("already up to date", "") == [typed_since(16, 1.56), typed_since(17, 2.4)]
+    expect Peers.saves_sent == 1
+
+    expect unmatched([("low", peaking(14))]) == [kept(16, 1.56), kept(17, 2.4)]
+    expect Peers.stored["bondi"].body.contains(
+      "\"{hour(15)}\":1.00,\"{hour(16)}\":1.56,\"{hour(17)}\":2.40,"
+    )
+  })
+}
+
+test "a negative height makes a page unreadable, however small it is" {
+  with_typed([], peaking(14), 14, () => {
+    Peers.write_height(15, each("-1", "-0.001", "-2e-16"))
+    ran = run_command("swells beaches")
+    expect ran.exit_code == 1 and ran.stdout.starts_with("bondi: NOT SAVED: its page can't be read")
+    expect ran.stdout.contains("{hour(15)}") and Peers.saves_sent == 1
+  })
+}
+
+test "an hour that's null is a deleted one" {
+  with_peak_raised(() => {
+    expect unmatched([("low", peaking(14))]) == [kept(17)]
+    Peers.write_height(17, "null")
+    expect lines_under("saved", "")
+      == ["  2027-03-01T17:00:00Z  2.60 m  ended     a forecaster changed or removed it"]
+    expect Peers.heights()[5] == 2
+  })
+}
