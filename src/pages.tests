@@ -218,6 +218,39 @@ test "a page that has an hour twice is refused, however it's spelled" {
   expect json.decode<Page>(text) fails json.Error { .. }
 }
 
+type Digit = Int where 0 <= it <= 9
+type Spelling = plain | scientific | quoted
+
+// A height as another program may write it: whole centimetres, and then any further digits.
+data Written { centimetres: u32, further: List<Digit>, spelling: Spelling }
+
+fn Written.json(self) -> Text {
+  further = @further.map(digit => "{digit}").join("")
+  plain = "{Metres.units(@centimetres)}{further}"
+  match @spelling {
+    :plain => plain
+    :scientific => "0.{@centimetres}{further}e{"{@centimetres}".size - 2}"
+    :quoted => "\"{plain}\""
+  }
+}
+
+fn Written.nearest(self) -> Height {
+  is_half_or_more = @further.first() is some(digit) and digit >= 5
+  Height(Metres.units(Int(@centimetres) + if is_half_or_more { 1 } else { 0 }))
+}
+
+test "any live heights are read to the nearest 0.01 m, and null ones are left out" (
+  heights: List<Written?>,
+) {
+  var members = List<Text>(), expected = Map<Hour, Height>()
+  for at, written in heights {
+    members.push("\"{hour(at)}\":{written?.json() else "null"}")
+    if written is some(height) { expected[hour(at)] = height.nearest() }
+  }
+
+  expect json.decode<Page>("\{\"heights\":\{{members.join(",")}\}\}") == Page { heights: expected }
+}
+
 // This was saved when a swell of 3.7 m from 155° at 15 s came to 4.2 m at Bondi.
 const saved_page: [u8] = embed "golden/page-with-earlier-heights.json"
 
