@@ -62,7 +62,8 @@
 - A beach that's `NOT SAVED` or `NOT CONFIRMED` has no lines.
 - Hours are whole hours of UTC. They may be written with any offset, and are printed in UTC.
 - A forecast covers 1 hour to 366 days. A swell is up to 50 m high, with a period of up to 60 s, and
-  an exposure is 0 to 10. Numbers have at most two decimal places, and an unknown field is refused.
+  an exposure is 0 to 10. In the input files, numbers have at most two decimal places, and an unknown
+  field is refused.
 - A `computed_at` that's over 5 minutes ahead of the clock is refused, since it would block real ones.
 - Whether a forecast is over goes by its `computed_at`, and not by the clock, so an old file still runs.
 - Of two different calculations with the same `computed_at`, the one on the page stays and the other
@@ -80,7 +81,8 @@
   `%2e%2e`, is `NOT SAVED`, and the other beaches are published.
 - A beach whose region isn't in the swell data is `NOT SAVED`. A region with no swells is flat.
 - A page that can't be read is left as it is, and is `NOT SAVED`. That includes one with an hour
-  twice, or a height that's negative or has over two decimal places.
+  twice, even as `null`, or a height that's negative, even if it would round to 0. Only live heights
+  are rounded, and not those in `outdated` or `last_upload`.
 - A missing hour is filled in by the page's own calculation, a forced one with the same `computed_at`,
   or a newer one. An older one leaves it.
 - A height for an hour that the last upload didn't have is flagged. So is every height on a page that

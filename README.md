@@ -63,6 +63,10 @@ a bearer token.
 | `outdated` | The flagged corrections, each with `at`, `height`, `reason` and `belonged_at`. |
 | `last_upload` | The command's record of what it computed and published. Nobody else should edit it. |
 
+A live height is read to the nearest 0.01 m, with an exact half going up, and that counts as what was
+typed. Rounding alone is no reason to save. `null` is read as a deleted hour. A negative height makes
+the page unreadable, so its beach is `NOT SAVED`.
+
 ## Corrections
 A live height that differs from the last upload is a correction. The swell behind it is the one that
 was strongest at that beach and hour. It belongs at the hour that it was made for, plus however late
@@ -255,8 +259,9 @@ Of the review list:
 - They rely on Stet's libraries for JSON, HTTP and tasks.
 
 ### Only tested
-- Reading and writing JSON, including that warnings and unknown fields come back as they were; the
-  text of an hour; the address of a beach's page; and reading the command line.
+- Reading and writing JSON, including how live heights are rounded and `null` is read, and that
+  warnings and unknown fields come back as they were; the text of an hour; the address of a beach's
+  page; and reading the command line.
 - That good input and a sound page are accepted, and that a save that loses a race is tried again.
 - That a beach's heading, such as `saved` or `NOT SAVED`, is the right one, and the order of the list.
 - Which reason any other new flag or a new `ended` line gives, and that two endings that read alike are

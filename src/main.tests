@@ -15,7 +15,10 @@ with scenarios
 data Stored { body: Text, version: Int }
 
 fn Stored.etag(self) -> Text { "\"{@version}\"" }
-fn Stored.page(self) -> Page { json.try_decode<Page>(@body) else panic("the page is valid") }
+
+fn Stored.page(self) -> Page {
+  pages.decode(@body) catch _ { panic("the page is valid") }
+}
 
 type Mishap =
   | edited_first(at: Int, height: Height)
@@ -346,7 +349,8 @@ test "a page with any part that can't be read is left as it is" {
   with_corrected_site(() => {
     (good, bad) = each(
       ("2.50", "-2.50"),
-      ("2.50", "2.505"),
+      ("2.50", "-2.505"),
+      (`"height":2.00`, `"height":2.005`),
       (`"outdated":[]`, `"outdated":[{"at":"noon"}]`),
       (`"computed_at"`, `"computed"`),
       (`"warnings"`, `"warnings":["Shark"],"warnings"`),

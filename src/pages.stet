@@ -3,6 +3,7 @@ import json { Json }
 import ./catching_up { is_caught_up }
 import ./corrections { Correction, Fate, Method, OutlineId, Reason, Tracking }
 import ./hours { Hour, last_hour }
+import ./live_heights
 import ./outlines { Outline }
 import ./surf { Calculation, Height, Surf }
 
@@ -40,6 +41,11 @@ pub data Notice {
 pub Page is Json { is_saved = true }
 pub Upload is Json { omits_defaults = true }
 pub Notice is Json
+
+// Reads a page as the site gave it. Few need tidying, which would double the work for a large one.
+pub fn decode(body: [u8]) -> Page {
+  json.decode<Page>(body) catch _ { json.decode<Page>(live_heights.tidied(body)) }
+}
 
 // The page has a height for each hour that was computed, with no gaps, and for no other.
 pub spec fn Page.has_every_hour(self) -> Bool {

@@ -215,7 +215,16 @@ test "a flag keeps the fields that the site added to it" {
 test "a page that has an hour twice is refused, however it's spelled" {
   again = each("2027-03-01T12:00:00Z", "2027-03-01T23:00:00+11:00")
   text = `{"heights":{"2027-03-01T12:00:00Z":1,"AGAIN":2}}`.replace("AGAIN", again)
-  expect json.decode<Page>(text) fails json.Error { .. }
+  expect decode(text.replace(":1,", each(":1,", ":1.001,", ":null,"))) fails json.Error { .. }
+}
+
+test "tidying a page's heights changes nothing else on it" {
+  var page = corrected_page().with_swell(12)
+  page.heights[hour(20)] = 7.77
+  page.warnings = json.RawJson.read_json("[\n\t1.005, null]")
+  text = json.encode(page.with_swell(12)).replace(`"outdated"`, `"cam":{"zoom":1.005},"outdated"`)
+  odd = text.replace(`Z":2.50`, `Z":2.5000000000000004`)
+  expect odd != text and json.encode(decode(odd)) == json.encode(decode(text))
 }
 
 type Digit = Int where 0 <= it <= 9
@@ -248,7 +257,7 @@ test "any live heights are read to the nearest 0.01 m, and null ones are left ou
     if written is some(height) { expected[hour(at)] = height.nearest() }
   }
 
-  expect json.decode<Page>("\{\"heights\":\{{members.join(",")}\}\}") == Page { heights: expected }
+  expect decode("\{\"heights\":\{{members.join(",")}\}\}") == Page { heights: expected }
 }
 
 // This was saved when a swell of 3.7 m from 155° at 15 s came to 4.2 m at Bondi.

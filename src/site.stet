@@ -37,7 +37,7 @@ pub fn Site.fetch(self, beach: Str) -> Snapshot {
         and response.header("etag") == etag
         and last web.Response.full_body(whole) returned body
         and identical(whole, response)
-        and last json.decode<Page>(source, _) returned page
+        and last pages.decode(source) returned page
         and source == body
         and identical(page, result.page)
     } else {
@@ -57,7 +57,7 @@ pub fn Site.fetch(self, beach: Str) -> Snapshot {
     fail error.other("the site sent no strong ETag, so the page can't be saved safely")
   }
 
-  Snapshot { beach, page: json.decode<Page>(response.full_body()), etag }
+  Snapshot { beach, page: pages.decode(response.full_body()), etag }
 }
 
 // Replaces the page, or returns false if it's no longer the one that was seen.
