@@ -163,6 +163,28 @@ def test_force_size(*options):
     assert demo_site.pages[f"/beaches/{beach}"] == saved
 
 
+# The longest forecast with 20 swells, all typed an hour later by a program that leaves stray digits
+# and clears the first hour. Then the forecast agrees.
+def test_typed_delay_size(*options):
+    hours = 366 * 24
+    beach = "typed" + "".join(options)
+    beaches = {beach: {"region": "r", "exposure": {"s": 10}}}
+
+    def swells(computed_at, arrives):
+        model = steady_swells(hours, 20, computed_at, arrives)
+        for swell in model["regions"]["r"].values():
+            swell["heights"] = [1 + hour % 50 for hour in range(hours)]
+        return model
+
+    refresh(swells("2026-12-31T00:00:00Z", "2027-01-01T00:00:00Z"), beaches)
+    times, heights = zip(*page(beach)["heights"].items())
+    edit(beach, dict(zip(times, [None] + [height + 1e-11 for height in heights])))
+
+    review = refresh(swells("2026-12-31T06:00:00Z", "2027-01-01T01:00:00Z"), beaches, *options)
+    assert sum(line.endswith("caught up with it") for line in review) == hours - 2
+    assert list(page(beach)["heights"].values()) == [0, *heights[:-1]]
+
+
 test_example()
 test_odd_names()
 test_size(beach_count=200, hours=240, swell_count=3)
@@ -171,3 +193,5 @@ test_match_size("alike", lambda number, hour: 2)
 test_match_size("in-turn", lambda number, hour: 3 if hour % 20 == number else 1)  # Each swell gets an outline.
 test_force_size()
 test_force_size("--match")
+test_typed_delay_size()
+test_typed_delay_size("--match")
