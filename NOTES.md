@@ -1,10 +1,6 @@
 # Notes
 
 ## Open questions
-- Should `--force` replace a *newer* calculation too? The ticket says that it saves a beach whose page
-  has "a different calculation", but SPEC.md and rule 5 say that an older one never replaces a newer
-  one, and the ticket doesn't name that rule. So the rule stands: the beach is `left alone`, with exit
-  code 0, as without the option. That includes a page whose `computed_at` was faked to be later.
 - Is rule 7 meant to hold when `--match` can't find a swell's real shift? A correction's outline is
   from the upload before its first match. If the swell has shifted over 24 hours since that one, or is
   steady all through the forecast, how early or late it was then still shows in the correction's hour.
@@ -74,8 +70,9 @@
   its own unconfirmed save took effect before a forced run replaced it.
 - A page's heights are compared with those that its last upload saved, even if the formula would now
   give others. The swell that was saved as strongest stays the one behind a correction.
-- The swells of then and now are both added up with today's exposure. So a new exposure only outdates
-  a correction by letting in more of a swell that has come, gone or changed since it was made.
+- The swells of then and now are both added up with today's exposure. So a new exposure, even a lower
+  one, may outdate a correction by the limit on the height at the beach, but only if a swell has come,
+  gone or changed since it was made.
 - A beach's name is percent-encoded in its page's address. One that's empty, `.` or `..` is bad input,
   and stops the whole run. One that a server could take for another address, such as `x/../a` or
   `%2e%2e`, is `NOT SAVED`, and the other beaches are published.

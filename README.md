@@ -71,8 +71,8 @@ the page unreadable, so its beach is `NOT SAVED`.
 A live height that differs from the last upload is a correction. The swell behind it is the one that
 was strongest at that beach and hour. It belongs at the hour that it was made for, plus however late
 that swell is now, compared with when it was made. So it comes back when a delay shrinks, but without
-`--match` it doesn't follow an early swell to before that hour. Each refresh judges it where it
-belongs:
+`--match` it doesn't follow an early swell to before that hour, or a late one for over 48 hours. Each
+refresh judges it where it belongs:
 - **kept**, at the hour that it was made for, and exactly the height that was typed.
 - **moved**, to as many hours after that as its swell is late, or with `--match`, to an earlier hour.
 - **CHECK**, in place of either, while the computed height has left it behind, as after a beach's
@@ -269,9 +269,9 @@ Of the review list:
 - That a page that was saved by an earlier release can still be read.
 - What happens over several runs. Long histories are compared with a model, with swells that come, go
   and change, hours that pass, gaps in the swell data, and a forecaster who makes, withdraws and
-  restores corrections and deletes flags. Some rename the swells, and mix runs with and without
-  `--match` and `--force`. The command is also run with a forecaster and up to three runs acting at
-  once, with lost replies, late saves and kills, and on the longest forecast.
+  restores corrections, types delays and deletes flags. Some rename the swells, and mix runs with and
+  without `--match` and `--force`. The command is also run with a forecaster and up to three runs acting
+  at once, with lost replies, late saves and kills, and on the longest forecast.
 - That a correction ends up at the same hour after any mix of runs whose swell is early or late. That
   needs a match to find the swell's real shift, so it's tested on a swell that ends inside the forecast.
 - That with `--match` the whole page's heights and list are the same for swells that are renamed, or

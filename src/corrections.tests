@@ -112,6 +112,13 @@ test "a new exposure outdates it by letting in a swell that came since" {
   expect raised_peak().fate(opened, hour(0)) == :outdated(:surf_changed)
 }
 
+test "a lower exposure may outdate it, if its swell has changed within the limits" {
+  named = [("a", southerly(11, [1, 2.4, 1]))]
+  expect raised_peak().fate(calculation(named), hour(0)) == :live(hour(12))
+  lowered = calculation(named, exposure: Exposure { s: 0.62 })
+  expect raised_peak().fate(lowered, hour(0)) == :outdated(:surf_changed)
+}
+
 test "the heights at the beach are compared as they're published, after rounding" {
   made_for = calculation([("a", southerly(12, [1.24]))]).hours[2]
   grown = calculation([("a", southerly(12, [1.45]))])
