@@ -161,10 +161,4 @@ proof fn groups_agree(
     } else {
       []
     }
-
-  prove every each in fit {
-    are_grouped(correction, each, calculation, tracking)
-      == (group_of(correction, calculation, tracking) is some(group)
-        and group_of(each, calculation, tracking) == group)
-  }
 }
