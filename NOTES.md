@@ -52,7 +52,8 @@
   correction was made for, even if its outline is from a later upload.
 - A swell with a height of 0 m at an hour runs at that hour.
 - If swells tie for a match and none keeps the correction live, its flag has the reason of one that
-  runs at that hour, if any does. So the reason doesn't depend on their names either.
+  runs at that hour, if any does, and then of one whose height is within the limits. So the reason
+  doesn't depend on their names either.
 - `--match` alone is no reason to save a beach. A save that fills in a missing hour judges the
   corrections as any other does, so by name unless it has the option.
 - A beach that's `NOT SAVED` or `NOT CONFIRMED` has no lines.

@@ -209,6 +209,12 @@ test "of swells that tie, one that keeps it live wins, and else one that runs at
     == :outdated(:height_changed)
 }
 
+test "of swells that tie, one whose height is within the limits gives the reason" {
+  (first, second) = each(("b", "c"), ("c", "b"))
+  tied = [(first, southerly(11, [1, 2, 2])), (second, southerly(11, [0, 2, 1]))]
+  expect fate_by_shape(tied, at: 13) == :outdated(:surf_changed)
+}
+
 test "by shape, a correction to a flat hour stays where it is" {
   expect fate_by_shape([("b", southerly(12, [1, 2, 1]))], at: 10) == :live(hour(10))
   expect fate_by_shape([("b", southerly(10, [1, 2, 1]))], at: 10) == :outdated(:surf_changed)

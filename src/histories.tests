@@ -116,7 +116,7 @@ fn Typed.find_by_shape(self, stood: Int, sea: Sea) -> Finding {
   name = @sea.strongest_at(@made_for) else panic("one with an outline has a swell")
   was = @sea.swells[name]
 
-  var tries = List<((Int, Int, Int, Bool, Bool), Finding)>()
+  var tries = List<((Int, Int, Int, Bool, Bool, Bool), Finding)>()
   for _, swell in sea.swells {
     if (swell.period - was.period).abs() > 2 or (swell.direction - was.direction).abs() > 20 {
       continue
@@ -126,7 +126,8 @@ fn Typed.find_by_shape(self, stood: Int, sea: Sea) -> Finding {
       fit = misfit(outline.sea.swells[name], outline.sea, swell, sea, shift) else continue
       found = Finding { at: outline.place + shift, swell }
       reason = @why_outdated(found, sea)
-      tries.push(((fit, shift.abs(), -shift, reason is not none, reason == :swell_gone), found))
+      (is_gone, has_changed) = (reason == :swell_gone, reason == :height_changed)
+      tries.push(((fit, shift.abs(), -shift, reason is not none, is_gone, has_changed), found))
     }
   }
 
@@ -496,6 +497,10 @@ fn mixed_history(seed: Int, step_count: Int) -> History {
 }
 
 test "any long history with --match matches the model" (seed: Int) { _ = mixed_history(seed, 200) }
+
+test "a history in which tied swells give different reasons matches the model" {
+  _ = mixed_history(-703, 60)
+}
 
 test "a long history with --match moves corrections both ways" {
   listed = mixed_history(1, 5000).listed
