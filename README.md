@@ -167,6 +167,18 @@ other save, so if you use `--match`, give that too.
 - **Leave it out of scheduled runs.** It can't tell which of two calculations with one `computed_at` is
   the mended one, so a forced run with the old files would put the wrong heights back.
 
+## Known limits
+`--match`, `--force` and catching up each have limits of their own, which are given above.
+- **A typing slip is kept** like any other correction, so 260 for 2.60 stays live.
+- **A correction to a flat hour never moves,** since there's no swell behind it to follow.
+- **A flag isn't undone by mending its cause.** If a slip in the swell data or a forecast that was too
+  short has outdated a correction, a forecaster has to type it again.
+- **A flagged correction that's typed again has two lines** until its flag is deleted.
+- **A page that the site has lost is made again as plain `saved`.** Nothing in the list says that the
+  page is new, or that it had corrections.
+- **On a slow link, large pages can all time out together,** even if each would be saved alone.
+- **A slow site is sent repeated saves,** and nothing is printed until every beach is done.
+
 ## What's proved, and what's tested
 ### Proved
 Of every calculation:
