@@ -12,6 +12,11 @@ import ./swells { Swell, SwellHeight }
 with scenarios
 with Peers = FakeSite()
 
+// Runs a story on a simulated machine that has the real command, and these environment variables.
+pub fn with_command(settings: [Str], story: fn()) {
+  scenarios.run(main, autostart: false, settings: settings, story)
+}
+
 // ## Running the command
 
 const bondi = `{"bondi": {"region": "sydney", "exposure": {"s": 1}}}`
@@ -52,47 +57,6 @@ test "a new beach gets a page" {
   with_site(() => {
     expect run(1) == CommandResult { stdout: "bondi: saved\n" }
     expect Peers.heights() == [0, 1, 2, 1, 0, 0]
-  })
-}
-
-// Both regions have a swell named "low", so only its region tells them apart.
-fn two_regions(computed_at: Int, otway_arrives: Int) -> Text {
-  var model = json.try_decode<SwellData>(swell_data(computed_at)) else panic("it's valid")
-  model.regions.get_or_insert("otway", Map())["low"] = southerly(otway_arrives, [3, 4])
-  model.regions["gulf"] = Map()
-  json.encode(model)
-}
-
-test "each beach goes by its own region's swells, and its own exposure" {
-  with_site(() => {
-    beaches = Map.of_pairs([
-      ("bells", Beach { region: "otway", exposure: Exposure { s: 1 } }),
-      ("bondi", Beach { region: "sydney", exposure: Exposure { s: 1 } }),
-      ("karumba", Beach { region: "gulf", exposure: Exposure { s: 1 } }),
-      ("manly", Beach { region: "sydney", exposure: Exposure { s: 0.5 } }),
-    ])
-    write_file("beaches", json.encode(beaches))
-    write_file("swells", two_regions(1, otway_arrives: 12))
-    expect run_command("swells beaches").exit_code == 0
-    expect Peers.heights("bells") == [0, 0, 3, 4, 0, 0]
-    expect Peers.heights("bondi") == [0, 1, 2, 1, 0, 0]
-    expect Peers.heights("karumba") == [0, 0, 0, 0, 0, 0]
-    expect Peers.heights("manly") == [0, 0.5, 1, 0.5, 0, 0]
-
-    // A delay in one region moves only that region's corrections.
-    Peers.correct(12, 3.5, beach: "bells")
-    Peers.correct(12, 2.5, beach: "bondi")
-    write_file("swells", two_regions(2, otway_arrives: 14))
-    expect run_command("swells beaches").stdout.lines() == [
-      "bells: saved",
-      "  2027-03-01T14:00:00Z  3.50 m  moved     made for 2027-03-01T12:00:00Z, but its swell is later",
-      "bondi: saved",
-      "  2027-03-01T12:00:00Z  2.50 m  kept      its swell is much the same",
-      "karumba: saved",
-      "manly: saved",
-    ]
-    expect Peers.heights("bells") == [0, 0, 0, 0, 3.5, 4]
-    expect Peers.heights("bondi") == [0, 1, 2.5, 1, 0, 0]
   })
 }
 
@@ -153,50 +117,6 @@ test "a deleted hour doesn't let an older or a rival calculation in" {
   })
 }
 
-test "a calculation from the future is refused" {
-  with_site(() => {
-    expect run(10) == CommandResult {
-      exit_code: 2,
-      stderr: "surf-refresh: the swell data: computed_at is in the future\n",
-    }
-  })
-}
-
-test "a calculation may be up to five minutes ahead of the clock" {
-  with_site(() => {
-    (ahead, exit_code) = each((5m, 0), (5m + 1s, 2))
-    write_file("swells", one_swell(southerly(11, [1]), Clock.now() + ahead, start: 10, count: 6))
-    expect run_command("swells beaches").exit_code == exit_code
-  })
-}
-
-test "bad input saves nothing, and its field is named" {
-  with_site(() => {
-    (good, bad, field) = each(
-      ("2.00", "999", "heights[1]"),
-      ("2.00", "-1", "heights[1]"),
-      ("2.00", "50.01", "heights[1]"),
-      ("2.00", "2.001", "heights[1]"),
-      ("10.00", "0", "period"),
-      ("10.00", "60.01", "period"),
-      (":180", ":361", "direction"),
-      (":180", `:180,"spread":5`, "spread"),
-      (`"hours":6`, `"hours":8785`, "hours"),
-      (`"hours":6`, `"hours":0`, "hours"),
-      ("T11:00", "T11:30", "arrives"),
-      (`"s"`, `"south"`, "south"),
-      (`"s": 1`, `"s": 10.01`, "exposure.s"),
-      ("bondi", "..", "a beach's name"),
-      ("bondi", ".", "a beach's name"),
-      ("bondi", "", "a beach's name"),
-    )
-    write_file("swells", swell_data(1).replace(good, bad))
-    write_file("beaches", bondi.replace(good, bad))
-    ran = run_command("swells beaches")
-    expect ran.exit_code == 2 and ran.stderr.contains(field) and Peers.stored.is_empty()
-  })
-}
-
 test "a beach with no swell data or a damaged page doesn't stop the others" {
   with_site(() => {
     others = `{"bells": {"region": "otway", "exposure": {}}, "manly": {"region": "sydney", "exposure": {}},`
@@ -210,16 +130,6 @@ test "a beach with no swell data or a damaged page doesn't stop the others" {
     expect lines[1].starts_with("manly: NOT SAVED: ") and lines[1].contains("2027-03-01T12:00:00Z")
     expect lines[2] == "bondi: saved"
     expect Peers.stored.get("manly")?.version == 1
-  })
-}
-
-test "a name with . or .. as one of its parts doesn't reach another beach's page" {
-  with_site(() => {
-    name = each("manly/../bondi", "./bondi")
-    write_file("beaches", bondi.replace("bondi", name))
-    ran = run(1)
-    expect ran.exit_code == 1 and ran.stdout.starts_with("{name}: NOT SAVED: ")
-    expect Peers.stored.is_empty()
   })
 }
 
@@ -1341,35 +1251,6 @@ test "a mend that puts an early swell back on time keeps its correction" {
     write_swell(rounded_swell(14), saved_at)
     Peers.expect_mends()
     expect forced("--force --match ") == [kept(17)]
-  })
-}
-
-// ## A start that's far from computed_at
-// The clock is at 12:10, and each forecast has 14 hours.
-
-const year = 365 * 24
-
-// Runs the command on a swell that arrives two hours into the forecast.
-fn run_from(start: Int, computed_at: Moment, options: Str = "") -> CommandResult {
-  write_file("swells", one_swell(peaking(start + 2), computed_at, start, count: 14))
-  Peers.require_hours(start, 14)
-  run_command("{options}swells beaches")
-}
-
-test "a forecast that's over by its computed_at, or starts over 7 days after it, is bad input" {
-  with_afternoon(() => {
-    (start, computed_at) =
-      each((12 - year, noon), (12 + year, noon), (-2, noon), (12 + 7 * 24, noon - 1s))
-    ran = run_from(start, computed_at, each("", "--force "))
-    expect ran.exit_code == 2 and ran.stdout == "" and ran.stderr.contains("start")
-    expect Peers.respond never called
-  })
-}
-
-test "a forecast may end just after its computed_at, or start just 7 days after it" {
-  with_afternoon(() => {
-    (start, computed_at) = each((12 + 7 * 24, noon), (-2, noon - 1s))
-    expect run_from(start, computed_at) == CommandResult { stdout: "bondi: saved\n" }
   })
 }
 

@@ -1,7 +1,7 @@
 // Sample swells for the tests, whose times are hours after midnight UTC on 2027-03-01.
 import ./hours { Hour }
 import ./surf { Calculation, Exposure }
-import ./swells { Region, Swell, SwellData, SwellHeight }
+import ./swells { Swell, SwellData, SwellHeight }
 
 const midnight = Hour.read("2027-03-01T00:00:00Z") else panic("that's an hour")
 
@@ -16,6 +16,14 @@ pub fn southerly(arrives: Int, heights: [SwellHeight]) -> Swell {
   Swell { arrives: hour(arrives), direction: 180, period: 10, heights }
 }
 
+// These swells are in the region "sydney", and there's no other.
+pub fn swell_data(named: [(Str, Swell)], computed_at: Moment, start: Int, count: Int) -> SwellData {
+  var model = SwellData { computed_at, start: hour(start), hours: count, regions: Map() }
+  edit region = model.regions.get_or_insert("sydney", Map())
+  for (name, swell) in named { region[name] = swell }
+  model
+}
+
 pub fn calculation(
   named: [(Str, Swell)],
   computed_at: Int = 0,
@@ -23,14 +31,6 @@ pub fn calculation(
   count: Int = 6,
   exposure: Exposure = south_facing,
 ) -> Calculation {
-  var region = Map<Text, Swell>()
-  for (name, swell) in named { region[name] = swell }
-  model = SwellData {
-    computed_at: moment(computed_at),
-    start: hour(start),
-    hours: count,
-    regions: Map(),
-  }
-
-  surf.calculate(model, region, exposure)
+  model = swell_data(named, moment(computed_at), start, count)
+  surf.calculate(model, model.regions["sydney"], exposure)
 }
