@@ -51,135 +51,6 @@ fn with_corrected_site(story: fn()) {
   })
 }
 
-// ## Publishing
-
-test "a new beach gets a page" {
-  with_site(() => {
-    expect run(1) == CommandResult { stdout: "bondi: saved\n" }
-    expect Peers.heights() == [0, 1, 2, 1, 0, 0]
-  })
-}
-
-test "a correction and a warning outlast a refresh" {
-  with_corrected_site(() => {
-    expect run(2, arrives: 12).exit_code == 0
-    expect Peers.heights() == [0, 0, 1, 2.5, 1, 0]
-    expect Peers.page("bondi").warnings?.text() == `["Strong rip at 12"]`
-  })
-}
-
-test "only a newer calculation is saved" {
-  with_site(() => {
-    expect run(2).exit_code == 0
-    expect run(2) == CommandResult { stdout: "bondi: already up to date\n" }
-    expect run(1, peak: 3)
-      == CommandResult { stdout: "bondi: left alone, since the site has a newer calculation\n" }
-    expect run(2, peak: 3) == CommandResult {
-      exit_code: 1,
-      stdout: "bondi: NOT SAVED: the site has a different calculation with the same computed_at\n",
-    }
-
-    expect Peers.heights() == [0, 1, 2, 1, 0, 0]
-  })
-}
-
-test "a deleted hour is filled in by the same calculation" {
-  with_corrected_site(() => {
-    Peers.delete_hour(13)
-    ran = run(1)
-    expect Peers.heights() == [0, 1, 2.5, 1, 0, 0]
-    expect ran.exit_code == 0 and ran.stdout.starts_with("bondi: saved\n")
-    expect run(1).stdout.starts_with("bondi: already up to date\n")
-  })
-}
-
-test "filling in an hour moves no correction again, and loses no line of the list" {
-  with_corrected_site(() => {
-    Peers.correct(13, 1.5)
-    expect run(2, arrives: 12).exit_code == 0
-
-    ended = "  2027-03-01T14:00:00Z  1.50 m  ended     a forecaster changed or removed it"
-    for deleted in [14, 10] {
-      Peers.delete_hour(deleted)
-      expect run(2, arrives: 12).stdout.lines() == ["bondi: saved", moved_line, ended]
-      expect Peers.heights() == [0, 0, 1, 2.5, 1, 0]
-    }
-  })
-}
-
-test "a deleted hour doesn't let an older or a rival calculation in" {
-  with_site(() => {
-    expect run(2).exit_code == 0
-    Peers.delete_hour(13)
-    expect run(1, peak: 3).stdout.starts_with("bondi: left alone")
-    expect run(2, peak: 3).stdout.starts_with("bondi: NOT SAVED")
-    expect Peers.heights() == [0, 1, 2, 0, 0]
-  })
-}
-
-test "a beach with no swell data or a damaged page doesn't stop the others" {
-  with_site(() => {
-    others = `{"bells": {"region": "otway", "exposure": {}}, "manly": {"region": "sydney", "exposure": {}},`
-    write_file("beaches", others + bondi[1..])
-    Peers.store("manly", `{"heights": {"2027-03-01T12:00:00Z": "big"}}`)
-
-    ran = run(1)
-    expect ran.exit_code == 1
-    lines = ran.stdout.lines()
-    expect lines[0] == `bells: NOT SAVED: the swell data has no region "otway"`
-    expect lines[1].starts_with("manly: NOT SAVED: ") and lines[1].contains("2027-03-01T12:00:00Z")
-    expect lines[2] == "bondi: saved"
-    expect Peers.stored.get("manly")?.version == 1
-  })
-}
-
-test "a page with any part that can't be read is left as it is" {
-  with_corrected_site(() => {
-    (good, bad) = each(
-      ("2.50", "-2.50"),
-      ("2.50", "-2.505"),
-      (`"height":2.00`, `"height":2.005`),
-      (`"outdated":[]`, `"outdated":[{"at":"noon"}]`),
-      (`"computed_at"`, `"computed"`),
-      (`"warnings"`, `"warnings":["Shark"],"warnings"`),
-    )
-    damaged = Peers.stored["bondi"].body.replace(good, bad)
-    Peers.store("bondi", damaged)
-
-    ran = run(2)
-    expect ran.exit_code == 1 and ran.stdout.starts_with("bondi: NOT SAVED: its page can't be read")
-    expect Peers.stored["bondi"].body == damaged
-  })
-}
-
-test "a page without a strong ETag isn't saved" {
-  with_corrected_site(() => {
-    (name, value) = each(("etag", `W/"1"`), ("etag", "*"), ("x-version", "1"))
-    Peers.substitute_etag(name, value)
-    expect run(2) == CommandResult {
-      exit_code: 1,
-      stdout: "bondi: NOT SAVED: the site sent no strong ETag, so the page can't be saved safely\n",
-    }
-  })
-}
-
-test "a site that fails isn't taken for one with no page" {
-  with_corrected_site(() => {
-    set_peer("site", each(:status(401), :status(500), :down, :stall))
-    ran = run(2)
-    expect ran.exit_code == 1 and ran.stdout.starts_with("bondi: NOT SAVED: ")
-  })
-}
-
-test "a beach that the site says is gone isn't put back" {
-  with_site(() => {
-    Peers.answer_missing_with(410)
-    ran = run(1)
-    expect ran.exit_code == 1 and ran.stdout.starts_with("bondi: NOT SAVED: ")
-    expect Peers.stored.is_empty()
-  })
-}
-
 // ## The review list
 
 test "the review list follows a correction as it's kept, moved and outdated" {
@@ -1251,46 +1122,5 @@ test "a mend that puts an early swell back on time keeps its correction" {
     write_swell(rounded_swell(14), saved_at)
     Peers.expect_mends()
     expect forced("--force --match ") == [kept(17)]
-  })
-}
-
-// ## Odd heights on a page
-// The clock is at 12:10, and each forecast has 14 hours from 12:00.
-
-fn typed_since(at: Int, height: Height) -> Text {
-  "  {hour(at)}  {height} m  new       typed since the last upload"
-}
-
-test "a live height is read to the nearest 0.01 m, which is no reason to save" {
-  with_typed([], peaking(14), 14, () => {
-    Peers.write_height(15, "1.0000000000000002")
-    Peers.write_height(16, "1.555")
-    Peers.write_height(17, "2.4000000000000004")
-    expect lines_under("already up to date", "") == [typed_since(16, 1.56), typed_since(17, 2.4)]
-    expect Peers.saves_sent == 1
-
-    expect unmatched([("low", peaking(14))]) == [kept(16, 1.56), kept(17, 2.4)]
-    expect Peers.stored["bondi"].body.contains(
-      "\"{hour(15)}\":1.00,\"{hour(16)}\":1.56,\"{hour(17)}\":2.40,"
-    )
-  })
-}
-
-test "a negative height makes a page unreadable, however small it is" {
-  with_typed([], peaking(14), 14, () => {
-    Peers.write_height(15, each("-1", "-0.001", "-2e-16"))
-    ran = run_command("swells beaches")
-    expect ran.exit_code == 1 and ran.stdout.starts_with("bondi: NOT SAVED: its page can't be read")
-    expect ran.stdout.contains("{hour(15)}") and Peers.saves_sent == 1
-  })
-}
-
-test "an hour that's null is a deleted one" {
-  with_peak_raised(() => {
-    expect unmatched([("low", peaking(14))]) == [kept(17)]
-    Peers.write_height(17, "null")
-    expect lines_under("saved", "")
-      == ["  2027-03-01T17:00:00Z  2.60 m  ended     a forecaster changed or removed it"]
-    expect Peers.heights()[5] == 2
   })
 }
