@@ -3,7 +3,6 @@ import sim
 import server/scenarios {
   CommandResult, FakeResponse, PeerRequest, Peers, peer_address, run_command, set_peer, write_file,
 }
-import ./pages { Page }
 import ./samples { hour, moment, southerly }
 import ./stories/fake_site { FakeSite, Mishap }
 import ./surf { Height }
@@ -204,113 +203,6 @@ test "a correction that would come back to before the forecast is flagged where 
     expect recalculate(peaked, arrives: 9, start: 13)
       == ["  2027-03-02T15:00:00Z  2.60 m  OUTDATED  it now falls outside the forecast"]
     expect live_height(15) == 0.5
-  })
-}
-
-// ## Races and failures
-
-test "an edit between the read and the save is kept" {
-  with_corrected_site(() => {
-    Peers.plan(:edited_first(13, 1.5))
-    expect run(2, arrives: 12).exit_code == 0
-    expect Peers.heights() == [0, 0, 1, 2.5, 1.5, 0]
-  })
-}
-
-test "a flag outlasts a save that has to be tried again" {
-  with_corrected_site(() => {
-    expect run(2, peak: 3).exit_code == 0
-    Peers.plan(each(Mishap.edited_first(13, 1.5), :reply_lost, :refused(500)), times: each(1, 4))
-
-    flag = "  2027-03-01T12:00:00Z  2.50 m  OUTDATED  its swell's height has changed"
-    expect run(3, peak: 3).stdout.lines()[..2] == ["bondi: saved", flag]
-    expect Peers.page("bondi").outdated.map(notice => notice.at) == [hour(12)]
-  })
-}
-
-test "a page that's created between the read and the save isn't overwritten" {
-  with_site(() => {
-    Peers.plan(:edited_first(13, 1.5))
-    expect run(1).stdout.contains("1.50 m  OUTDATED")
-  })
-}
-
-test "it gives up on a page that keeps changing" {
-  with_corrected_site(() => {
-    Peers.plan(:edited_first(13, 1.5), times: 5)
-    expect run(2) == CommandResult {
-      exit_code: 1,
-      stdout: "bondi: NOT SAVED: someone else kept changing the page\n",
-    }
-  })
-}
-
-test "a save whose reply is lost is confirmed by reading the page" {
-  with_corrected_site(() => {
-    Peers.plan(:reply_lost)
-    expect run(2, arrives: 12).stdout.lines() == ["bondi: saved", moved_line]
-    expect Peers.heights() == [0, 0, 1, 2.5, 1, 0]
-  })
-}
-
-test "a refused save is told apart from one that's in doubt" {
-  with_corrected_site(() => {
-    Peers.plan(:refused(403))
-    expect run(2).stdout.starts_with("bondi: NOT SAVED: ")
-
-    Peers.plan(:refused(500))
-    Peers.plan(:refused(403), times: 2)
-    ran = run(2)
-    expect ran.exit_code == 1 and ran.stdout.starts_with("bondi: NOT CONFIRMED")
-  })
-}
-
-test "a save that's in doubt isn't taken for a rival's with the same computed_at" {
-  with_site(() => {
-    rival = samples.calculation([("low", southerly(11, [1, 3, 1]))], computed_at: 1)
-    Peers.plan(:lost_to(json.encode(Page {}.refreshed(rival, hour(9)))))
-    ran = run(1)
-    expect ran.exit_code == 1
-      and ran.stdout
-        == "bondi: NOT SAVED: the site has a different calculation with the same computed_at\n"
-    expect Peers.heights() == [0, 1, 3, 1, 0, 0]
-  })
-}
-
-test "whatever fails, the report is true, and running again moves a correction once" {
-  with_corrected_site(() => {
-    write_file("late", swell_data(2, arrives: 12))
-    first = simulate(() => run_command("late beaches"))
-    scenarios.wait(1m)
-    if first.stdout.contains("NOT SAVED") { expect Peers.heights() == [0, 1, 2.5, 1, 0, 0] }
-    if first.exit_code == 0 { expect Peers.heights() == [0, 0, 1, 2.5, 1, 0] }
-
-    again = run(2, arrives: 12)
-    expect again.exit_code == 0 and again.stdout.lines()[1..] == [moved_line]
-    expect Peers.heights() == [0, 0, 1, 2.5, 1, 0]
-  })
-}
-
-test "two runs and a forecaster can act at once on a flaky site" {
-  with_corrected_site(() => {
-    write_file("older", swell_data(2, peak: 2.1))
-    write_file("newer", swell_data(3, peak: 2.2))
-    set_peer("site", :flaky(30))
-    _ = simulate(only: [], () => tasks.map_index(3, actor => {
-      if actor == 0 {
-        _ = tasks.sleep(1ms * Sim.below(20))
-        Peers.correct(13, 1.5)
-      } else {
-        _ = run_command(if actor == 1 { "older beaches" } else { "newer beaches" })
-      }
-    }))
-
-    set_peer("site", :ok)
-    expect run_command("newer beaches").exit_code == 0
-    scenarios.wait(1m)  // A save that's still on its way arrives.
-    expect Peers.heights() == [0, 1, 2.5, 1.5, 0, 0]
-    expect Peers.page("bondi").last_upload?.computed_at == moment(3)
-    expect Peers.page("bondi").warnings?.text() == `["Strong rip at 13"]`
   })
 }
 

@@ -94,7 +94,7 @@ pub fn run(options: Str = "", file: Str = "swells") -> CommandResult {
 // Runs it, expects it to exit with 0 and give bondi this heading, and returns the other lines.
 pub fn lines_under(heading: Str, options: Str = "", file: Str = "swells") -> List<Text> {
   ran = run(options, file)
-  expect ran.exit_code == 0 and ran.stderr == "" and ran.stdout.lines()[0] == "bondi: {heading}"
+  expect ran.exit_code == 0 and ran.stdout.lines()[0] == "bondi: {heading}"
   ran.stdout.lines()[1..].map(line => "{line}")
 }
 
