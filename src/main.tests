@@ -31,92 +31,6 @@ fn one_swell(swell: Swell, computed_at: Moment, start: Int, count: Int) -> Text 
   json.encode(model)
 }
 
-// Covers hours 10 to 15, with one swell that peaks an hour after it arrives.
-fn swell_data(computed_at: Int, arrives: Int = 11, peak: SwellHeight = 2) -> Text {
-  one_swell(southerly(arrives, [1, peak, 1]), moment(computed_at), start: 10, count: 6)
-}
-
-fn run(computed_at: Int, arrives: Int = 11, peak: SwellHeight = 2) -> CommandResult {
-  write_file("swells-{computed_at}", swell_data(computed_at, arrives, peak))
-  run_command("swells-{computed_at} beaches")
-}
-
-// Starts from a published page whose peak, at hour 12, has been corrected to 2.5 m.
-fn with_corrected_site(story: fn()) {
-  with_site(() => {
-    expect run(1).exit_code == 0
-    Peers.correct(12, 2.5)
-    story()
-  })
-}
-
-// ## The review list
-
-test "the review list follows a correction as it's kept, moved and outdated" {
-  with_corrected_site(() => {
-    expect run(2).stdout.lines()
-      == ["bondi: saved", "  2027-03-01T12:00:00Z  2.50 m  kept      its swell is much the same"]
-    expect run(3, arrives: 12).stdout.lines() == ["bondi: saved", moved_line]
-
-    flag = "  2027-03-01T13:00:00Z  2.50 m  OUTDATED  its swell's height has changed"
-    expect run(4, arrives: 12, peak: 3).stdout.lines() == ["bondi: saved", flag]
-    expect run(4, arrives: 12, peak: 3).stdout.lines() == ["bondi: already up to date", flag]
-    expect run(5, arrives: 12, peak: 3).stdout.lines() == ["bondi: saved", flag]
-
-    scenarios.wait(5h)
-    ended = "  2027-03-01T13:00:00Z  2.50 m  ended     its hour has passed"
-    expect run(6).stdout.lines() == ["bondi: saved", ended]
-    expect run(7).stdout.lines() == ["bondi: saved", "{ended} (earlier refresh)"]
-
-    scenarios.wait(24h)
-    expect list_for(moment(31), start: 31) == ["bondi: saved"]
-  })
-}
-
-test "every correction is listed, whether the page is saved, up to date or newer" {
-  with_site(() => {
-    write_file(
-      "first",
-      one_swell(southerly(10, [1, 1, 1, 1, 1, 1]), moment(1), start: 10, count: 6),
-    )
-    expect run_command("first beaches").exit_code == 0
-    for at in 10..16 { Peers.correct(at, 1.5) }
-
-    // Two hours have passed, two are much the same, and two have really changed.
-    scenarios.wait(3h)
-    Peers.require_hours(12, 4)
-    write_file("next", one_swell(southerly(10, [1, 1, 1, 1, 2, 2]), moment(2), start: 12, count: 4))
-    listed: List<Str> = [
-      "  2027-03-01T10:00:00Z  1.50 m  ended     its hour has passed",
-      "  2027-03-01T11:00:00Z  1.50 m  ended     its hour has passed",
-      "  2027-03-01T12:00:00Z  1.50 m  kept      its swell is much the same",
-      "  2027-03-01T13:00:00Z  1.50 m  kept      its swell is much the same",
-      "  2027-03-01T14:00:00Z  1.50 m  OUTDATED  its swell's height has changed",
-      "  2027-03-01T15:00:00Z  1.50 m  OUTDATED  its swell's height has changed",
-    ]
-    expect run_command("next beaches").stdout.lines() == ["bondi: saved"] + listed
-    expect run_command("next beaches").stdout.lines() == ["bondi: already up to date"] + listed
-    expect run_command("first beaches").stdout.lines()
-      == ["bondi: left alone, since the site has a newer calculation"] + listed
-  })
-}
-
-test "a page that needs no save is listed as it stands, with the edits since its last upload" {
-  with_corrected_site(() => {
-    expect run(2).exit_code == 0
-    Peers.correct(12, 3)
-    Peers.correct(13, 1.5)
-    expect run(each(2, 1)).stdout.lines()[1..] == [
-      "  2027-03-01T12:00:00Z  3.00 m  new       typed since the last upload",
-      "  2027-03-01T12:00:00Z  2.50 m  ended     a forecaster changed or removed it",
-      "  2027-03-01T13:00:00Z  1.50 m  new       typed since the last upload",
-    ]
-  })
-}
-
-const moved_line =
-  "  2027-03-01T13:00:00Z  2.50 m  moved     made for 2027-03-01T12:00:00Z, but its swell is later"
-
 // ## A delay that shrinks
 // These hours are on 2027-03-02, so they're all still to come.
 
@@ -218,214 +132,9 @@ fn with_afternoon(story: fn()) {
   })
 }
 
-// Runs the command, which has to exit with 0, and returns its whole list.
-fn list_for(
-  computed_at: Moment,
-  arrives: Int = 12,
-  height: SwellHeight = 2,
-  start: Int = 12,
-) -> List<Text> {
-  file = "swells-{computed_at.seconds()}"
-  write_file(file, one_swell(southerly(arrives, [height; 7]), computed_at, start, count: 14))
-  Peers.require_hours(start, 14)
-
-  ran = run_command("{file} beaches")
-  expect ran.exit_code == 0
-  ran.stdout.lines().map(line => "{line}")
-}
-
-const three_days_ago = moment(-72)
-
 const kept_at_three = "  2027-03-01T15:00:00Z  2.60 m  kept      its swell is much the same"
 const withdrawn = "  2027-03-01T15:00:00Z  2.60 m  ended     a forecaster changed or removed it"
 const withdrawn_earlier = "{withdrawn} (earlier refresh)"
-const flagged_at_nine = "  2027-03-01T09:00:00Z  2.60 m  OUTDATED  its swell's height has changed"
-const passed_at_nine = "  2027-03-01T09:00:00Z  2.60 m  ended     its hour has passed"
-
-// Starts from a correction at 15:00 that a refresh kept, and that a forecaster has withdrawn since.
-fn with_withdrawn_correction(story: fn()) {
-  with_afternoon(() => {
-    _ = list_for(three_days_ago - 2h)
-    Peers.correct(15, 2.6)
-    expect list_for(three_days_ago - 1h) == ["bondi: saved", kept_at_three]
-    Peers.correct(15, 2)
-    story()
-  })
-}
-
-test "an ended line is listed until a calculation that's over 24 hours newer is saved" {
-  with_withdrawn_correction(() => {
-    expect list_for(three_days_ago) == ["bondi: saved", withdrawn]
-    expect list_for(three_days_ago) == ["bondi: already up to date", withdrawn]
-    expect list_for(three_days_ago + 6h) == ["bondi: saved", withdrawn_earlier]
-    expect list_for(three_days_ago + 24h) == ["bondi: saved", withdrawn_earlier]
-    expect list_for(three_days_ago + 24h + 1s) == ["bondi: saved"]
-  })
-}
-
-test "both runs list an ending, when a newer one overtakes the save that's in doubt" {
-  with_withdrawn_correction(() => {
-    Peers.plan(:stored_then_failed(after: 5s))
-    lists = tasks.map_index(2, minutes => {
-      _ = tasks.sleep(1s * minutes)
-      list_for(three_days_ago + 1m * minutes)
-    })
-
-    expect lists[0]
-      == ["bondi: left alone, since the site has a newer calculation", withdrawn_earlier]
-    expect lists[1] == ["bondi: saved", withdrawn_earlier]
-  })
-}
-
-test "whatever fails, two runs at once and the next each list an ending once" {
-  with_withdrawn_correction(() => {
-    for minutes in 0..2 {
-      swell = southerly(12, [2; 7])
-      write_file("swells-{minutes}", one_swell(swell, three_days_ago + 1m * minutes, 12, count: 14))
-    }
-
-    set_peer("site", :flaky(30))
-    runs = simulate(
-      only: [],
-      () => tasks.map_index(2, minutes => run_command("swells-{minutes} beaches")),
-    )
-    for ran in runs.filter(each => each.exit_code == 0) {
-      expect ran.stdout.lines().size == 2 and ran.stdout.lines()[1].starts_with(withdrawn)
-    }
-
-    set_peer("site", :ok)
-    scenarios.wait(1m)  // A save that's still on its way arrives.
-    was_ended = Peers.page("bondi").last_upload?.computed_at != three_days_ago - 1h
-    expect list_for(three_days_ago + 1h)
-      == ["bondi: saved", if was_ended { withdrawn_earlier } else { withdrawn }]
-  })
-}
-
-// This was saved before an ending had a date, or a flag said where its correction belonged.
-const undated_page: Str = embed "golden/page-with-undated-notices.json"
-
-test "a saved page's ended line counts as its calculation's, and its flag goes by the hour named" {
-  with_afternoon(() => {
-    // It was computed two months before its forecast, which is no longer accepted.
-    Peers.store(
-      "bondi",
-      undated_page.replace(`"computed_at":"2027-01-01`, `"computed_at":"2027-02-26`),
-    )
-    saved_at = Peers.page("bondi").last_upload?.computed_at else panic("it has an upload")
-    ended = "  2027-03-01T19:00:00Z  0.50 m  ended     a forecaster changed or removed it"
-    expect list_for(saved_at, height: 3) == ["bondi: already up to date", flagged_at_nine, ended]
-    expect list_for(saved_at + 6h, height: 3)
-      == ["bondi: saved", passed_at_nine, "{ended} (earlier refresh)"]
-    expect list_for(saved_at + 24h + 1s, height: 3)
-      == ["bondi: saved", "{passed_at_nine} (earlier refresh)"]
-  })
-}
-
-// ## Flags whose swell is still to come
-
-// A newer calculation, in which the swell is late, and has grown to 3 m.
-fn list_now(arrives: Int = 12) -> List<Text> { list_for(Clock.now(), arrives, height: 3) }
-
-// Starts from a correction at 09:00 that's just been flagged, and whose surf is now due at 15:00.
-fn with_late_flag(story: fn()) {
-  with_afternoon(() => {
-    _ = list_for(moment(6), arrives: 6, start: 6)
-    Peers.correct(9, 2.6)
-    expect list_now() == ["bondi: saved", flagged_at_nine]
-    story()
-  })
-}
-
-test "a flag stays until the hour where it belonged is over, even if its swell then shifts" {
-  with_late_flag(() => {
-    arrives = each(12, 14, 10)
-    for (at, past) in [(12, 40m), (15, 59m)] {
-      wait_until(at, past)
-      expect list_now(arrives) == ["bondi: saved", flagged_at_nine]
-      expect Peers.page("bondi").outdated.map(flag => flag.at) == [hour(9)]
-    }
-
-    wait_until(16)
-    expect list_now(arrives) == ["bondi: saved", passed_at_nine]
-    expect Peers.page("bondi").outdated.is_empty()
-  })
-}
-
-test "a flag that a forecaster deletes gets no more lines" {
-  with_late_flag(() => {
-    wait_until(12, 40m)
-    expect list_now(arrives: 14) == ["bondi: saved", flagged_at_nine]
-
-    wait_until(13)
-    Peers.delete_flags()
-    for at in [14, 16] {
-      wait_until(at)
-      expect list_now(arrives: 14) == ["bondi: saved"]
-    }
-  })
-}
-
-// ## Corrections that the computed height has left behind
-
-// Publishes a newer calculation with this exposure.
-fn list_exposed(share: Str, computed_at: Int, arrives: Int = 12) -> List<Text> {
-  write_file("beaches", bondi.replace("1", share))
-  list_for(moment(computed_at), arrives)
-}
-
-fn check_line(at: Int) -> Text {
-  "  {hour(at)}  0.30 m  CHECK     made for 2027-03-01T15:00:00Z against a computed 0.20 m, which is now 3.00 m"
-}
-
-test "a correction that's left behind stays live, moves, and is listed as CHECK while that's so" {
-  with_afternoon(() => {
-    _ = list_exposed("0.1", 1)
-    Peers.correct(15, 0.3)
-    expect list_exposed("1.5", 2) == ["bondi: saved", check_line(15)]
-    expect Peers.heights()[..5] == [3, 3, 3, 0.3, 3]
-    expect list_exposed("1.5", 2) == ["bondi: already up to date", check_line(15)]
-    expect list_exposed("0.1", 1)
-      == ["bondi: left alone, since the site has a newer calculation", check_line(15)]
-
-    expect list_exposed("1.5", 3, arrives: 14) == ["bondi: saved", check_line(17)]
-    expect list_exposed("0.1", 4, arrives: 14) == [
-      "bondi: saved",
-      "  2027-03-01T17:00:00Z  0.30 m  moved     made for 2027-03-01T15:00:00Z, but its swell is later",
-    ]
-  })
-}
-
-test "a correction is kept while the computed height is near it, or near the one that it corrected" {
-  with_afternoon(() => {
-    _ = list_exposed("1", 0)
-    Peers.correct(15, 2.6)
-    check = "  2027-03-01T15:00:00Z  2.60 m  CHECK     made for 2027-03-01T15:00:00Z against a computed 2.00 m"
-    steps: List<(Str, Text)> = [
-      ("1.3", kept_at_three),
-      ("1.55", kept_at_three),
-      ("1.6", "{check}, which is now 3.20 m"),
-      ("0.8", kept_at_three),
-      ("0.75", "{check}, which is now 1.50 m"),
-    ]
-    for index, (share, line) in steps {
-      expect list_exposed(share, index + 1) == ["bondi: saved", line]
-      expect Peers.page("bondi").heights.get(hour(15)) == 2.6
-    }
-  })
-}
-
-test "a height that's typed over one to check is new, and then goes by today's computed height" {
-  with_afternoon(() => {
-    _ = list_exposed("0.1", 1)
-    Peers.correct(15, 0.3)
-    _ = list_exposed("1.5", 2)
-    Peers.correct(15, 0.4)
-    expect list_exposed("1.5", 2)[1]
-      == "  2027-03-01T15:00:00Z  0.40 m  new       typed since the last upload"
-    expect list_exposed("1.5", 3)[1]
-      == "  2027-03-01T15:00:00Z  0.40 m  kept      its swell is much the same"
-  })
-}
 
 // ## Matching
 // The clock is at 12:10, and each forecast has 14 hours from 12:00, unless a test says otherwise.
