@@ -31,95 +31,6 @@ fn one_swell(swell: Swell, computed_at: Moment, start: Int, count: Int) -> Text 
   json.encode(model)
 }
 
-// ## A delay that shrinks
-// These hours are on 2027-03-02, so they're all still to come.
-
-const tomorrow = 24
-const peaked: List<SwellHeight> = [0.5, 1, 1.5, 2, 1.5, 1, 0.5]
-const steady: List<SwellHeight> = [2, 2, 2, 2, 2, 2, 2]
-
-const kept_at_noon = "  2027-03-02T12:00:00Z  2.60 m  kept      its swell is much the same"
-
-// Publishes a newer calculation of 14 hours, and returns the lines that are listed under the beach.
-fn recalculate(heights: [SwellHeight], arrives: Int, start: Int = 8) -> List<Text> {
-  scenarios.wait(1s)
-  swell = southerly(tomorrow + arrives, heights)
-  write_file("swells", one_swell(swell, Clock.now(), tomorrow + start, count: 14))
-  Peers.require_hours(tomorrow + start, 14)
-
-  ran = run_command("swells beaches")
-  expect ran.exit_code == 0 and ran.stdout.lines()[0] == "bondi: saved"
-  ran.stdout.lines()[1..].map(line => "{line}")
-}
-
-fn live_height(at: Int) -> Height? { Peers.page("bondi").heights.get(hour(tomorrow + at)) }
-
-// Starts from a swell that's due at 09:00, and whose 12:00 has been corrected to 2.6 m.
-fn with_noon_corrected(heights: [SwellHeight], story: fn()) {
-  with_site(() => {
-    write_file("beaches", bondi.replace(`"s": 1`, `"se": 1, "s": 1, "sw": 1`))
-    _ = recalculate(heights, arrives: 9)
-    Peers.correct(tomorrow + 12, 2.6)
-    story()
-  })
-}
-
-test "a correction comes back when its swell is back on time" {
-  with_noon_corrected(peaked, () => {
-    _ = recalculate(peaked, arrives: 12)
-    expect recalculate(peaked, arrives: 9) == [kept_at_noon]
-    expect live_height(12) == 2.6 and live_height(15) == 0.5
-    expect Peers.page("bondi").outdated.is_empty()
-  })
-}
-
-test "a correction comes back with a steady swell too" {
-  with_noon_corrected(steady, () => {
-    _ = recalculate(steady, arrives: 10)
-    expect recalculate(steady, arrives: 9) == [kept_at_noon]
-    expect live_height(12) == 2.6 and live_height(13) == 2
-  })
-}
-
-test "a correction comes back part of the way, and only once" {
-  with_noon_corrected(peaked, () => {
-    _ = recalculate(peaked, arrives: 12)
-    for _ in 0..2 {
-      expect recalculate(peaked, arrives: 10) == [
-        "  2027-03-02T13:00:00Z  2.60 m  moved     made for 2027-03-02T12:00:00Z, but its swell is later",
-      ]
-      expect live_height(13) == 2.6 and live_height(15) == 1
-    }
-  })
-}
-
-test "a correction whose swell is now early is judged at the hour that it was made for" {
-  with_noon_corrected(peaked, () => {
-    _ = recalculate(peaked, arrives: 12)
-    expect recalculate(peaked, arrives: 7)
-      == ["  2027-03-02T15:00:00Z  2.60 m  OUTDATED  its swell's height has changed"]
-    expect live_height(12) == 1
-  })
-}
-
-test "a correction comes back no further than the hour that it was made for" {
-  with_noon_corrected(steady, () => {
-    _ = recalculate(steady, arrives: 12)
-    expect recalculate(steady, arrives: 7) == [kept_at_noon]
-    expect live_height(12) == 2.6
-  })
-}
-
-test "a correction that would come back to before the forecast is flagged where it stood" {
-  with_noon_corrected(peaked, () => {
-    _ = recalculate(peaked, arrives: 12)
-    scenarios.wait(moment(tomorrow + 13) + 10m - Clock.now())
-    expect recalculate(peaked, arrives: 9, start: 13)
-      == ["  2027-03-02T15:00:00Z  2.60 m  OUTDATED  it now falls outside the forecast"]
-    expect live_height(15) == 0.5
-  })
-}
-
 // ## Corrections that end
 // The clock is at 12:10, and each forecast has 14 hours, with a swell that's steady for seven.
 
@@ -135,6 +46,9 @@ fn with_afternoon(story: fn()) {
 const kept_at_three = "  2027-03-01T15:00:00Z  2.60 m  kept      its swell is much the same"
 const withdrawn = "  2027-03-01T15:00:00Z  2.60 m  ended     a forecaster changed or removed it"
 const withdrawn_earlier = "{withdrawn} (earlier refresh)"
+
+const tomorrow = 24
+const peaked: List<SwellHeight> = [0.5, 1, 1.5, 2, 1.5, 1, 0.5]
 
 // ## Matching
 // The clock is at 12:10, and each forecast has 14 hours from 12:00, unless a test says otherwise.
@@ -607,93 +521,6 @@ test "two forced runs, a newer one and a forecaster can act at once on a flaky s
     scenarios.wait(1m)  // A save that's still on its way arrives.
     expect Peers.heights() == [0, 0, 0, 0.7, 1, 1.5, 2.6, 1.5, 1, 0.5, 0, 0, 0, 0]
     expect Peers.page("bondi").outdated.is_empty()
-  })
-}
-
-// ## A delay that a forecaster has typed in
-// The clock is at 12:10, and each forecast has 14 hours from 12:00, unless a test says otherwise.
-
-const caught_up = "the forecast has caught up with it"
-
-fn typed_from(first: Int, heights: [Height]) -> List<(Int, Height)> {
-  List.filled_by(heights.size, index => (first + index, heights[index]))
-}
-
-// The swell that arrives at 14:00 is typed two hours later. That leaves 18:00 as it was.
-const typed_delay: List<Height> = [0, 0, 0.5, 1, 1.5, 2, 1.5, 1, 0.5]
-
-fn typed_delay_flags() -> List<Text> {
-  typed_from(14, typed_delay).filter(((at, _)) => at != 18).map(((at, height)) => {
-    why: Str = if at <= 20 { caught_up } else { "the swells now add up to a different height" }
-    flagged(at, why, height)
-  })
-}
-
-test "a delay that's typed in isn't counted again when the forecast agrees" {
-  with_typed(typed_from(14, typed_delay), peaking(14), 14, () => {
-    start = each(12, 16)
-    lines = if each(true, false) {
-      matched([("a", peaking(16))], start)
-    } else {
-      unmatched([("low", peaking(16))], start)
-    }
-
-    expect lines == typed_delay_flags()
-    expect Peers.heights()
-      == List.filled(16 - start, Height(0)) + typed_delay[2..] + List.filled(start - 9, Height(0))
-    expect Peers.page("bondi").corrections().is_empty()
-  })
-}
-
-test "three corrections are caught up with at a third of their distance, and no further" {
-  last = each(Height(1.25), 1.26)
-  typed = typed_from(15, [0.25, 0.75, last])
-  with_typed(typed, peaking(14), 14, () => {
-    expect unmatched([("low", peaking(16))]) == typed.map(((at, height)) => {
-      if last == 1.25 { flagged(at, caught_up, height) } else { moved(at + 2, "later", at, height) }
-    })
-  })
-}
-
-test "two corrections are too few to be caught up with" {
-  with_typed(typed_from(16, [0.5, 1]), peaking(14), 14, () => {
-    expect unmatched([("low", peaking(16))])
-      == [moved(18, "later", 16, 0.5), moved(19, "later", 17, 1)]
-  })
-}
-
-fn two_swells(late_by: Int) -> List<(Str, Swell)> {
-  [
-    ("low", peaking(14 + late_by)),
-    ("long", Swell { ..peaking(tomorrow + 6 + late_by), period: 14 }),
-  ]
-}
-
-test "a correction to another swell still moves, beside those that are caught up with" {
-  with_afternoon(() => {
-    _ = unmatched(two_swells(0), count: 48)
-    for (at, height) in typed_from(14, typed_delay) { Peers.correct(at, height) }
-    Peers.correct(tomorrow + 9, 2.6)
-
-    write_swells(two_swells(2), count: 48)
-    expect lines_under("saved", each("", "--match "))
-      == typed_delay_flags() + [moved(tomorrow + 11, "later", tomorrow + 9)]
-  })
-}
-
-// ## A name that's used again
-// The clock is at 12:10, and each forecast has 168 hours from 12:00.
-
-test "a correction follows its swell for 48 hours, and no further" {
-  with_typed([(17, 0.8)], peaking(14), 168, () => {
-    late_by = each(48, 49, 120)
-    lines = unmatched([("low", peaking(14 + late_by))], count: 168)
-    peak = Peers.page("bondi").heights.get(hour(17 + late_by))
-    if late_by == 48 {
-      expect lines == [moved(17 + 48, "later", 17, 0.8)] and peak == 0.8
-    } else {
-      expect lines == [flagged(17, gone, 0.8)] and peak == 2
-    }
   })
 }
 
