@@ -57,22 +57,6 @@ fn expose(share: Str) {
   write_file("beaches", bondi.replace("1", "{share}, \"sw\": {share}"))
 }
 
-// Writes a calculation that's newer than the last.
-fn write_swells(named: [(Str, Swell)], start: Int = 12, count: Int = 14) {
-  scenarios.wait(1s)
-  var model = SwellData {
-    computed_at: Clock.now(),
-    start: hour(start),
-    hours: count,
-    regions: Map(),
-  }
-
-  edit region = model.regions.get_or_insert("sydney", Map())
-  for (name, swell) in named { region[name] = swell }
-  write_file("swells", json.encode(model))
-  Peers.require_hours(start, count)
-}
-
 // Runs the command, which has to exit with 0 under this heading, and returns the other lines.
 fn lines_under(heading: Str, options: Str) -> List<Text> {
   ran = run_command("{options}swells beaches")
@@ -80,28 +64,7 @@ fn lines_under(heading: Str, options: Str) -> List<Text> {
   ran.stdout.lines()[1..].map(line => "{line}")
 }
 
-fn matched(named: [(Str, Swell)], start: Int = 12, count: Int = 14) -> List<Text> {
-  write_swells(named, start, count)
-  lines_under("saved", "--match ")
-}
-
-fn unmatched(named: [(Str, Swell)], start: Int = 12, count: Int = 14) -> List<Text> {
-  write_swells(named, start, count)
-  lines_under("saved", "")
-}
-
-// Starts from a page that was saved without the option, and then has these heights typed on it.
-fn with_typed(typed: [(Int, Height)], first: Swell, count: Int, story: fn()) {
-  with_afternoon(() => {
-    expose("1")
-    _ = unmatched([("low", first)], count: count)
-    for (at, height) in typed { Peers.correct(at, height) }
-    story()
-  })
-}
-
 fn peaking(arrives: Int) -> Swell { southerly(arrives, peaked) }
-fn with_peak_raised(story: fn()) { with_typed([(17, 2.6)], peaking(14), 14, story) }
 
 fn kept(at: Int, height: Height = 2.6) -> Text {
   "  {hour(at)}  {height} m  kept      its swell is much the same"
@@ -115,144 +78,7 @@ fn flagged(at: Int, why: Str, height: Height = 2.6) -> Text {
   "  {hour(at)}  {height} m  OUTDATED  {why}"
 }
 
-const gone = "its swell is no longer forecast for that hour"
 const changed = "its swell's height has changed"
-
-test "with --match, a correction follows a swell that has a new name each time, later or earlier" {
-  with_peak_raised(() => {
-    expect matched([("a", peaking(14))]) == [kept(17)]
-    expect matched([("b", peaking(17))]) == [moved(20, "later")]
-
-    earlier = "  2027-03-01T16:00:00Z  2.60 m  moved     made for 2027-03-01T17:00:00Z, but its swell is earlier"
-    expect matched([("c", peaking(13))]) == [earlier]
-    expect Peers.heights()[..8] == [0, 0.5, 1, 1.5, 2.6, 1.5, 1, 0.5]
-    expect lines_under("already up to date", each("", "--match ")) == [earlier]
-    expect matched([("d", peaking(14))]) == [kept(17)]
-  })
-}
-
-test "with --match, a swell whose first hours are cut off doesn't look late" {
-  with_typed([(18, 1.9)], peaking(14), 14, () => {
-    cut = [("low", southerly(16, peaked[2..]))]
-    if each(true, false) {
-      expect matched(cut, start: 16) == [kept(18, 1.9)]
-    } else {
-      expect unmatched(cut, start: 16) == [flagged(18, changed, 1.9)]
-    }
-  })
-}
-
-test "with --match, two corrections move together with their swell's shape, or are outdated" {
-  with_typed([(16, 1.9), (17, 2.6)], peaking(14), 14, () => {
-    if each(true, false) {
-      expect matched([("low", southerly(14, [0.3, 0.4] + peaked))])
-        == [moved(18, "later", 16, 1.9), moved(19, "later")]
-    } else {
-      expect matched([("low", southerly(14, [0.75, 1.5, 2.25, 3, 2.25, 1.5, 0.75]))])
-        == [flagged(16, changed, 1.9), flagged(17, changed)]
-    }
-  })
-}
-
-fn steady_but_for(at: Int, bump: SwellHeight) -> Swell {
-  southerly(12, List.filled_by(14, index => if 12 + index == at { bump } else { 2 }))
-}
-
-test "with --match, a shift has to fit better by over 0.01 m an hour" {
-  (bump, line) = each((SwellHeight(2.07), kept(15)), (SwellHeight(2.08), moved(16, "later", 15)))
-  with_typed([(15, 2.6)], steady_but_for(15, bump), 14, () => {
-    expect matched([("low", steady_but_for(16, bump))]) == [line]
-  })
-}
-
-test "with --match, the later of two swells that fit as well wins, whatever they're called" {
-  with_peak_raised(() => {
-    (early, late) = each(("a", "b"), ("b", "a"))
-    expect matched([(early, peaking(10)), (late, peaking(18))]) == [moved(21, "later")]
-  })
-}
-
-test "with --match, a correction whose swell has come before the forecast is flagged" {
-  with_typed([(15, 1.4)], peaking(14), 14, () => {
-    expect matched([("a", peaking(10))]) == [flagged(15, "it now falls outside the forecast", 1.4)]
-  })
-}
-
-test "with --match, a swell that has turned by over 20° since the correction was made is gone" {
-  with_peak_raised(() => {
-    expect matched([("low", Swell { ..peaking(16), direction: 200 })]) == [moved(19, "later")]
-    expect matched([("low", Swell { ..peaking(16), direction: 201 })]) == [flagged(19, gone)]
-  })
-}
-
-test "with --match, a swell is looked for up to 24 hours from where its outline had it" {
-  with_typed([(17, 2.6)], peaking(14), 48, () => {
-    expect matched([("low", peaking(tomorrow + 14))], count: 48) == [moved(tomorrow + 17, "later")]
-    expect matched([("low", peaking(tomorrow + 21))], count: 48) == [flagged(tomorrow + 17, gone)]
-  })
-}
-
-// This was saved before there were outlines. `low` is two hours late, and has moved 17:00 to 19:00.
-const page_without_outlines: Str = embed "golden/page-without-outlines.json"
-
-test "runs with and without --match can be mixed, on a page that was saved before it" {
-  with_afternoon(() => {
-    expose("1")
-    Peers.store("bondi", page_without_outlines)
-    expect matched([("a", peaking(17))]) == [moved(20, "later")]
-    expect matched([("b", peaking(13))]) == [moved(16, "earlier")]
-    expect unmatched([("low", peaking(15))]) == [moved(18, "later")]
-
-    expose("1.6")
-    expect matched([("c", peaking(13))]) == [
-      "  2027-03-01T16:00:00Z  2.60 m  CHECK     made for 2027-03-01T17:00:00Z against a computed 2.00 m, which is now 3.20 m",
-    ]
-  })
-}
-
-test "--match alone is no reason to save a beach" {
-  with_peak_raised(() => {
-    before = Peers.stored["bondi"]
-    expect lines_under("already up to date", "--match ")
-      == ["  2027-03-01T17:00:00Z  2.60 m  new       typed since the last upload"]
-    expect Peers.stored["bondi"] == before
-  })
-}
-
-test "filling in an hour moves no matched correction again, but judges by name without --match" {
-  with_peak_raised(() => {
-    expect matched([("a", peaking(13))]) == [moved(16, "earlier")]
-    Peers.delete_hour(22)
-    expect lines_under("saved", "--match ") == [moved(16, "earlier")]
-    Peers.delete_hour(22)
-    expect lines_under("saved", "") == [flagged(16, gone)]
-  })
-}
-
-test "with --match, two runs and a forecaster can act at once on a flaky site" {
-  with_peak_raised(() => {
-    for (file, arrives) in [("older", 16), ("newer", 13)] {
-      write_swells([(file, peaking(arrives))])
-      write_file(file, scenarios.read_file("swells") else panic("it was written"))
-    }
-
-    set_peer("site", :flaky(30))
-    _ = simulate(only: [], () => tasks.map_index(3, actor => {
-      if actor == 0 {
-        _ = tasks.sleep(1ms * Sim.below(20))
-        Peers.correct_onset(0.7)
-      } else {
-        _ = run_command(if actor == 1 { "--match older beaches" } else { "--match newer beaches" })
-      }
-    }))
-
-    set_peer("site", :ok)
-    expect run_command("--match newer beaches").exit_code == 0
-    scenarios.wait(1m)  // A save that's still on its way arrives.
-    expect Peers.heights() == [0, 0.7, 1, 1.5, 2.6, 1.5, 1, 0.5, 0, 0, 0, 0, 0, 0]
-    expect Peers.page("bondi").outdated.is_empty()
-  })
-}
 
 // ## Forcing
 // The clock is at 12:10, and each forecast has 14 hours from 12:00.
@@ -521,34 +347,5 @@ test "two forced runs, a newer one and a forecaster can act at once on a flaky s
     scenarios.wait(1m)  // A save that's still on its way arrives.
     expect Peers.heights() == [0, 0, 0, 0.7, 1, 1.5, 2.6, 1.5, 1, 0.5, 0, 0, 0, 0]
     expect Peers.page("bondi").outdated.is_empty()
-  })
-}
-
-// ## A swell that was early
-// The clock is at 12:10, and each forecast has 14 hours from 12:00.
-
-fn rounded_swell(arrives: Int) -> Swell { southerly(arrives, [1, 1.5, 1.8, 2, 1.8, 1.5, 1]) }
-
-// Starts from a correction to the peak at 17:00, which was kept there when its swell was at 13:00.
-fn with_early_swell(story: fn()) {
-  with_typed([(17, 2.6)], rounded_swell(14), 14, () => {
-    expect unmatched([("low", rounded_swell(13))]) == [kept(17)]
-    story()
-  })
-}
-
-test "with --match, a shift counts from the correction's own place in a swell that was early" {
-  with_early_swell(() => {
-    (arrives, line) = each((14, kept(17)), (13, moved(16, "earlier")), (16, moved(19, "later")))
-    expect matched([("low", rounded_swell(arrives))]) == [line]
-  })
-}
-
-test "a mend that puts an early swell back on time keeps its correction" {
-  with_early_swell(() => {
-    saved_at = Peers.page("bondi").last_upload?.computed_at else panic("it has an upload")
-    write_swell(rounded_swell(14), saved_at)
-    Peers.expect_mends()
-    expect forced("--force --match ") == [kept(17)]
   })
 }

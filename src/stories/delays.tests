@@ -6,7 +6,7 @@ import ../swells { Swell }
 import ./fake_site { FakeSite }
 import ./lines { caught_up, changed, flagged, gone, kept, moved, outside }
 import ./steps {
-  live_height, low, peaked, refresh, start_with, steady, tomorrow, wait_until, with_site,
+  live_height, low, peaked, refresh, renamed, start_with, steady, tomorrow, wait_until, with_site,
 }
 
 with scenarios
@@ -109,7 +109,7 @@ test "a delay that's typed in isn't counted again when the forecast agrees" {
     start_with(typed_from(14, typed_delay))
     start = each(12, 16)
     (name, options) = each(("a", "--match"), ("low", ""))
-    expect refresh([(name, southerly(16, peaked))], options, start: start) == typed_delay_flags()
+    expect refresh(renamed(name, 16), options, start: start) == typed_delay_flags()
     expect Peers.heights()
       == List.filled(16 - start, Height(0)) + typed_delay[2..] + List.filled(start - 9, Height(0))
     expect Peers.page("bondi").corrections().is_empty()

@@ -51,6 +51,11 @@ pub fn low(arrives: Int, heights: [SwellHeight] = peaked) -> List<(Str, Swell)> 
   [("low", southerly(arrives, heights))]
 }
 
+// The usual swell, under another name.
+pub fn renamed(name: Str, arrives: Int) -> List<(Str, Swell)> {
+  [(name, southerly(arrives, peaked))]
+}
+
 // With no `computed_at`, it's newer than the last. The site then expects saves to have its hours.
 pub fn write_swells(
   named: [(Str, Swell)],
