@@ -1,12 +1,13 @@
 // Swells that come late, and delays that a forecaster has already typed in.
 import server/scenarios { Peers }
-import ../samples { southerly }
+import ../samples { hour, southerly }
 import ../surf { Height }
 import ../swells { Swell }
 import ./fake_site { FakeSite }
 import ./lines { caught_up, changed, flagged, gone, kept, moved, outside }
 import ./steps {
-  live_height, low, peaked, refresh, renamed, start_with, steady, tomorrow, wait_until, with_site,
+  heights_from, live_height, low, peaked, refresh, renamed, start_with, steady, tomorrow,
+  wait_until, with_site,
 }
 
 with scenarios
@@ -131,6 +132,28 @@ test "two corrections are too few to be caught up with" {
   with_site(() => {
     start_with(typed_from(16, [0.5, 1]))
     expect refresh(low(16)) == [moved(18, "later", 16, 0.5), moved(19, "later", 17, 1)]
+  })
+}
+
+test "corrections that a save has moved are flagged once the forecast catches up" {
+  with_site(() => {
+    typed = typed_from(15, [0, 0.5, 1])
+    start_with(typed)
+    expect refresh(low(15)) == typed.map(((at, height)) => moved(at + 1, "later", at, height))
+    expect refresh(low(16)) == typed.map(((at, height)) => flagged(at + 1, caught_up, height))
+    expect Peers.page("bondi").outdated.map(flag => flag.belonged_at else hour(0))
+      == [hour(17), hour(18), hour(19)]
+    expect Peers.heights() == heights_from(16, [0.5, 1, 1.5, 2, 1.5, 1, 0.5])
+  })
+}
+
+test "a swell that's typed earlier is caught up with only by --match, but is flagged either way" {
+  with_site(() => {
+    typed = typed_from(14, [1, 1.5, 2])
+    start_with(typed)
+    (options, why) = each(("--match", caught_up), ("", changed))
+    expect refresh(low(13), options) == typed.map(((at, height)) => flagged(at, why, height))
+    expect Peers.heights() == heights_from(13, [0.5, 1, 1.5, 2, 1.5, 1, 0.5])
   })
 }
 

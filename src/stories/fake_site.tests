@@ -21,15 +21,12 @@ pub type Mishap =
   | refused(status: Int)
   | lost_to(rival: Text)  // Another page is stored, and there's no reply.
 
-fn hours_from(start: Int, count: Int) -> List<Hour> {
-  List.filled_by(count, index => hour(start + index))
-}
-
 pub shared type FakeSite {
   pub readonly stored: Map<Text, Stored> = Map(),
   etag_substitute: (Text, Text)? = none,  // a header that's sent in place of the ETag
   mishaps: List<Mishap> = [],  // for the next saves, in order
-  hours: List<Hour> = hours_from(10, 6),  // those that each save has to have
+  read_refusal: Int? = none,  // the status of the next read
+  hours: List<Hour> = [],  // those that each save has to have
   missing_status: Int = 404,  // for a beach that has no page
   expects_mends: Bool = false,  // whether a save may change a calculation and not its computed_at
   pub readonly saves_sent: Int = 0,
@@ -42,6 +39,7 @@ pub FakeSite is Peers {
     expect request.header("authorization") == "Bearer placeholder-token"
     match request.route {
       ["GET", "beaches", beach] => {
+        if @read_refusal.take() is some(status) { return FakeResponse { status } }
         stored = @stored.get(beach) else return FakeResponse { status: @missing_status }
         header: (Text, Text) = @etag_substitute else ("etag", stored.etag())
         FakeResponse { headers: [header], body: stored.body }
@@ -107,12 +105,18 @@ pub fn FakeSite.store(edit self, beach: Str, body: Str) {
 
 pub fn FakeSite.remove_page(edit self, beach: Str) { _ = @stored.swap_remove(beach) }
 
+pub fn FakeSite.lose_last_upload(edit self) {
+  @store("bondi", json.encode(Page { ..@page("bondi"), last_upload: none }))
+}
+
 // ## How it answers, and what it expects
 
 pub fn FakeSite.plan(edit self, mishap: Mishap, times: Int = 1) { @mishaps.grow_by(times, mishap) }
 
+pub fn FakeSite.refuse_next_read(edit self, status: Int) { @read_refusal = status }
+
 pub fn FakeSite.require_hours(edit self, start: Int, count: Int) {
-  @hours = hours_from(start, count)
+  @hours = List.filled_by(count, index => hour(start + index))
 }
 
 pub fn FakeSite.substitute_etag(edit self, name: Str, value: Str) {

@@ -1,16 +1,64 @@
 // The command line, the settings and the two input files.
 import json
-import server/scenarios { CommandResult, Peers, write_file }
+import server/scenarios { CommandResult, Peers, peer_address, run_command, write_file }
+import ../main { with_command }
 import ../samples { moment, southerly }
 import ../swells { SwellData }
 import ./fake_site { FakeSite }
 import ./lines { kept, moved }
-import ./steps { edit_file, heights_from, low, noon, run, with_site, write_beaches, write_swells }
+import ./steps {
+  edit_file, expose, heights_from, low, noon, run, wait_until, with_site, write_beaches,
+  write_swells,
+}
 
 with scenarios
 with Peers = FakeSite()
 
+// ## The command line and the settings
+
+test "a mistake in the command line is named, and nothing is sent" {
+  with_site(() => {
+    write_swells(low(14))
+    (arguments, named) = each(
+      ("swells", "BEACHES"),
+      ("--nope swells beaches", "--nope"),
+      ("absent.json beaches", "absent.json"),
+    )
+    ran = run_command(arguments)
+    expect ran.exit_code == 2 and ran.stdout == "" and ran.stderr.contains(named)
+    expect Peers.respond never called
+  })
+}
+
+test "with no token, nothing is sent" {
+  with_command(["SITE_URL={peer_address("site")}"], () => {
+    wait_until(12, 10m)
+    expose(1)
+    write_swells(low(14))
+    ran = run()
+    expect ran.exit_code == 2 and ran.stdout == "" and ran.stderr.contains("SITE_TOKEN")
+    expect Peers.respond never called
+  })
+}
+
+test "--help names both options" {
+  with_site(() => {
+    ran = run_command("--help")
+    expect ran.exit_code == 0 and ran.stdout.contains("--match") and ran.stdout.contains("--force")
+    expect Peers.respond never called
+  })
+}
+
 // ## Beaches and regions
+
+test "with no beaches, nothing is sent or printed" {
+  with_site(() => {
+    write_file("beaches", `{}`)
+    write_swells(low(14))
+    expect run() == CommandResult {}
+    expect Peers.respond never called
+  })
+}
 
 // Sydney has a swell named "low" too, so only its region tells them apart.
 fn write_three_regions(otway_arrives: Int) {

@@ -8,7 +8,9 @@ import ../samples { hour }
 import ../surf { Height }
 import ./fake_site { FakeSite, Mishap }
 import ./lines { changed, flagged, moved, rival_refused }
-import ./steps { grown, heights_from, low, noon, refresh, run, start_with, with_site, write_swells }
+import ./steps {
+  grown, heights_from, live_height, low, noon, refresh, run, start_with, with_site, write_swells,
+}
 
 with scenarios
 with Peers = FakeSite()
@@ -58,6 +60,28 @@ test "a save whose reply is lost is confirmed by reading the page" {
     Peers.plan(:reply_lost)
     expect refresh(low(15)) == [moved(18, "later")]
     expect Peers.heights() == heights_from(15, [0.5, 1, 1.5, 2.6, 1.5, 1, 0.5])
+  })
+}
+
+test "a read and a save that a busy site turns away are tried again" {
+  with_site(() => {
+    start_with([(17, 2.6)])
+    Peers.refuse_next_read(503)
+    Peers.plan(:refused(429))
+    expect refresh(low(16)) == [moved(19, "later")] and live_height(19) == 2.6
+  })
+}
+
+test "if every save gets a server error, the beach is not confirmed" {
+  with_site(() => {
+    start_with([(17, 2.6)])
+    before = Peers.stored["bondi"]
+    Peers.plan(:refused(500), times: 1000)
+    write_swells(low(16))
+    ran = run()
+    expect ran.exit_code == 1 and ran.stdout.lines().size == 1
+    expect ran.stdout.starts_with("bondi: NOT CONFIRMED, so run this again: ")
+    expect Peers.stored["bondi"] == before
   })
 }
 

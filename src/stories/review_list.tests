@@ -71,6 +71,17 @@ test "a page that needs no save is listed as it stands, with the edits since its
   })
 }
 
+test "a flagged correction that's typed again has two lines until its flag is deleted" {
+  with_site(() => {
+    start_with([(17, 2.6)])
+    expect refresh(low(14, grown)) == [flagged(17, changed)]
+    Peers.correct(17, 2.6)
+    expect refresh(low(14, grown)) == [flagged(17, changed), kept(17)] and live_height(17) == 2.6
+    Peers.delete_flags()
+    expect refresh(low(14, grown)) == [kept(17)]
+  })
+}
+
 // ## Corrections that end
 // These calculations are old, so that the clock can't be what their 24 hours go by.
 

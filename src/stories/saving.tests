@@ -3,7 +3,8 @@ import server/scenarios { CommandResult, Peers, set_peer }
 import ../samples { hour }
 import ./fake_site { FakeSite }
 import ./lines {
-  ended, kept, left_alone, moved, rival_refused, typed_since, unreadable, up_to_date, withdrawn,
+  ended, flagged, kept, left_alone, moved, rival_refused, typed_since, unreadable, up_to_date,
+  withdrawn,
 }
 import ./steps {
   grown, heights_from, lines_under, live_height, low, noon, peaked, refresh, run, start_with,
@@ -150,6 +151,28 @@ test "a beach that the site says is gone isn't put back" {
   })
 }
 
+// ## Pages that the site has lost
+
+test "a page that the site has lost is made again, with no lines" {
+  with_site(() => {
+    start_with([(17, 2.6)])
+    Peers.remove_page("bondi")
+    expect refresh(low(14)).is_empty() and live_height(17) == 2
+  })
+}
+
+test "a page that has lost its last upload takes an older calculation, and every height is flagged" {
+  with_site(() => {
+    start_with([(17, 2.6)])
+    Peers.lose_last_upload()
+    had = heights_from(14, [0.5, 1, 1.5, 2.6, 1.5, 1, 0.5])
+    why = "there's no record of the swell that it was made for"
+    expect refresh(low(14), computed_at: noon - 1h)
+      == List.filled_by(14, index => flagged(12 + index, why, had[index]))
+    expect live_height(17) == 2
+  })
+}
+
 // ## Odd heights on a page
 
 test "a live height is read to the nearest 0.01 m, which is no reason to save" {
@@ -185,5 +208,16 @@ test "an hour that's null is a deleted one" {
     Peers.write_height(17, "null")
     expect lines_under("saved") == [ended(17, withdrawn)]
     expect live_height(17) == 2
+  })
+}
+
+test "an older calculation lists a correction that's been set to null as ended, and saves nothing" {
+  with_site(() => {
+    start_with([(17, 2.6)])
+    expect refresh(low(14)) == [kept(17)]
+    Peers.write_height(17, "null")
+    write_swells(low(14), noon)
+    expect lines_under(left_alone) == [ended(17, withdrawn)]
+    expect Peers.saves_sent == 2
   })
 }
