@@ -465,70 +465,79 @@ fn likely_step(edit rng: random.Rng) -> Step {
   }
 }
 
-fn long_history(seed: Int, step_count: Int) -> History {
+// Which runs a long history has.
+type Mix =
+  | by_name
+  | matched  // Most match swells by their shape, and the swells are often renamed.
+  | forced   // The same, and most saves have the page's own computed_at.
+
+fn Mix.next_step(self, edit rng: random.Rng) -> Step {
+  if self == :by_name { return likely_step(edit rng) }
+  match rng.below(20) {
+    0 => :choose(:by_name)
+    1..=3 => :choose(:by_shape)
+    4 => :rename_swells
+    else => match likely_step(edit rng) {
+      :refresh(lead) if self == :forced and rng.below(5) > 0 => :force(lead)
+      step => step
+    }
+  }
+}
+
+fn long_history(mix: Mix, seed: Int, step_count: Int) -> History {
   var history = History(), rng = random.new(seed)
-  for _ in 0..step_count { history.take_step(likely_step(edit rng)) }
+  for _ in 0..step_count { history.take_step(mix.next_step(edit rng)) }
   history
 }
 
-test "any long history matches the model" (seed: Int) { _ = long_history(seed, 200) }
+test "any long history matches the model" (seed: Int) { _ = long_history(:by_name, seed, 200) }
 
 test "a long history gives every kind of line" {
-  listed = long_history(1, 5000).listed + long_history(2, 5000).listed
+  listed = long_history(:by_name, 1, 5000).listed + long_history(:by_name, 2, 5000).listed
   for kind in ["kept", "moved", "CHECK", "new", "(earlier refresh)"]
       + Reason.all.map(reason => reason.explanation) {
     expect listed.any(each => each.contains(kind))
   }
 }
 
-// Most of its runs match swells by their shape, and the swells are often renamed.
-fn mixed_history(seed: Int, step_count: Int) -> History {
-  var history = History(), rng = random.new(seed)
-  for _ in 0..step_count {
-    history.take_step(match rng.below(20) {
-      0 => :choose(:by_name)
-      1..=3 => :choose(:by_shape)
-      4 => :rename_swells
-      else => likely_step(edit rng)
-    })
-  }
-
-  history
+test "any long history with --match matches the model" (seed: Int) {
+  _ = long_history(:matched, seed, 200)
 }
 
-test "any long history with --match matches the model" (seed: Int) { _ = mixed_history(seed, 200) }
-
 test "a history in which tied swells give different reasons matches the model" {
-  _ = mixed_history(-703, 60)
+  // The first hour of a lone swell, which is 1 m at hour 11, is corrected.
+  var history = History()
+  for step in [Step.drop_swell(:b), :forecast_swell(:a, 1, 20), :refresh(0), :correct(1, 13)] {
+    history.take_step(step)
+  }
+
+  // Two swells take its place. Four hours later, one is 1 m too, and the other is 1.5 m.
+  before = history.sea
+  (similar, higher) = each((Name.a, Name.b), (Name.b, Name.a))
+  for step in [Step.forecast_swell(similar, 2, 10), :forecast_swell(higher, 5, 30)] {
+    history.take_step(step)
+  }
+
+  // They tie there, at 0.54 m.
+  for _, swell in history.sea.swells {
+    expect misfit(before.swells["a"], before, swell, history.sea, shift: 4) == 54 * 60
+  }
+
+  // The higher one would give :height_changed.
+  for step in [Step.choose(:by_shape), :refresh(0)] { history.take_step(step) }
+  note = Note { at: 11, height: 13, reason: :surf_changed }
+  expect history.model.flags == [Flag { note, belonged_at: 15 }]
 }
 
 test "a long history with --match moves corrections both ways" {
-  listed = mixed_history(1, 5000).listed
+  listed = long_history(:matched, 1, 5000).listed
   for kind in ["is earlier", "is later", "CHECK", "caught up", Reason.hour_taken.explanation] {
     expect listed.any(each => each.contains(kind))
   }
 }
 
-// Most of its saves have the page's own computed_at, and most match swells by their shape.
-fn forced_history(seed: Int, step_count: Int) -> History {
-  var history = History(), rng = random.new(seed)
-  for _ in 0..step_count {
-    history.take_step(match rng.below(20) {
-      0 => :choose(:by_name)
-      1..=3 => :choose(:by_shape)
-      4 => :rename_swells
-      else => match likely_step(edit rng) {
-        :refresh(lead) if rng.below(5) > 0 => :force(lead)
-        step => step
-      }
-    })
-  }
-
-  history
-}
-
 test "any long history with forced saves matches the model" (seed: Int) {
-  _ = forced_history(seed, 200)
+  _ = long_history(:forced, seed, 200)
 }
 
 fn History.matched(self, swells: [(Text, Swell)], start: Int) -> Page {
@@ -539,7 +548,7 @@ fn History.matched(self, swells: [(Text, Swell)], start: Int) -> Page {
 test "with --match, a page is the same whatever its swells are called, or do outside the forecast" (
   seed: Int,
 ) {
-  history = mixed_history(seed, 60)
+  history = long_history(:matched, seed, 60)
   var rng = random.new(seed), named = List<(Text, Swell)>(), others = List<(Text, Swell)>()
   start = history.model.published.start + rng.below(3)
   for name, swell in history.model.published.swells {
