@@ -81,7 +81,7 @@ test "the nearest two misfits aren't taken for a tie, and the largest is exact" 
   expect flat.rank(long_outline(max_hours, 50, 50), 0)?.0 == 5000 * misfit_scale
 }
 
-// ## A model, from the ticket's words
+// ## A model of README.md's three steps of a match
 
 type Start = Int where 0 <= it <= 40
 type Length = Int where 1 <= it <= 12

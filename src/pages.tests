@@ -2,9 +2,14 @@ import ./hours { HourNumber }
 import ./samples { bondi, calculation, hour, moment, southerly }
 import ./swells { Metres, Swell, SwellHeight }
 
+// Merges a calculation into the page, saves that as JSON, and reads it back.
+fn Page.saved(self, next: Calculation, method: Method = :by_name, now: Hour = hour(0)) -> Page {
+  json.decode<Page>(json.encode(@refreshed(next, now, method)))
+}
+
 // Refreshes the page with one swell, which peaks an hour after it arrives.
 fn Page.with_swell(self, arrives: Int, peak: SwellHeight = 2, now: Int = 0) -> Page {
-  @refreshed(calculation([("a", southerly(arrives, [1, peak, 1]))]), hour(now))
+  @saved(calculation([("a", southerly(arrives, [1, peak, 1]))]), now: hour(now))
 }
 
 // The swell peaks at 2 m at hour 12, where a forecaster has typed this height.
@@ -65,10 +70,10 @@ test "a correction that would move onto another is flagged" {
   // Swell c vanishes as a meets b, so each correction still has the surf that it was made for.
   other = southerly(14, [1])
   apart = calculation([("a", southerly(12, [1])), ("b", other), ("c", southerly(12, [1, 1, 1]))])
-  var page = Page {}.refreshed(apart, hour(0))
+  var page = Page {}.saved(apart)
   page.heights[hour(12)] = 2.5
   page.heights[hour(14)] = 4
-  page = page.refreshed(calculation([("a", southerly(14, [1])), ("b", other)]), hour(0))
+  page = page.saved(calculation([("a", southerly(14, [1])), ("b", other)]))
   expect page.heights.values() == [0, 0, 0, 0, 4, 0]
   expect page.outdated == [about_peak(:hour_taken, belonged_at: 14)]
 }
@@ -83,11 +88,11 @@ test "of two that need one hour, the one that moves less gets it, or else the ea
   (a_stood, b_stood, meeting) = (each(10..16), each(11..16), each(11..16))
   if a_stood == b_stood { return }
 
-  var page = Page {}.refreshed(brief_swells(10, 11), hour(0))
+  var page = Page {}.saved(brief_swells(10, 11))
   page.heights[hour(10)] = 3
   page.heights[hour(11)] = 4
-  page = page.refreshed(brief_swells(a_stood, b_stood), hour(0))
-  page = page.refreshed(brief_swells(meeting, meeting), hour(0))
+  page = page.saved(brief_swells(a_stood, b_stood))
+  page = page.saved(brief_swells(meeting, meeting))
 
   a = Notice { at: hour(a_stood), height: 3, reason: :hour_taken, belonged_at: hour(meeting) }
   b = Notice { at: hour(b_stood), height: 4, reason: :hour_taken, belonged_at: hour(meeting) }
@@ -98,13 +103,13 @@ test "of two that need one hour, the one that moves less gets it, or else the ea
 }
 
 test "a renamed swell counts as gone, and one whose first hours are cut off looks late" {
-  var page = Page {}.refreshed(calculation([("a", southerly(10, [2, 2, 2, 2]))]), hour(0))
+  var page = Page {}.saved(calculation([("a", southerly(10, [2, 2, 2, 2]))]))
   page.heights[hour(12)] = 2.5
 
-  renamed = page.refreshed(calculation([("b", southerly(10, [2, 2, 2, 2]))]), hour(0))
+  renamed = page.saved(calculation([("b", southerly(10, [2, 2, 2, 2]))]))
   expect renamed.outdated == [about_peak(:swell_gone)]
 
-  cut = page.refreshed(calculation([("a", southerly(11, [2, 2, 2]))]), hour(0))
+  cut = page.saved(calculation([("a", southerly(11, [2, 2, 2]))]))
   expect cut.heights.values() == [0, 2, 2, 2.5, 0, 0]
 }
 
@@ -115,7 +120,7 @@ type LongDelay = Int where 49 <= it <= 150
 // Refreshes the page with a week in which one swell is steady for 100 hours.
 fn Page.with_long_swell(self, name: Str, late_by: Int, start: Int = 0) -> Page {
   swell = southerly(late_by, List.filled(100, 2))
-  @refreshed(calculation([(name, swell)], start: start, count: 168), hour(start))
+  @saved(calculation([(name, swell)], start: start, count: 168), now: hour(start))
 }
 
 // The swell is long enough that it may still run at the hour where the correction stands.
@@ -155,13 +160,12 @@ test "a flag that belonged at an earlier hour stays until the one where it stood
 test "a flag that belonged after the year 9999 can be saved, and never passes" {
   expect HourNumber.of(last_hour.number + 1) is none
   start = last_hour.number - hour(0).number - 5
-  var page =
-    Page {}.refreshed(calculation([("a", southerly(start, [1, 2, 1]))], start: start), hour(0))
+  var page = Page {}.saved(calculation([("a", southerly(start, [1, 2, 1]))], start: start))
   page.heights[hour(start + 1)] = 2.5
 
   late = calculation([("a", southerly(start + 5, [1, 2, 1]))], start: start)
-  page = json.decode<Page>(json.encode(page.refreshed(late, hour(0))))
-  expect page.refreshed(late, last_hour).outdated == [
+  page = page.saved(late)
+  expect page.saved(late, now: last_hour).outdated == [
     Notice { at: hour(start + 1), height: 2.5, reason: :outside_forecast, belonged_at: last_hour },
   ]
 }
@@ -267,7 +271,7 @@ test "heights that were saved by an earlier formula aren't taken for corrections
   var page = json.decode<Page>(saved_page)
   page.heights[hour(11)] = 4.6
   swell = Swell { ..southerly(10, [3.7, 3.7]), direction: 155, period: 15 }
-  page = page.refreshed(calculation([("a", swell)], count: 2, exposure: bondi), hour(0))
+  page = page.saved(calculation([("a", swell)], count: 2, exposure: bondi))
   expect page.heights.values() == [4.3, 4.6]
   expect page.corrections().map(correction => correction.at) == [hour(11)]
   expect page.outdated.is_empty() and page.ended().is_empty()
@@ -275,11 +279,10 @@ test "heights that were saved by an earlier formula aren't taken for corrections
 
 // ## Matching
 
-// Saves the next calculation, and reads the page back.
+// Saves a calculation that's an hour newer than the page's.
 fn Page.with_next(self, named: [(Str, Swell)], method: Method = :by_shape) -> Page {
   saved_at = @last_upload?.computed_at else moment(0)
-  next = calculation(named, computed_at: (saved_at - moment(0)).seconds() / 3600 + 1)
-  json.decode<Page>(json.encode(@refreshed(next, hour(0), method)))
+  @saved(calculation(named, computed_at: (saved_at - moment(0)).seconds() / 3600 + 1), method)
 }
 
 fn Page.outlines(self) -> List<List<SwellHeight>> {
@@ -307,17 +310,14 @@ test "a later correction gets its own outline, even if its swell has the same na
   expect page.outlines() == [[1, 2, 1], [1, 2.1, 1]]
 }
 
-// Saves a calculation with the page's own computed_at, and reads the page back.
-fn Page.with_mended(self, arrives: Int, method: Method = :by_shape) -> Page {
-  mended = calculation([("a", southerly(arrives, [1, 2, 1]))])
-  json.decode<Page>(json.encode(@refreshed(mended, hour(0), method)))
-}
+// Has the computed_at of `corrected_page`, and its swell at this hour.
+fn mend(arrives: Int) -> Calculation { calculation([("a", southerly(arrives, [1, 2, 1]))]) }
 
 test "a correction to a mended calculation isn't moved by the shift that mended it" {
-  var page = corrected_page().with_mended(12)
+  var page = corrected_page().saved(mend(12), :by_shape)
   page.heights[hour(14)] = 1.4
   page = if each(true, false) {
-    page.with_mended(12)
+    page.saved(mend(12), :by_shape)
   } else {
     page.with_next([("b", southerly(12, [1, 2, 1]))])
   }
@@ -327,19 +327,20 @@ test "a correction to a mended calculation isn't moved by the shift that mended 
 }
 
 test "each calculation with one computed_at has its own outlines, however it was saved" {
-  var page = corrected_page().with_mended(12).with_mended(13, each(Method.all))
+  var page = corrected_page().saved(mend(12), :by_shape).saved(mend(13), each(Method.all))
   page.heights[hour(15)] = 1.4
-  page = page.with_mended(11)
+  page = page.saved(mend(11), :by_shape)
   page.heights[hour(11)] = 1.3
-  expect page.with_mended(13).heights.values() == [0, 0, 0, 1.3, 2.5, 1.4]
+  expect page.saved(mend(13), :by_shape).heights.values() == [0, 0, 0, 1.3, 2.5, 1.4]
 }
 
 test "only a mended calculation has a revision, which filling in an hour doesn't change" {
   late = [("a", southerly(12, [1, 2, 1]))]
-  expect not json.encode(corrected_page().with_mended(11).with_next(late)).contains("revision")
+  expect not json.encode(corrected_page().saved(mend(11), :by_shape).with_next(late))
+    .contains("revision")
 
-  page = corrected_page().with_mended(12)
-  expect page.last_upload?.revision == 1 and page.with_mended(12) == page
+  page = corrected_page().saved(mend(12), :by_shape)
+  expect page.last_upload?.revision == 1 and page.saved(mend(12), :by_shape) == page
   expect page.with_next(late).last_upload?.revision == 0
 }
 
@@ -378,14 +379,13 @@ test "a correction whose outline has been lost from the page is flagged" {
 test "a correction that belongs before 1970 is flagged, or ended once its hour is over" {
   first = -hour(0).number
   var page =
-    Page {}.refreshed(calculation([("a", southerly(first, [2, 1, 3]))], start: first), hour(first))
+    Page {}.saved(calculation([("a", southerly(first, [2, 1, 3]))], start: first), now: hour(first))
   page.heights[hour(first)] = 2.5
   early = calculation([("b", southerly(first, [1, 3]))], computed_at: 1, start: first)
-  expect page.refreshed(early, hour(first), :by_shape).outdated == [
+  expect page.saved(early, :by_shape, hour(first)).outdated == [
     Notice { at: hour(first), height: 2.5, reason: :outside_forecast, belonged_at: hour(first) },
   ]
-  expect page.refreshed(early, hour(0), :by_shape).ended().map(each => each.reason)
-    == [:hour_passed]
+  expect page.saved(early, :by_shape).ended().map(each => each.reason) == [:hour_passed]
 }
 
 test "a correction that an earlier release matched keeps the hour that it counts from" {
@@ -414,10 +414,9 @@ data Run { late_by: Lateness, method: Method }
 
 // The swell is steady, so that a save by name keeps a correction even when it's early. The forecast
 // may start too late to show its first hours, but always shows its last.
-fn Page.after(self, run: Run, computed_at: Int, start: Int = 0) -> Page {
-  swell = southerly(10 + run.late_by, List.filled(16, 2))
-  next = calculation([("a", swell)], computed_at, start, count: 36 - start)
-  json.decode<Page>(json.encode(@refreshed(next, hour(0), run.method)))
+fn Run.calculated(self, computed_at: Int, start: Int) -> Calculation {
+  swell = southerly(10 + @late_by, List.filled(16, 2))
+  calculation([("a", swell)], computed_at, start, count: 36 - start)
 }
 
 test "where a correction stands depends on the last run alone, however runs are mixed" (
@@ -426,10 +425,12 @@ test "where a correction stands depends on the last run alone, however runs are 
   is_forced: Bool,
   starts_late: Bool,
 ) {
-  var page = Page {}.after(Run { late_by: 0, method: :by_name }, computed_at: 0)
+  on_time = Run { late_by: 0, method: :by_name }
+  var page = Page {}.saved(on_time.calculated(computed_at: 0, start: 0))
   page.heights[hour(18)] = 2.6
   for index, run in between + [last] {
-    page = page.after(run, if is_forced { 0 } else { index + 1 }, if starts_late { 12 } else { 0 })
+    next = run.calculated(if is_forced { 0 } else { index + 1 }, if starts_late { 12 } else { 0 })
+    page = page.saved(next, run.method)
   }
 
   shift = if last.method == :by_shape { last.late_by } else { max(last.late_by, 0) }
@@ -464,7 +465,7 @@ test "any run of edits and delays matches a simple model" (steps: List<Step>) {
         swell_cm = centimetres / 10 * 10
         swell = southerly(arrives, [SwellHeight(Metres.units(swell_cm)); 3])
         next = calculation([("a", swell)], start: arrives - 2, count: 5)
-        page = json.decode<Page>(json.encode(page.refreshed(next, hour(0))))
+        page = page.saved(next)
 
         var moves = typed.map((stood, correction) => {
           late_by = arrives - correction.arrives

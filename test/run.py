@@ -16,6 +16,7 @@ import demo_site
 server = demo_site.Server(int(os.environ["PORT"]))
 threading.Thread(target=server.serve_forever, daemon=True).start()
 settings = {"SITE_URL": f"http://127.0.0.1:{server.server_port}", "SITE_TOKEN": "placeholder-token"}
+longest = 366 * 24  # hours in a forecast
 
 
 def refresh(swells, beaches, *options):
@@ -112,7 +113,7 @@ def test_size(beach_count, hours, swell_count):
 
 # A year with 20 swells that run throughout, and every hour corrected. Then the swells are renamed.
 def test_match_size(title, height_of):
-    hours = 366 * 24
+    hours = longest
     heights = [[height_of(number, hour) for hour in range(hours)] for number in range(20)]
 
     def swells(computed_at, prefix):
@@ -136,27 +137,28 @@ def test_match_size(title, height_of):
     assert sizes[1] < 2 * sizes[0], sizes
 
 
+# The longest forecast, with 20 swells. They rise and fall, since steady ones have no shape to match.
+def rising_swells(computed_at, arrives):
+    model = steady_swells(longest, 20, computed_at, arrives)
+    for swell in model["regions"]["r"].values():
+        swell["heights"] = [1 + hour % 50 for hour in range(longest)]
+    return model
+
+
 # The longest forecast with 20 swells and every hour corrected, whose swell data is mended twice.
 def test_force_size(*options):
-    hours = 366 * 24
+    computed_at = "2026-12-31T00:00:00Z"
     beach = "forced" + "".join(options)
     beaches = {beach: {"region": "r", "exposure": {"s": 10}}}
 
-    # The heights rise and fall, since a year of steady ones has no shape to match.
-    def swells(arrives):
-        model = steady_swells(hours, 20, "2026-12-31T00:00:00Z", arrives)
-        for swell in model["regions"]["r"].values():
-            swell["heights"] = [1 + hour % 50 for hour in range(hours)]
-        return model
-
-    refresh(swells("2027-01-01T01:00:00Z"), beaches)
+    refresh(rising_swells(computed_at, "2027-01-01T01:00:00Z"), beaches)
     edit(beach, dict.fromkeys(list(page(beach)["heights"])[1:-1], 1.25))
 
     for arrives, label in ("2027-01-01T02:00:00Z", "moved"), ("2027-01-01T01:00:00Z", "kept"):
-        mended = swells(arrives)
+        mended = rising_swells(computed_at, arrives)
         heading, *lines = refresh(mended, beaches, "--force", *options)
         assert heading == f"{beach}: saved"
-        assert sum(label in line for line in lines) == hours - 2 == len(lines)
+        assert sum(label in line for line in lines) == longest - 2 == len(lines)
 
     saved = demo_site.pages[f"/beaches/{beach}"]
     assert refresh(mended, beaches, "--force", *options) == [f"{beach}: already up to date", *lines]
@@ -166,29 +168,22 @@ def test_force_size(*options):
 # The longest forecast with 20 swells, all typed an hour later by a program that leaves stray digits
 # and clears the first hour. Then the forecast agrees.
 def test_typed_delay_size(*options):
-    hours = 366 * 24
     beach = "typed" + "".join(options)
     beaches = {beach: {"region": "r", "exposure": {"s": 10}}}
 
-    def swells(computed_at, arrives):
-        model = steady_swells(hours, 20, computed_at, arrives)
-        for swell in model["regions"]["r"].values():
-            swell["heights"] = [1 + hour % 50 for hour in range(hours)]
-        return model
-
-    refresh(swells("2026-12-31T00:00:00Z", "2027-01-01T00:00:00Z"), beaches)
+    refresh(rising_swells("2026-12-31T00:00:00Z", "2027-01-01T00:00:00Z"), beaches)
     times, heights = zip(*page(beach)["heights"].items())
     edit(beach, dict(zip(times, [None] + [height + 1e-11 for height in heights])))
 
-    review = refresh(swells("2026-12-31T06:00:00Z", "2027-01-01T01:00:00Z"), beaches, *options)
-    assert sum(line.endswith("caught up with it") for line in review) == hours - 2
+    review = refresh(rising_swells("2026-12-31T06:00:00Z", "2027-01-01T01:00:00Z"), beaches, *options)
+    assert sum(line.endswith("caught up with it") for line in review) == longest - 2
     assert list(page(beach)["heights"].values()) == [0, *heights[:-1]]
 
 
 test_example()
 test_odd_names()
 test_size(beach_count=200, hours=240, swell_count=3)
-test_size(beach_count=1, hours=366 * 24, swell_count=20)  # The longest forecast, in a page of over 16 MB.
+test_size(beach_count=1, hours=longest, swell_count=20)  # The longest forecast, in a page of over 16 MB.
 test_match_size("alike", lambda number, hour: 2)
 test_match_size("in-turn", lambda number, hour: 3 if hour % 20 == number else 1)  # Each swell gets an outline.
 test_force_size()
