@@ -216,6 +216,21 @@ test "a flag keeps the fields that the site added to it" {
   expect json.encode(json.decode<Page>("\{\"outdated\":[{flag}]\}").with_swell(11)).contains(flag)
 }
 
+// This was saved by two forced runs with --match, so its anchors and outlines have revisions.
+const full_page: Str = embed "golden/page-with-every-field.json"
+
+test "a page with every field is written just as it was saved" {
+  expect json.encode(decode(full_page)) == full_page
+}
+
+// Someone may copy an ending into `outdated`, to bring its line back.
+test "a flag that has an ending's date keeps it, and gets just one when it ends" {
+  flag = `{"at":"2027-03-01T12:00:00Z","height":2.50,"reason":"swell_gone","ended_by":"2027-01-01T00:00:00.000Z"}`
+  page = json.decode<Page>("\{\"outdated\":[{flag}]\}").with_swell(11)
+  expect json.encode(page).contains(flag)
+  expect page.with_swell(11, now: 13).ended() == [ended_peak(:hour_passed)]
+}
+
 test "a page that has an hour twice is refused, however it's spelled" {
   again = each("2027-03-01T12:00:00Z", "2027-03-01T23:00:00+11:00")
   text = `{"heights":{"2027-03-01T12:00:00Z":1,"AGAIN":2}}`.replace("AGAIN", again)
