@@ -68,9 +68,10 @@ fn from_north(late_by: Int) -> Calculation {
 }
 
 test "swells from 0° and from 360° have the same direction" {
-  var page = Page {}.refreshed(from_north(0), hour(0))
+  var page = Page {}.refreshed(from_north(0), hour(0), :by_name)
   for stood in 10..13 { page.heights[hour(stood)] = 0 }
-  expect reasons(page.refreshed(from_north(3), hour(0))) == [:caught_up, :caught_up, :caught_up]
+  page = page.refreshed(from_north(3), hour(0), :by_name)
+  expect reasons(page) == [:caught_up, :caught_up, :caught_up]
 }
 
 test "one that isn't fit to stay live doesn't count, and keeps its own reason" {

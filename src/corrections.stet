@@ -57,12 +57,7 @@ pub Reason is Json
 
 pub type Fate = live(Hour) | outdated(Reason) | expired
 
-pub fn Correction.fate(
-  self,
-  calculation: Calculation,
-  now: Hour,
-  tracking: Tracking = :by_name,
-) -> Fate {
+pub fn Correction.fate(self, calculation: Calculation, now: Hour, tracking: Tracking) -> Fate {
   spec belongs = @destination(calculation, tracking)
 
   // It stays live exactly when its hour is in the forecast, and the swell there is much the same.
@@ -116,11 +111,7 @@ pub fn still_fit(
 // Returns the number of the hour at which this belongs now. By name, that's the one that it was
 // made for, plus however late its swell is. By shape, it's its anchor plus its outline's shift.
 // With no record or no swell to go by, it's judged where it stands.
-pub fn Correction.destination(
-  self,
-  calculation: Calculation,
-  tracking: Tracking = :by_name,
-) -> Int {
+pub fn Correction.destination(self, calculation: Calculation, tracking: Tracking) -> Int {
   // The claims on `fate` go by this hour, so it's pinned down for those that don't stay live too.
   claim if @made_for is some(made_for) and made_for.main_swell() is some(swell) {
     if tracking is :by_shape(matches) {
@@ -234,11 +225,7 @@ fn find_matches(saved: Map<OutlineId, Outline>, calculation: Calculation) -> Map
 }
 
 // Of two corrections that need one hour, the one with the lower rank gets it.
-pub fn Correction.rank(
-  self,
-  calculation: Calculation,
-  tracking: Tracking = :by_name,
-) -> (Int, Int) {
+pub fn Correction.rank(self, calculation: Calculation, tracking: Tracking) -> (Int, Int) {
   ((@destination(calculation, tracking) - @at.number).abs(), @at.number)
 }
 
@@ -363,10 +350,14 @@ spec fn is_close(before_cm: Int, after_cm: Int) -> Bool {
   -20 <= after_cm - before_cm <= 20 or 4 * before_cm <= 5 * after_cm <= 6 * before_cm
 }
 
-// If its swell is late, a correction is as far into it as when it was made. If not, it's at the
-// hour that it was made for.
-pub proof fn moves_with_its_swell(correction: Correction, calculation: Calculation, now: Hour) {
-  claim if correction.fate(calculation, now) is :live(to)
+// In a run by name, a correction whose swell is late is as far into it as when it was made. Any
+// other is at the hour that it was made for.
+pub proof fn moves_with_its_swell_by_name(
+  correction: Correction,
+  calculation: Calculation,
+  now: Hour,
+) {
+  claim if correction.fate(calculation, now, :by_name) is :live(to)
       and correction.made_for is some(made_for) {
     if made_for.main_swell() is some(swell)
         and calculation.arrivals.get(swell.name) is some(arrives)
@@ -378,43 +369,31 @@ pub proof fn moves_with_its_swell(correction: Correction, calculation: Calculati
   }
 }
 
-// Wherever earlier delays had left a correction, it's now live at the same hour, or not at all.
-pub proof fn earlier_delays_leave_no_trace(
+// Wherever earlier runs had left a correction, it's now live at the same hour, or not at all.
+pub proof fn earlier_moves_leave_no_trace(
   correction: Correction,
   elsewhere: Hour,
   calculation: Calculation,
   now: Hour,
+  tracking: Tracking,
 ) {
-  claim if correction.fate(calculation, now) is :live(to) {
-    Correction { ..correction, at: elsewhere }.fate(calculation, now) == :live(to)
+  claim if correction.fate(calculation, now, tracking) is :live(to) {
+    Correction { ..correction, at: elsewhere }.fate(calculation, now, tracking) == :live(to)
   }
 }
 
+// A second run that finds the same arrivals, or the same matches, leaves it where the first put it.
 pub proof fn one_delay_moves_it_once(
   correction: Correction,
   to: Hour,
   first: Calculation,
   second: Calculation,
+  tracking: Tracking,
 ) {
-  require to.number == correction.destination(first)
+  require to.number == correction.destination(first, tracking)
   require first.arrivals == second.arrivals
 
-  claim Correction { ..correction, at: to }.destination(second) == to.number
-}
-
-// Wherever earlier shifts had left a matched correction, it's now live at the same hour, or not at
-// all.
-pub proof fn earlier_shifts_leave_no_trace(
-  correction: Correction,
-  elsewhere: Hour,
-  calculation: Calculation,
-  now: Hour,
-  matches: Map<OutlineId, Match>,
-) {
-  claim if correction.fate(calculation, now, :by_shape(matches)) is :live(to) {
-    Correction { ..correction, at: elsewhere }.fate(calculation, now, :by_shape(matches))
-      == :live(to)
-  }
+  claim Correction { ..correction, at: to }.destination(second, tracking) == to.number
 }
 
 // Two that were typed for one swell between two saves begin in step.

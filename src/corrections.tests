@@ -9,7 +9,11 @@ fn raised_peak() -> Correction {
   Correction { at: hour(12), height: 2.5, made_for: calculation([("a", swell)]).hours[2] }
 }
 
-fn fate_with(named: [(Str, Swell)]) -> Fate { raised_peak().fate(calculation(named), hour(0)) }
+fn Correction.fate_by_name(self, next: Calculation, now: Int = 0) -> Fate {
+  @fate(next, hour(now), :by_name)
+}
+
+fn fate_with(named: [(Str, Swell)]) -> Fate { raised_peak().fate_by_name(calculation(named)) }
 
 test "a correction is kept up to each limit, and outdated past it" {
   expect fate_with([("a", southerly(11, [1, each(1.6, 2, 2.4), 1]))]) == :live(hour(12))
@@ -56,43 +60,43 @@ test "it doesn't follow a swell to before the hour that it was made for" {
 
 test "one delay moves it once" {
   moved = Correction { ..raised_peak(), at: hour(13) }
-  expect moved.fate(calculation([("a", southerly(12, [2, 2, 2]))]), hour(0)) == :live(hour(13))
+  expect moved.fate_by_name(calculation([("a", southerly(12, [2, 2, 2]))])) == :live(hour(13))
 }
 
 test "it expires only when it's off the forecast and its hour is over" {
   later = calculation([("a", swell)], start: 13)
-  expect raised_peak().fate(later, hour(13)) == :expired
-  expect raised_peak().fate(later, hour(12)) == :outdated(:outside_forecast)
-  expect raised_peak().fate(calculation([("a", swell)]), hour(13)) == :live(hour(12))
+  expect raised_peak().fate_by_name(later, now: 13) == :expired
+  expect raised_peak().fate_by_name(later, now: 12) == :outdated(:outside_forecast)
+  expect raised_peak().fate_by_name(calculation([("a", swell)]), now: 13) == :live(hour(12))
 }
 
 test "one that would come back to before the forecast expires once both hours are over" {
   moved = Correction { ..raised_peak(), at: hour(14) }
   later = calculation([("a", swell)], start: 13)
-  expect moved.fate(later, hour(each(12, 13, 14))) == :outdated(:outside_forecast)
-  expect moved.fate(later, hour(15)) == :expired
+  expect moved.fate_by_name(later, now: each(12, 13, 14)) == :outdated(:outside_forecast)
+  expect moved.fate_by_name(later, now: 15) == :expired
 }
 
 test "it follows a late swell out of an hour that has passed" {
   later = calculation([("a", southerly(14, [1, 2, 1]))], start: 13)
-  expect raised_peak().fate(later, hour(13)) == :live(hour(15))
+  expect raised_peak().fate_by_name(later, now: 13) == :live(hour(15))
 }
 
 test "a correction to a flat hour lasts until a swell comes" {
   flat = Correction { at: hour(12), height: 0.5, made_for: calculation([]).hours[2] }
-  expect flat.fate(calculation([]), hour(0)) == :live(hour(12))
-  expect flat.fate(calculation([("a", swell)]), hour(0)) == :outdated(:surf_changed)
+  expect flat.fate_by_name(calculation([])) == :live(hour(12))
+  expect flat.fate_by_name(calculation([("a", swell)])) == :outdated(:surf_changed)
 }
 
 test "tuning the beach's exposure doesn't outdate it" {
   tuned = calculation([("a", swell)], exposure: Exposure { s: 0.5 })
-  expect raised_peak().fate(tuned, hour(0)) == :live(hour(12))
+  expect raised_peak().fate_by_name(tuned) == :live(hour(12))
 }
 
 test "a correction to a sheltered hour outlasts an exposure that lets its swell in" {
   made_for = calculation([("a", swell)], exposure: Exposure {}).hours[2]
   flat = Correction { at: hour(12), height: 0.3, made_for }
-  expect flat.fate(calculation([("a", swell)]), hour(0)) == :live(hour(12))
+  expect flat.fate_by_name(calculation([("a", swell)])) == :live(hour(12))
 }
 
 test "it's left behind by a height that's past both limits of both of its own" {
@@ -107,22 +111,22 @@ test "it's left behind by a height that's past both limits of both of its own" {
 
 test "a new exposure outdates it by letting in a swell that came since" {
   named = [("a", swell), ("b", Swell { ..swell, direction: 0 })]
-  expect raised_peak().fate(calculation(named), hour(0)) == :live(hour(12))
+  expect raised_peak().fate_by_name(calculation(named)) == :live(hour(12))
   opened = calculation(named, exposure: Exposure { n: 1, s: 1 })
-  expect raised_peak().fate(opened, hour(0)) == :outdated(:surf_changed)
+  expect raised_peak().fate_by_name(opened) == :outdated(:surf_changed)
 }
 
 test "a lower exposure may outdate it, if its swell has changed within the limits" {
   named = [("a", southerly(11, [1, 2.4, 1]))]
-  expect raised_peak().fate(calculation(named), hour(0)) == :live(hour(12))
+  expect raised_peak().fate_by_name(calculation(named)) == :live(hour(12))
   lowered = calculation(named, exposure: Exposure { s: 0.62 })
-  expect raised_peak().fate(lowered, hour(0)) == :outdated(:surf_changed)
+  expect raised_peak().fate_by_name(lowered) == :outdated(:surf_changed)
 }
 
 test "the heights at the beach are compared as they're published, after rounding" {
   made_for = calculation([("a", southerly(12, [1.24]))]).hours[2]
   grown = calculation([("a", southerly(12, [1.45]))])
-  expect Correction { ..raised_peak(), made_for }.fate(grown, hour(0)) == :outdated(:surf_changed)
+  expect Correction { ..raised_peak(), made_for }.fate_by_name(grown) == :outdated(:surf_changed)
 }
 
 // Some claims assume that `fate` returns, and a page can hold any record at all.
@@ -133,9 +137,8 @@ test "it's judged without a panic, whatever its record says" (
 ) {
   recorded = calculation([("a", swell)]).hours[2]
   made_for = Surf { at: recorded.at, height, swells: recorded.swells + swells }
-  fate = Correction { ..raised_peak(), made_for }.fate(
-    calculation([("a", swell)], exposure: exposure),
-    hour(0),
+  fate = Correction { ..raised_peak(), made_for }.fate_by_name(
+    calculation([("a", swell)], exposure: exposure)
   )
   expect fate == :live(hour(12)) or (fate == :outdated(:surf_changed) and not swells.is_empty())
 }
@@ -147,13 +150,13 @@ test "one that would move past the year 9999 is outside the forecast, unless its
   start = last.number - hour(0).number - 5
   made_for = calculation([("a", southerly(start, [1, 2, 1]))], start: start).hours[1]
   late = calculation([("a", Swell { ..swell, arrives: last })], start: start)
-  expect Correction { at: made_for.at, height: 2.5, made_for }.fate(late, hour(0))
+  expect Correction { at: made_for.at, height: 2.5, made_for }.fate_by_name(late)
     == :outdated(:outside_forecast)
 }
 
 test "it's outdated if nothing says what it was made for" {
   unknown = Correction { at: hour(12), height: 2.5, made_for: none }
-  expect unknown.fate(calculation([("a", swell)]), hour(0)) == :outdated(:swell_unknown)
+  expect unknown.fate_by_name(calculation([("a", swell)])) == :outdated(:swell_unknown)
 }
 
 // ## By shape

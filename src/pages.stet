@@ -79,12 +79,7 @@ pub spec fn Page.mends(self, other: Page) -> Bool {
 }
 
 // Returns the page that should replace this one.
-pub fn Page.refreshed(
-  self,
-  calculation: Calculation,
-  now: Hour,
-  method: Method = :by_name,
-) -> Page {
+pub fn Page.refreshed(self, calculation: Calculation, now: Hour, method: Method) -> Page {
   spec judged = @corrections_to_judge(method)
   spec tracked = @tracking(calculation, method)
   spec valid = corrections.still_fit(judged, calculation, now, tracked)
