@@ -3,7 +3,8 @@ import json { Json }
 import ./hours { Hour, HourNumber }
 import ./outlines { Match, Outline }
 import ./surf { Calculation, Height, Surf }
-import ./swells { Bearing, Period, Reading, Seconds }
+import ./swells { Bearing, Period, Reading }
+import ./tolerances { is_close, is_similar, is_within_limits, period_or_direction_change }
 
 pub data Correction {
   at: Hour,
@@ -255,21 +256,16 @@ fn Correction.swell_change(
       if delay_of(was, calculation) is none { return :swell_gone }
       swell = after.swell_named(was.name) else return :swell_gone
       if not is_similar(was.height, swell.height) { return :height_changed }
-      if (swell.period - was.period).abs() > period_tolerance { return :period_changed }
-      if angle_between(was.direction, swell.direction) > direction_tolerance {
-        return :direction_changed
-      }
+      period_or_direction_change(was.period, was.direction, swell.period, swell.direction)
     }
     // These swells are within the other limits already, and any one of them will do.
     :by_shape(matches) => {
       found = @match_in(matches) else return :swell_gone
       heights = found.swells.filter_map(swell => swell.height_at(after.at.number))
       if heights.is_empty() { return :swell_gone }
-      if not heights.any(height => is_similar(was.height, height)) { return :height_changed }
+      if heights.any(height => is_similar(was.height, height)) { none } else { :height_changed }
     }
   }
-
-  none
 }
 
 fn is_alike(outline: Outline, swell: Outline) -> Bool {
@@ -278,31 +274,13 @@ fn is_alike(outline: Outline, swell: Outline) -> Bool {
     swell.direction - outline.direction,
   )
 
-  (swell.period - outline.period).abs() <= period_tolerance
-    and angle_between(outline.direction, swell.direction) <= direction_tolerance
-}
-
-const height_tolerance: Height = 0.2
-const height_tolerance_percent = 20
-const period_tolerance: Seconds = 2
-const direction_tolerance = 20
-
-fn is_similar(before: Height, after: Height) -> Bool {
-  claim never panics
-
-  difference = (after - before).abs()
-  difference <= height_tolerance
-    or i128(difference.units) * 100 <= i128(before.units) * height_tolerance_percent
-}
-
-fn angle_between(a: Bearing, b: Bearing) -> Int {
-  difference = (a - b).abs()
-  min(difference, 360 - difference)
+  period_or_direction_change(outline.period, outline.direction, swell.period, swell.direction)
+    is none
 }
 
 // ## Proofs
 
-// These are README.md's limits, written apart from the code's.
+// This is README.md's rule, written apart from the code's.
 spec fn Correction.has_much_the_same_swell(
   self,
   before: Surf,
@@ -326,10 +304,6 @@ spec fn Correction.has_much_the_same_swell(
     and is_within_limits(swell.period.units - was.period.units, swell.direction - was.direction)
 }
 
-spec fn is_within_limits(period_change: Int, turn: Int) -> Bool {
-  -200 <= period_change <= 200 and (-20 <= turn <= 20 or turn <= -340 or turn >= 340)
-}
-
 // Each outline has its best match among the swells that are within the limits, and no other has
 // one.
 pub spec fn are_matches_of(
@@ -344,10 +318,6 @@ pub spec fn are_matches_of(
       swells.filter(swell => is_alike(outline, swell)),
     )
   }
-}
-
-spec fn is_close(before_cm: Int, after_cm: Int) -> Bool {
-  -20 <= after_cm - before_cm <= 20 or 4 * before_cm <= 5 * after_cm <= 6 * before_cm
 }
 
 // In a run by name, a correction whose swell is late is as far into it as when it was made. Any

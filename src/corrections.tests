@@ -27,19 +27,6 @@ test "a correction is kept up to each limit, and outdated past it" {
     == :outdated(:direction_changed)
 }
 
-test is_similar {
-  0.3, 0.5                  => true
-  0.3, 0.51                 => false
-  0, 0.2                    => true
-  0, 90_000_000_000_000_000 => false
-}
-
-test angle_between {
-  350, 10 => 20
-  0, 360  => 0
-  90, 270 => 180
-}
-
 test "it's outdated when its swell goes, or a large one joins it" {
   expect fate_with([]) == :outdated(:swell_gone)
   expect fate_with([("b", swell)]) == :outdated(:swell_gone)
