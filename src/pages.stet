@@ -4,13 +4,14 @@ import ./catching_up { is_caught_up }
 import ./corrections { Correction, Fate, Method, OutlineId, Reason, Tracking }
 import ./hours { Hour, last_hour }
 import ./live_heights
+import ./notices { is_ended_by, is_over_a_day_after }
 import ./outlines { Outline }
 import ./surf { Calculation, Height, Surf }
 
 pub data Page {
   heights: Map<Hour, Height> = Map(),  // These are the live values, which forecasters edit.
   warnings: json.RawJson? = none,
-  outdated: List<Notice> = [],
+  outdated: List<Flag> = [],
   last_upload: Upload? = none,
   rest: json.Unknown = json.Unknown.empty(),
 }
@@ -23,24 +24,38 @@ pub data Upload {
   revision: Int = 0,
   hours: List<Surf>,
   corrections: List<Correction>,  // those that it published
-  ended: List<Notice>,  // those that it or a recent one took off the page, for the list
+  ended: List<Ending>,  // those that it or a recent one took off the page, for the list
   outlines: Map<OutlineId, Outline> = Map(),  // those of its corrections
 }
 
-// Records a correction that's no longer live.
-pub data Notice {
+// A correction that was taken off the site as OUTDATED, for a forecaster to look at.
+pub data Flag {
+  at: Hour,  // where it stood
+  height: Height,
+  reason: Reason,
+  belonged_at: Hour? = none,  // Earlier releases didn't save this.
+  // The command never sets this. If `rest` held one that was put there, its ending would have two.
+  stray_date: Moment? = none,
+  rest: json.Unknown = json.Unknown.empty(),
+}
+
+// A correction or a flag that's over, and is only kept so that it can be listed.
+pub data Ending {
   at: Hour,
   height: Height,
   reason: Reason,
-  // Earlier releases saved neither of these.
-  belonged_at: Hour? = none,  // when it was flagged, if it was
-  ended_by: Moment? = none,   // the computed_at of the calculation that ended it, if one has
+  // This and `rest` are its flag's, if it had one. Nothing goes by them.
+  belonged_at: Hour? = none,
+  // The computed_at of the calculation that ended it. A withdrawal has none until the next save,
+  // and earlier releases didn't save it.
+  ended_by: Moment? = none,
   rest: json.Unknown = json.Unknown.empty(),
 }
 
 pub Page is Json { is_saved = true }
 pub Upload is Json { omits_defaults = true }
-pub Notice is Json
+pub Flag is Json { stray_date as "ended_by" }
+pub Ending is Json
 
 // Reads a page as the site gave it. Few need tidying, which would double the work for a large one.
 pub fn decode(body: [u8]) -> Page {
@@ -129,7 +144,7 @@ pub fn Page.refreshed(self, calculation: Calculation, now: Hour, method: Method)
   claim if @last_upload is some(replaced) {
     result.last_upload is some(saved) and every each in replaced.ended {
       ended_by = each.ended_by else replaced.computed_at
-      is_over_a_day_after(calculation, ended_by) or saved.ended.has(Notice { ..each, ended_by })
+      is_over_a_day_after(calculation, ended_by) or saved.ended.has(Ending { ..each, ended_by })
     }
   }
 
@@ -144,7 +159,7 @@ pub fn Page.refreshed(self, calculation: Calculation, now: Hour, method: Method)
       == judged.size
         + @outdated.size
         + @withdrawn_corrections().size
-        + @lasting_ending_count(calculation)
+        + notices.lasting_ending_count(self, calculation)
   claim result.last_upload is some(saved) and every placed in saved.corrections {
     result.heights.get(placed.at) == placed.height
       and judged.any(
@@ -198,16 +213,9 @@ pub fn Page.refreshed(self, calculation: Calculation, now: Hour, method: Method)
   }
 
   var live = List<Correction>()
-  var outdated = @outdated.filter(flag => not flag.has_passed(now))
-  var ended = @recent_endings(calculation)
-    + (@withdrawn_corrections() + @passed_flags(now)).map(each => each.ended_with(calculation))
+  var outdated = notices.lasting_flags(self, now)
+  var ended = notices.endings_before_judging(self, calculation, now)
   spec notice_count = outdated.size + ended.size
-  proof each_flag_is_passed_or_not(@outdated, now)
-  prove notice_count
-    == @outdated.size + @withdrawn_corrections().size + @lasting_ending_count(calculation)
-  prove every flag in @outdated {
-    not flag.has_passed(now) or is_ended_by(calculation, ended, flag.at, flag.height)
-  }
 
   tracking = @tracking(calculation, method)
   standing = @corrections_to_judge(method)
@@ -252,15 +260,18 @@ pub fn Page.refreshed(self, calculation: Calculation, now: Hour, method: Method)
       each.ended_by is some(ended_by) and not is_over_a_day_after(calculation, ended_by)
     }
 
-    invariant every each in @recent_endings(calculation) { ended.has(each) }
+    invariant every each in notices.endings_before_judging(self, calculation, now) {
+      ended.has(each)
+    }
+
     invariant live.size + outdated.size + ended.size == notice_count + index
 
     match correction.fate(calculation, now, tracking) {
       _ if caught_up.has(correction.at) => {
-        outdated.push(flag_for(correction, :caught_up, calculation, tracking))
+        outdated.push(notices.flag_for(correction, :caught_up, calculation, tracking))
       }
       :live(hour) if live.any(other => other.at == hour) => {
-        outdated.push(flag_for(correction, :hour_taken, calculation, tracking))
+        outdated.push(notices.flag_for(correction, :hour_taken, calculation, tracking))
       }
       :live(hour) => {
         prove every rival in found[..index] {
@@ -274,8 +285,9 @@ pub fn Page.refreshed(self, calculation: Calculation, now: Hour, method: Method)
         prove is_nearest(correction.at, hour, fit, calculation, now, tracking)
         live.push(Correction { ..correction, at: hour })
       }
-      :outdated(reason) => outdated.push(flag_for(correction, reason, calculation, tracking))
-      :expired => ended.push(notice(correction, :hour_passed).ended_with(calculation))
+      :outdated(reason) =>
+        outdated.push(notices.flag_for(correction, reason, calculation, tracking))
+      :expired => ended.push(notices.expiry_of(correction, calculation))
     }
   }
 
@@ -461,11 +473,12 @@ fn Page.correction_at(self, at: Hour, height: Height) -> Correction? {
   if computed?.height == height { none } else { Correction { at, height, made_for: computed } }
 }
 
-pub fn Page.withdrawn_corrections(self) -> List<Notice> {
+pub fn Page.withdrawn_corrections(self) -> List<Ending> {
   // A published correction is withdrawn exactly when its height is no longer live.
   claim if @last_upload is some(upload) {
     every placed in upload.corrections {
-      @heights.get(placed.at) == placed.height or mentions(result, placed.at, placed.height)
+      @heights.get(placed.at) == placed.height
+        or result.any(each => each.at == placed.at and each.height == placed.height)
     }
   }
 
@@ -479,58 +492,11 @@ pub fn Page.withdrawn_corrections(self) -> List<Notice> {
   upload = @last_upload else return []
   upload.corrections
     .filter(correction => @heights.get(correction.at) != correction.height)
-    .map(correction => notice(correction, :changed_by_hand))
-}
-
-// A run's list can be lost, so later ones repeat an ending for this long, going by computed_at.
-const ending_lifetime = 24h
-
-// Returns the endings of earlier saves that stay on the page when this calculation is saved.
-fn Page.recent_endings(self, calculation: Calculation) -> List<Notice> {
-  claim every kept in result {
-    @last_upload is some(upload)
-      and upload.ended.any(
-        each => kept == Notice { ..each, ended_by: each.ended_by else upload.computed_at }
-      )
-  }
-
-  upload = @last_upload else return []
-  upload.ended
-    .filter(each => calculation.computed_at - upload.date_of(each) <= ending_lifetime)
-    .map(each => Notice { ..each, ended_by: upload.date_of(each) })
-}
-
-// Returns the computed_at of the calculation that an ending counts as ended by.
-pub fn Upload.date_of(self, ending: Notice) -> Moment { ending.ended_by else @computed_at }
-
-fn Notice.ended_with(self, calculation: Calculation) -> Notice {
-  Notice { ..self, ended_by: calculation.computed_at }
-}
-
-fn Page.passed_flags(self, now: Hour) -> List<Notice> {
-  @outdated
-    .filter(flag => flag.has_passed(now))
-    .map(flag => Notice { ..flag, reason: :hour_passed })
-}
-
-fn Notice.has_passed(self, now: Hour) -> Bool {
-  @at.number < now.number and (@belonged_at else @at).number < now.number
-}
-
-fn flag_for(
-  correction: Correction,
-  reason: Reason,
-  calculation: Calculation,
-  tracking: Tracking,
-) -> Notice {
-  // An hour after the year 9999 can't be saved. The last one stands in, as neither is ever over.
-  // The first stands in for one before 1970, as both are over by the time that any other is.
-  number = correction.destination(calculation, tracking).clamp(0, last_hour.number)
-  Notice { ..notice(correction, reason), belonged_at: Hour { number } }
-}
-
-fn notice(correction: Correction, reason: Reason) -> Notice {
-  Notice { at: correction.at, height: correction.height, reason }
+    .map(correction => Ending {
+      at: correction.at,
+      height: correction.height,
+      reason: :changed_by_hand,
+    })
 }
 
 fn outlines_in_use(known: Map<OutlineId, Outline>, live: [Correction]) -> Map<OutlineId, Outline> {
@@ -604,7 +570,7 @@ pub proof fn flag_waits_for_the_surf(
       saved.corrections.any(placed => continues(placed, correction))
         or max(correction.at.number, correction.destination(first, page.tracking(first, method)))
           < later.number
-        or mentions(after.outdated, correction.at, correction.height)
+        or after.outdated.any(flag => flag.at == correction.at and flag.height == correction.height)
     }
   }
 }
@@ -663,8 +629,8 @@ spec fn Upload.has_published(self, at: Hour, height: Height) -> Bool {
 spec fn is_accounted_for(
   correction: Correction,
   live: [Correction],
-  outdated: [Notice],
-  ended: [Notice],
+  outdated: [Flag],
+  ended: [Ending],
   calculation: Calculation,
   now: Hour,
   tracking: Tracking,
@@ -677,7 +643,7 @@ spec fn is_accounted_for(
     or (is_over and is_ended_by(calculation, ended, correction.at, correction.height))
 }
 
-spec fn is_flagged(outdated: [Notice], correction: Correction, belongs: Int) -> Bool {
+spec fn is_flagged(outdated: [Flag], correction: Correction, belongs: Int) -> Bool {
   outdated.any(
     flag => flag.at == correction.at
       and flag.height == correction.height
@@ -686,7 +652,7 @@ spec fn is_flagged(outdated: [Notice], correction: Correction, belongs: Int) -> 
   )
 }
 
-spec fn is_flagged_as_caught_up(outdated: [Notice], correction: Correction) -> Bool {
+spec fn is_flagged_as_caught_up(outdated: [Flag], correction: Correction) -> Bool {
   outdated.any(
     flag => flag.at == correction.at
       and flag.height == correction.height
@@ -726,34 +692,8 @@ spec fn continues(placed: Correction, correction: Correction) -> Bool {
     and placed.anchor == correction.anchor
 }
 
-spec fn mentions(notices: [Notice], at: Hour, height: Height) -> Bool {
-  notices.any(each => each.at == at and each.height == height)
-}
-
-spec fn is_ended_by(calculation: Calculation, ended: [Notice], at: Hour, height: Height) -> Bool {
-  ended.any(
-    each => each.at == at and each.height == height and each.ended_by == calculation.computed_at
-  )
-}
-
-spec fn is_over_a_day_after(calculation: Calculation, moment: Moment) -> Bool {
-  calculation.computed_at.micros() - moment.micros() > 24 * 3600 * 1_000_000
-}
-
-spec fn Page.lasting_ending_count(self, calculation: Calculation) -> Int {
-  upload = @last_upload else return 0
-  upload.ended.count(
-    each => not is_over_a_day_after(calculation, each.ended_by else upload.computed_at)
-  )
-}
-
 spec fn has_distinct_hours(live: [Correction]) -> Bool {
   every later in 0..live.size {
     every earlier in 0..later { live[earlier].at != live[later].at }
   }
-}
-
-proof fn each_flag_is_passed_or_not(flags: [Notice], now: Hour) {
-  claim flags.count(flag => flag.has_passed(now)) + flags.count(flag => not flag.has_passed(now))
-    == flags.size
 }

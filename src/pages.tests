@@ -19,15 +19,15 @@ fn corrected_page(height: Height = 2.5) -> Page {
   page
 }
 
-fn about_peak(reason: Reason, belonged_at: Int = 12) -> Notice {
-  Notice { at: hour(12), height: 2.5, reason, belonged_at: hour(belonged_at) }
+fn about_peak(reason: Reason, belonged_at: Int = 12) -> Flag {
+  Flag { at: hour(12), height: 2.5, reason, belonged_at: hour(belonged_at) }
 }
 
-fn ended_peak(reason: Reason) -> Notice {
-  Notice { at: hour(12), height: 2.5, reason, ended_by: moment(0) }
+fn ended_peak(reason: Reason) -> Ending {
+  Ending { at: hour(12), height: 2.5, reason, ended_by: moment(0) }
 }
 
-fn Page.ended(self) -> [Notice] { (@last_upload else panic("it was refreshed")).ended }
+fn Page.ended(self) -> [Ending] { (@last_upload else panic("it was refreshed")).ended }
 
 test "a kept correction doesn't grow" {
   page = corrected_page().with_swell(11, 2.1).with_swell(11, 2.2)
@@ -94,8 +94,8 @@ test "of two that need one hour, the one that moves less gets it, or else the ea
   page = page.saved(brief_swells(a_stood, b_stood))
   page = page.saved(brief_swells(meeting, meeting))
 
-  a = Notice { at: hour(a_stood), height: 3, reason: :hour_taken, belonged_at: hour(meeting) }
-  b = Notice { at: hour(b_stood), height: 4, reason: :hour_taken, belonged_at: hour(meeting) }
+  a = Flag { at: hour(a_stood), height: 3, reason: :hour_taken, belonged_at: hour(meeting) }
+  b = Flag { at: hour(b_stood), height: 4, reason: :hour_taken, belonged_at: hour(meeting) }
   a_wins = ((meeting - a_stood).abs(), a_stood) < ((meeting - b_stood).abs(), b_stood)
   expect page.heights.get(hour(meeting)) == if a_wins { a.height } else { b.height }
   expect page.heights.count((_, height) => height >= 3) == 1
@@ -147,12 +147,12 @@ test "a flag stays until its hour is over" {
 
   later = page.with_swell(11, 3, now: 13)
   expect later.outdated.is_empty()
-  expect later.ended() == [Notice { ..about_peak(:hour_passed), ended_by: moment(0) }]
+  expect later.ended() == [Ending { ..ended_peak(:hour_passed), belonged_at: hour(12) }]
 }
 
 test "a flag that belonged at an earlier hour stays until the one where it stood is over" {
   page = corrected_page().with_swell(13).with_swell(11, 3)
-  flag = Notice { ..about_peak(:height_changed), at: hour(14) }
+  flag = Flag { ..about_peak(:height_changed), at: hour(14) }
   expect page.with_swell(11, 3, now: 14).outdated == [flag]
   expect page.with_swell(11, 3, now: 15).outdated.is_empty()
 }
@@ -166,7 +166,7 @@ test "a flag that belonged after the year 9999 can be saved, and never passes" {
   late = calculation([("a", southerly(start + 5, [1, 2, 1]))], start: start)
   page = page.saved(late)
   expect page.saved(late, now: last_hour).outdated == [
-    Notice { at: hour(start + 1), height: 2.5, reason: :outside_forecast, belonged_at: last_hour },
+    Flag { at: hour(start + 1), height: 2.5, reason: :outside_forecast, belonged_at: last_hour },
   ]
 }
 
@@ -397,9 +397,8 @@ test "a correction that belongs before 1970 is flagged, or ended once its hour i
     Page {}.saved(calculation([("a", southerly(first, [2, 1, 3]))], start: first), now: hour(first))
   page.heights[hour(first)] = 2.5
   early = calculation([("b", southerly(first, [1, 3]))], computed_at: 1, start: first)
-  expect page.saved(early, :by_shape, hour(first)).outdated == [
-    Notice { at: hour(first), height: 2.5, reason: :outside_forecast, belonged_at: hour(first) },
-  ]
+  expect page.saved(early, :by_shape, hour(first)).outdated
+    == [Flag { at: hour(first), height: 2.5, reason: :outside_forecast, belonged_at: hour(first) }]
   expect page.saved(early, :by_shape).ended().map(each => each.reason) == [:hour_passed]
 }
 

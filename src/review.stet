@@ -3,7 +3,8 @@ import io
 import printf
 import ./corrections { Correction }
 import ./hours { Hour }
-import ./pages { Notice, Page }
+import ./notices
+import ./pages { Ending, Flag, Page }
 import ./publishing { Outcome }
 import ./surf { Height, Surf }
 
@@ -57,7 +58,7 @@ fn lines_of(page: Page) -> List<Text> {
   ended = (page.last_upload?.ended else []) + page.withdrawn_corrections()
   listed = page.outdated.map(flag => flag_entry(flag))
     + page.corrections().map(correction => live_entry(correction, published, computed))
-    + ended.map(notice => ended_entry(notice, page))
+    + ended.map(ending => ended_entry(ending, page))
 
   spec unsorted = listed
   lines = listed.sorted_by(entry => entry.at.number).map(entry => entry.line())
@@ -87,13 +88,13 @@ fn live_entry(correction: Correction, published: [Correction], computed: [Surf])
   }
 }
 
-fn flag_entry(flag: Notice) -> Entry {
+fn flag_entry(flag: Flag) -> Entry {
   Entry { at: flag.at, label: "OUTDATED", height: flag.height, detail: flag.reason.explanation }
 }
 
-fn ended_entry(ending: Notice, page: Page) -> Entry {
-  Notice { at, height, reason, .. } = ending
-  if page.last_upload is some(upload) and upload.date_of(ending) < upload.computed_at {
+fn ended_entry(ending: Ending, page: Page) -> Entry {
+  Ending { at, height, reason, .. } = ending
+  if page.last_upload is some(upload) and notices.date_of(ending, upload) < upload.computed_at {
     Entry { at, label: "ended", height, detail: "{reason.explanation} (earlier refresh)" }
   } else {
     Entry { at, label: "ended", height, detail: reason.explanation }
@@ -114,13 +115,13 @@ spec fn lists_everything(lines: [Text], page: Page) -> Bool {
     has_line(lines, flag.at, flag.height, "OUTDATED", flag.reason.explanation)
   }
     and every correction in page.corrections() { has_live(lines, correction, published, computed) }
-    and every notice in ended { has_ending(lines, notice, page) }
+    and every ending in ended { has_ending(lines, ending, page) }
     and lines.size == page.outdated.size + page.corrections().size + ended.size
 }
 
-spec fn has_ending(lines: [Text], notice: Notice, page: Page) -> Bool {
-  Notice { at, height, reason, .. } = notice
-  if notice.ended_by is some(ended_by)
+spec fn has_ending(lines: [Text], ending: Ending, page: Page) -> Bool {
+  Ending { at, height, reason, .. } = ending
+  if ending.ended_by is some(ended_by)
       and page.last_upload is some(upload)
       and ended_by < upload.computed_at {
     has_line(lines, at, height, "ended", "{reason.explanation} (earlier refresh)")
