@@ -1,4 +1,5 @@
 import ./corrections { Method, Reason }
+import ./edits { live_corrections }
 import ./pages { Page }
 import ./samples { calculation, hour, southerly }
 import ./surf { Exposure }
@@ -24,7 +25,7 @@ test "a swell that's typed at another hour stays as typed when the forecast agre
   page = Page { ..saved(Page {}, [("a", southerly(8, heights))]), heights: typed }
 
   // README.md gives this limit.
-  if page.corrections().count(each => each.made_for?.main_swell() is not none) < 3 { return }
+  if live_corrections(page).count(each => each.made_for?.main_swell() is not none) < 3 { return }
 
   expect saved(page, shifted, method).heights == typed
 }
@@ -56,7 +57,7 @@ test "a group has one shift, direction and period, whatever its swells are calle
     after_three_are_late([7, 8, 9], Swell { ..last, direction: 181 }),
     after_three_are_late([7, 8, 9], Swell { ..last, period: 10.01 }),
   )
-  expect apart.outdated.is_empty() and apart.corrections().size == 3
+  expect apart.outdated.is_empty() and live_corrections(apart).size == 3
 }
 
 fn from_north(late_by: Int) -> Calculation {
@@ -78,7 +79,7 @@ test "one that isn't fit to stay live doesn't count, and keeps its own reason" {
   var page = saved(Page {}, [("a", southerly(2, [1, 1, 1]))])
   for stood in 2..5 { page.heights[hour(stood)] = 0 }
   page = saved(page, [("a", southerly(7, [1, 1, 2]))])
-  expect reasons(page) == [:height_changed] and page.corrections().size == 2
+  expect reasons(page) == [:height_changed] and live_corrections(page).size == 2
 }
 
 test "those that are caught up with take no hour from another correction" {
@@ -97,5 +98,5 @@ test "those that are caught up with take no hour from another correction" {
 test "the largest heights that a page can hold are added up without a panic" {
   var page = saved(Page {}, [("a", southerly(2, [1, 1, 1]))])
   for stood in 2..5 { page.heights[hour(stood)] = 90_000_000_000_000_000 }
-  expect saved(page, [("a", southerly(7, [1, 1, 1]))]).corrections().size == 3
+  expect live_corrections(saved(page, [("a", southerly(7, [1, 1, 1]))])).size == 3
 }

@@ -1,6 +1,7 @@
 // The lives of flags and endings. A flag stays until its hours are over, and then becomes an
 // ending. An ending stays for a day's worth of calculations.
 import ./corrections { Correction, Reason, Tracking }
+import ./edits { withdrawn_corrections }
 import ./hours { Hour, last_hour }
 import ./pages { Ending, Flag, Page, Upload }
 import ./surf { Calculation, Height }
@@ -40,14 +41,14 @@ pub fn expiry_of(correction: Correction, calculation: Calculation) -> Ending {
 pub fn endings_before_judging(page: Page, calculation: Calculation, now: Hour) -> List<Ending> {
   claim lasting_flags(page, now).size + result.size
     == page.outdated.size
-      + page.withdrawn_corrections().size
+      + withdrawn_corrections(page).size
       + lasting_ending_count(page, calculation)
   claim every flag in page.outdated {
     not has_passed(flag, now) or is_ended_by(calculation, result, flag.at, flag.height)
   }
 
   proof each_flag_is_passed_or_not(page.outdated, now)
-  new = page.withdrawn_corrections() + passed_flags(page, now)
+  new = withdrawn_corrections(page) + passed_flags(page, now)
   recent_endings(page, calculation)
     + new.map(each => Ending { ..each, ended_by: calculation.computed_at })
 }

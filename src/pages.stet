@@ -2,6 +2,7 @@
 import json { Json }
 import ./catching_up { is_caught_up }
 import ./corrections { Correction, Fate, Method, OutlineId, Reason, Tracking }
+import ./edits { live_corrections, withdrawn_corrections }
 import ./hours { Hour, last_hour }
 import ./live_heights
 import ./notices { is_ended_by, is_over_a_day_after }
@@ -134,7 +135,7 @@ pub fn Page.refreshed(self, calculation: Calculation, now: Hour, method: Method)
   }
 
   // A correction doesn't vanish unremarked when a forecaster has changed or removed it.
-  claim every each in @withdrawn_corrections() {
+  claim every each in withdrawn_corrections(self) {
     result.last_upload is some(saved)
       and is_ended_by(calculation, saved.ended, each.at, each.height)
   }
@@ -158,7 +159,7 @@ pub fn Page.refreshed(self, calculation: Calculation, now: Hour, method: Method)
     and saved.corrections.size + result.outdated.size + saved.ended.size
       == judged.size
         + @outdated.size
-        + @withdrawn_corrections().size
+        + withdrawn_corrections(self).size
         + notices.lasting_ending_count(self, calculation)
   claim result.last_upload is some(saved) and every placed in saved.corrections {
     result.heights.get(placed.at) == placed.height
@@ -313,8 +314,8 @@ fn Page.revision_for(self, calculation: Calculation) -> Int {
 // Returns the live corrections. To judge them by shape, any that has a swell and no anchor gets
 // one, at its own place in the last upload's swell.
 pub fn Page.corrections_to_judge(self, method: Method) -> List<Correction> {
-  claim result.size == @corrections().size
-  claim every index, correction in @corrections() {
+  claim result.size == live_corrections(self).size
+  claim every index, correction in live_corrections(self) {
     Correction { ..result[index], anchor: correction.anchor } == correction
       and if method == :by_shape
           and correction.anchor is none
@@ -334,9 +335,9 @@ pub fn Page.corrections_to_judge(self, method: Method) -> List<Correction> {
 
   if method == :by_shape and @last_upload is some(upload) {
     arrivals = upload.arrivals()
-    @corrections().map(each => each.anchored(upload.computed_at, upload.revision, arrivals))
+    live_corrections(self).map(each => each.anchored(upload.computed_at, upload.revision, arrivals))
   } else {
-    @corrections()
+    live_corrections(self)
   }
 }
 
@@ -418,87 +419,6 @@ pub fn Page.tracking(self, calculation: Calculation, method: Method) -> Tracking
   corrections.track(method, @outlines_to_match(method), calculation)
 }
 
-// Returns the corrections that are live, whether they were made before the last upload or since.
-pub fn Page.corrections(self) -> List<Correction> {
-  // Every live height that the last upload didn't compute is found.
-  claim every at, height in @heights {
-    (@last_upload is some(upload)
-        and upload.hours.any(surf => surf.at == at and surf.height == height))
-      or result.any(found => found.at == at and found.height == height)
-  }
-
-  claim every found in result { @heights.get(found.at) == found.height }
-  claim result.all_distinct(found => found.at)
-
-  // One that was published keeps its record. A new one is made for what was computed at its hour.
-  claim every found in result {
-    if @last_upload is some(upload) {
-      if upload.has_published(found.at, found.height) {
-        upload.corrections.has(found)
-      } else if found.made_for is some(surf) {
-        upload.hours.has(surf) and surf.at == found.at and surf.height != found.height
-      } else {
-        every surf in upload.hours { surf.at != found.at }
-      }
-    } else {
-      found.made_for is none
-    }
-  }
-
-  claim every found in result {
-    found.anchor is none or (@last_upload is some(upload) and upload.corrections.has(found))
-  }
-
-  // A published one is found for as long as its height is live, even if that's the computed one.
-  claim every at, height in @heights {
-    if @last_upload is some(upload) and upload.has_published(at, height) {
-      result.any(found => found.at == at and found.height == height)
-    }
-  }
-
-  @heights.filter_map((at, height) => @correction_at(at, height))
-}
-
-// Returns none if this live height is just the one that was computed.
-fn Page.correction_at(self, at: Hour, height: Height) -> Correction? {
-  upload = @last_upload else return Correction { at, height, made_for: none }
-
-  // This comes first, because a correction is still one when the computed height has come to match.
-  if upload.corrections.first_where(each => each.at == at and each.height == height)
-      is some(known) {
-    return known
-  }
-
-  computed: read Surf? = upload.hours.first_where(surf => surf.at == at)
-  if computed?.height == height { none } else { Correction { at, height, made_for: computed } }
-}
-
-pub fn Page.withdrawn_corrections(self) -> List<Ending> {
-  // A published correction is withdrawn exactly when its height is no longer live.
-  claim if @last_upload is some(upload) {
-    every placed in upload.corrections {
-      @heights.get(placed.at) == placed.height
-        or result.any(each => each.at == placed.at and each.height == placed.height)
-    }
-  }
-
-  claim every each in result {
-    @last_upload is some(upload)
-      and upload.has_published(each.at, each.height)
-      and @heights.get(each.at) != each.height
-      and each.reason == :changed_by_hand
-  }
-
-  upload = @last_upload else return []
-  upload.corrections
-    .filter(correction => @heights.get(correction.at) != correction.height)
-    .map(correction => Ending {
-      at: correction.at,
-      height: correction.height,
-      reason: :changed_by_hand,
-    })
-}
-
 fn outlines_in_use(known: Map<OutlineId, Outline>, live: [Correction]) -> Map<OutlineId, Outline> {
   claim every placed in live {
     if placed.outline_id() is some(id) { result.get(id) == known.get(id) }
@@ -537,13 +457,13 @@ pub proof fn unedited_page_has_no_new_corrections(
 ) {
   claim if page.refreshed(calculation, now, method) returns next
       and next.last_upload is some(saved) {
-    every found in next.corrections() { saved.corrections.has(found) }
-      and every placed in saved.corrections { next.corrections().has(placed) }
-      and next.withdrawn_corrections().is_empty()
+    every found in live_corrections(next) { saved.corrections.has(found) }
+      and every placed in saved.corrections { live_corrections(next).has(placed) }
+      and withdrawn_corrections(next).is_empty()
   }
 
   if page.refreshed(calculation, now, method) returns next and next.last_upload is some(saved) {
-    prove every found in next.corrections() { saved.has_published(found.at, found.height) } by {
+    prove every found in live_corrections(next) { saved.has_published(found.at, found.height) } by {
       surf = calculation.hours[found.at.number - calculation.start.number]
       prove surf.at == found.at
     }
@@ -610,7 +530,7 @@ pub proof fn outlines_stay_true(page: Page, calculation: Calculation, now: Hour,
 pub proof fn first_match_goes_by_the_last_upload(page: Page) {
   require page.has_true_outlines()
 
-  claim every index, correction in page.corrections() {
+  claim every index, correction in live_corrections(page) {
     if correction.anchor is none
         and page.corrections_to_judge(:by_shape)[index].outline_id() is some(id)
         and page.last_upload is some(upload) {
@@ -620,7 +540,7 @@ pub proof fn first_match_goes_by_the_last_upload(page: Page) {
   }
 }
 
-spec fn Upload.has_published(self, at: Hour, height: Height) -> Bool {
+pub spec fn Upload.has_published(self, at: Hour, height: Height) -> Bool {
   @corrections.any(placed => placed.at == at and placed.height == height)
 }
 

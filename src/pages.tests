@@ -288,7 +288,7 @@ test "heights that were saved by an earlier formula aren't taken for corrections
   swell = Swell { ..southerly(10, [3.7, 3.7]), direction: 155, period: 15 }
   page = page.saved(calculation([("a", swell)], count: 2, exposure: bondi))
   expect page.heights.values() == [4.3, 4.6]
-  expect page.corrections().map(correction => correction.at) == [hour(11)]
+  expect live_corrections(page).map(correction => correction.at) == [hour(11)]
   expect page.outdated.is_empty() and page.ended().is_empty()
 }
 
@@ -448,7 +448,7 @@ test "where a correction stands depends on the last run alone, however runs are 
   }
 
   shift = if last.method == :by_shape { last.late_by } else { max(last.late_by, 0) }
-  expect page.corrections().map(each => (each.at, each.height)) == [(hour(18 + shift), 2.6)]
+  expect live_corrections(page).map(each => (each.at, each.height)) == [(hour(18 + shift), 2.6)]
 }
 
 // ## Long histories

@@ -2,6 +2,7 @@
 import io
 import printf
 import ./corrections { Correction }
+import ./edits { live_corrections, withdrawn_corrections }
 import ./hours { Hour }
 import ./notices
 import ./pages { Ending, Flag, Page }
@@ -55,9 +56,9 @@ fn lines_of(page: Page) -> List<Text> {
 
   published = page.last_upload?.corrections else []
   computed = page.last_upload?.hours else []
-  ended = (page.last_upload?.ended else []) + page.withdrawn_corrections()
+  ended = (page.last_upload?.ended else []) + withdrawn_corrections(page)
   listed = page.outdated.map(flag => flag_entry(flag))
-    + page.corrections().map(correction => live_entry(correction, published, computed))
+    + live_corrections(page).map(correction => live_entry(correction, published, computed))
     + ended.map(ending => ended_entry(ending, page))
 
   spec unsorted = listed
@@ -110,13 +111,15 @@ fn Entry.line(self) -> Text { "  {@at}  {@height} m  {@label.pad_end(8)}  {@deta
 spec fn lists_everything(lines: [Text], page: Page) -> Bool {
   published = page.last_upload?.corrections else []
   computed = page.last_upload?.hours else []
-  ended = (page.last_upload?.ended else []) + page.withdrawn_corrections()
+  ended = (page.last_upload?.ended else []) + withdrawn_corrections(page)
   every flag in page.outdated {
     has_line(lines, flag.at, flag.height, "OUTDATED", flag.reason.explanation)
   }
-    and every correction in page.corrections() { has_live(lines, correction, published, computed) }
+    and every correction in live_corrections(page) {
+      has_live(lines, correction, published, computed)
+    }
     and every ending in ended { has_ending(lines, ending, page) }
-    and lines.size == page.outdated.size + page.corrections().size + ended.size
+    and lines.size == page.outdated.size + live_corrections(page).size + ended.size
 }
 
 spec fn has_ending(lines: [Text], ending: Ending, page: Page) -> Bool {

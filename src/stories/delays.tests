@@ -1,5 +1,6 @@
 // Swells that come late, and delays that a forecaster has already typed in.
 import server/scenarios { Peers }
+import ../edits { live_corrections }
 import ../samples { hour, southerly }
 import ../surf { Height }
 import ../swells { Swell }
@@ -113,7 +114,7 @@ test "a delay that's typed in isn't counted again when the forecast agrees" {
     expect refresh(renamed(name, 16), options, start: start) == typed_delay_flags()
     expect Peers.heights()
       == List.filled(16 - start, Height(0)) + typed_delay[2..] + List.filled(start - 9, Height(0))
-    expect Peers.page("bondi").corrections().is_empty()
+    expect live_corrections(Peers.page("bondi")).is_empty()
   })
 }
 
