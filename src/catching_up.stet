@@ -1,7 +1,8 @@
 // Finds the corrections that were a forecaster's own way of shifting a swell. Once the forecast has
 // shifted it too, moving them would count that twice.
-import ./corrections { Correction, Tracking }
+import ./corrections { Correction }
 import ./hours { Hour }
+import ./matching { Tracking }
 import ./surf { Calculation, Height }
 import ./swells { Period }
 

@@ -1,5 +1,6 @@
-import ./corrections { Method, Reason }
+import ./corrections { Reason }
 import ./edits { live_corrections }
+import ./matching { Method }
 import ./pages { Page }
 import ./samples { calculation, hour, southerly }
 import ./surf { Exposure }

@@ -1,9 +1,9 @@
 // Decides what a new calculation means for one forecaster's correction.
 import json { Json }
-import ./hours { Hour, HourNumber }
-import ./outlines { Match, Outline }
+import ./hours { Hour }
+import ./matching { Anchor, Tracking, match_for }
 import ./surf { Calculation, Height, Surf }
-import ./swells { Bearing, Period, Reading }
+import ./swells { Reading }
 import ./tolerances { is_close, is_similar, is_within_limits, period_or_direction_change }
 
 pub data Correction {
@@ -16,25 +16,6 @@ pub data Correction {
   // This is set by the first save that judges it by its swell's shape, and is never updated either.
   anchor: Anchor? = none,
 }
-
-// The upload that a correction's outline is from, and the hour that its shifts count from.
-pub data Anchor { computed_at: Moment, revision: Int = 0, at: Hour }
-
-// Corrections with the same id share an outline, which makes them move together. The name is the
-// swell's in that upload, and the direction and the period are those that they were made for.
-pub data OutlineId {
-  computed_at: Moment,
-  revision: Int = 0,
-  name: Text,
-  direction: Bearing,
-  period: Period,
-}
-
-// How a run finds each correction's swell in its calculation.
-pub type Method = by_name | by_shape
-
-// A method, with what it has found in one calculation. An outline with no match is left out.
-pub type Tracking = by_name | by_shape(matches: Map<OutlineId, Match>)
 
 // Why a correction is no longer live.
 pub table Reason    | explanation: Str {
@@ -52,8 +33,6 @@ pub table Reason    | explanation: Str {
 }
 
 pub Correction is Json
-pub Anchor is Json { omits_defaults = true }
-pub OutlineId is Json { omits_defaults = true }
 pub Reason is Json
 
 pub type Fate = live(Hour) | outdated(Reason) | expired
@@ -116,7 +95,7 @@ pub fn Correction.destination(self, calculation: Calculation, tracking: Tracking
   // The claims on `fate` go by this hour, so it's pinned down for those that don't stay live too.
   claim if @made_for is some(made_for) and made_for.main_swell() is some(swell) {
     if tracking is :by_shape(matches) {
-      if @anchor is some(anchor) and @match_in(matches) is some(found) {
+      if @anchor is some(anchor) and match_for(self, matches) is some(found) {
         result - anchor.at.number == found.shift
       } else {
         result == @at.number
@@ -138,7 +117,7 @@ pub fn Correction.destination(self, calculation: Calculation, tracking: Tracking
   swell = made_for.main_swell() else return made_for.at.number
   if tracking is :by_shape(matches) {
     anchor = @anchor else return @at.number
-    found = @match_in(matches) else return @at.number
+    found = match_for(self, matches) else return @at.number
     return anchor.at.number + found.shift
   }
 
@@ -154,75 +133,6 @@ fn delay_of(was: Reading, calculation: Calculation) -> Int? {
   arrives = try calculation.arrivals.get(was.name)
   delay = arrives.number - was.arrives.number
   if delay <= max_delay { delay } else { none }
-}
-
-// Gives it an anchor at its own place in its swell, unless it has one. The arguments are those of
-// the upload that it stands on.
-pub fn Correction.anchored(
-  self,
-  computed_at: Moment,
-  revision: Int,
-  arrivals: Map<Text, Hour>,
-) -> Correction {
-  if @anchor is none and @place_in_swell(arrivals) is some(at) {
-    Correction { ..self, anchor: Anchor { computed_at, revision, at } }
-  } else {
-    self
-  }
-}
-
-// Returns the hour that's as far into its swell as when it was made. That's before the one where it
-// stands if a save by name had the swell early. Returns none if it has no swell among these, or its
-// record is too damaged to give an hour.
-fn Correction.place_in_swell(self, arrivals: Map<Text, Hour>) -> Hour? {
-  made_for = try @made_for
-  was = try made_for.main_swell()
-  arrives = try arrivals.get(was.name)
-  Hour { number: try HourNumber.of(arrives.number + (made_for.at.number - was.arrives.number)) }
-}
-
-// Returns none if it has no outline.
-pub fn Correction.outline_id(self) -> OutlineId? {
-  claim if @anchor is some(anchor)
-      and @made_for is some(before)
-      and before.main_swell() is some(was) {
-    result is some(id)
-      and (id.computed_at, id.revision, id.direction, id.period)
-        == (anchor.computed_at, anchor.revision, was.direction, was.period)
-      and id.name == was.name
-  } else {
-    result is none
-  }
-
-  Anchor { computed_at, revision, .. } = try @anchor
-  Reading { name, direction, period, .. } = try (try @made_for).main_swell()
-  OutlineId { computed_at, revision, name, direction, period }
-}
-
-fn Correction.match_in(self, matches: Map<OutlineId, Match>) -> read Match? {
-  matches.get(try @outline_id())
-}
-
-pub fn track(method: Method, saved: Map<OutlineId, Outline>, calculation: Calculation) -> Tracking {
-  match method {
-    :by_name => :by_name
-    :by_shape => :by_shape(find_matches(saved, calculation))
-  }
-}
-
-// Matches each outline once, however many corrections share it.
-fn find_matches(saved: Map<OutlineId, Outline>, calculation: Calculation) -> Map<OutlineId, Match> {
-  claim are_matches_of(result, saved, outlines.trace_all(calculation))
-
-  swells = outlines.trace_all(calculation)
-  var matches = Map<OutlineId, Match>()
-  for id, outline in saved {
-    if outline.best_match(swells.filter(swell => is_alike(outline, swell))) is some(found) {
-      matches[id] = found
-    }
-  }
-
-  matches
 }
 
 // Of two corrections that need one hour, the one with the lower rank gets it.
@@ -260,22 +170,12 @@ fn Correction.swell_change(
     }
     // These swells are within the other limits already, and any one of them will do.
     :by_shape(matches) => {
-      found = @match_in(matches) else return :swell_gone
+      found = match_for(self, matches) else return :swell_gone
       heights = found.swells.filter_map(swell => swell.height_at(after.at.number))
       if heights.is_empty() { return :swell_gone }
       if heights.any(height => is_similar(was.height, height)) { none } else { :height_changed }
     }
   }
-}
-
-fn is_alike(outline: Outline, swell: Outline) -> Bool {
-  claim result == is_within_limits(
-    swell.period.units - outline.period.units,
-    swell.direction - outline.direction,
-  )
-
-  period_or_direction_change(outline.period, outline.direction, swell.period, swell.direction)
-    is none
 }
 
 // ## Proofs
@@ -290,7 +190,7 @@ spec fn Correction.has_much_the_same_swell(
 ) -> Bool {
   was = before.main_swell() else return true
   if tracking is :by_shape(matches) {
-    found = @match_in(matches) else return false
+    found = match_for(self, matches) else return false
     return found.swells.any(
       swell => swell.height_at(after.at.number) is some(height)
         and is_close(was.height.units, height.units)
@@ -302,22 +202,6 @@ spec fn Correction.has_much_the_same_swell(
   arrives.number <= was.arrives.number + 48
     and is_close(was.height.units, swell.height.units)
     and is_within_limits(swell.period.units - was.period.units, swell.direction - was.direction)
-}
-
-// Each outline has its best match among the swells that are within the limits, and no other has
-// one.
-pub spec fn are_matches_of(
-  matches: Map<OutlineId, Match>,
-  saved: Map<OutlineId, Outline>,
-  swells: [Outline],
-) -> Bool {
-  every id, _ in matches { saved.has(id) } and every id, outline in saved {
-    outlines.is_best_match(
-      matches.get(id),
-      outline,
-      swells.filter(swell => is_alike(outline, swell)),
-    )
-  }
 }
 
 // In a run by name, a correction whose swell is late is as far into it as when it was made. Any
@@ -364,82 +248,4 @@ pub proof fn one_delay_moves_it_once(
   require first.arrivals == second.arrivals
 
   claim Correction { ..correction, at: to }.destination(second, tracking) == to.number
-}
-
-// Two that were typed for one swell between two saves begin in step.
-spec fn are_in_step(a: Correction, b: Correction) -> Bool {
-  (some(a_for), some(b_for)) = (a.made_for, b.made_for) else return false
-  (some(swell), some(other)) = (a_for.main_swell(), b_for.main_swell()) else return false
-  Reading { ..swell, height: other.height } == other
-    and a.at.number - a_for.at.number == b.at.number - b_for.at.number
-    and match (a.anchor, b.anchor) {
-      (none, none) => true
-      (some(ours), some(theirs)) => ours.computed_at == theirs.computed_at
-        and ours.revision == theirs.revision
-        and ours.at.number - a_for.at.number == theirs.at.number - b_for.at.number
-      else => false
-    }
-}
-
-// Any save that leaves both live keeps them in step, both as it anchors and as it moves them. So
-// they're always the same number of hours from where they were typed, however runs are mixed.
-pub proof fn corrections_move_together(
-  a: Correction,
-  b: Correction,
-  computed_at: Moment,
-  revision: Int,
-  arrivals: Map<Text, Hour>,
-  calculation: Calculation,
-  now: Hour,
-  tracking: Tracking,
-) {
-  require are_in_step(a, b)
-
-  spec a_anchored = a.anchored(computed_at, revision, arrivals)
-  spec b_anchored = b.anchored(computed_at, revision, arrivals)
-  claim if tracking is :by_shape(_)
-      and a_anchored.fate(calculation, now, tracking) is :live(_)
-      and b_anchored.fate(calculation, now, tracking) is :live(_) {
-    are_in_step(a_anchored, b_anchored)
-  }
-
-  claim if a.fate(calculation, now, tracking) is :live(a_to)
-      and b.fate(calculation, now, tracking) is :live(b_to) {
-    are_in_step(Correction { ..a, at: a_to }, Correction { ..b, at: b_to })
-  }
-}
-
-// Two calculations whose swells have the same outlines, in any order, give a correction the same
-// hour, and both leave it live or neither does. An outline has no name, and no height from outside
-// its forecast.
-pub proof fn only_shapes_matter(
-  correction: Correction,
-  saved: Map<OutlineId, Outline>,
-  one: Calculation,
-  another: Calculation,
-  swells: [Outline],
-  other_swells: [Outline],
-  matches: Map<OutlineId, Match>,
-  other_matches: Map<OutlineId, Match>,
-  now: Hour,
-) {
-  require one.start == another.start and one.exposure == another.exposure
-  require one.hours.size == another.hours.size
-  require every index, surf in one.hours { surf.height == another.hours[index].height }
-  require every swell in swells { other_swells.has(swell) }
-  require every swell in other_swells { swells.has(swell) }
-  require are_matches_of(matches, saved, swells)
-  require are_matches_of(other_matches, saved, other_swells)
-
-  claim correction.destination(one, :by_shape(matches))
-    == correction.destination(another, :by_shape(other_matches))
-  claim if correction.fate(one, now, :by_shape(matches)) is :live(to) {
-    correction.fate(another, now, :by_shape(other_matches)) == :live(to)
-  }
-
-  if correction.outline_id() is some(id) and saved.get(id) is some(outline) {
-    alike = swells.filter(swell => is_alike(outline, swell))
-    other_alike = other_swells.filter(swell => is_alike(outline, swell))
-    outlines.order_is_ignored(outline, alike, other_alike, matches.get(id), other_matches.get(id))
-  }
 }

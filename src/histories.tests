@@ -2,8 +2,9 @@
 // is told of each edit, and shares no logic with the program.
 import json
 import random
-import ./corrections { Method, Reason }
+import ./corrections { Reason }
 import ./hours { Hour }
+import ./matching { Method }
 import ./pages { Page }
 import ./review
 import ./samples { calculation, hour, southerly }

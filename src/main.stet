@@ -7,8 +7,8 @@ import json { Json }
 import system
 import tasks
 import web
-import ./corrections { Method }
 import ./hours { Hour }
+import ./matching { Method }
 import ./publishing { Outcome }
 import ./review { Section }
 import ./site { Site }

@@ -1,8 +1,9 @@
 // The lives of flags and endings. A flag stays until its hours are over, and then becomes an
 // ending. An ending stays for a day's worth of calculations.
-import ./corrections { Correction, Reason, Tracking }
+import ./corrections { Correction, Reason }
 import ./edits { withdrawn_corrections }
 import ./hours { Hour, last_hour }
+import ./matching { Tracking }
 import ./pages { Ending, Flag, Page, Upload }
 import ./surf { Calculation, Height }
 

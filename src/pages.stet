@@ -1,10 +1,13 @@
 // A beach's page on the site, and how a new calculation is merged into it.
 import json { Json }
 import ./catching_up { is_caught_up }
-import ./corrections { Correction, Fate, Method, OutlineId, Reason, Tracking }
+import ./corrections { Correction, Fate, Reason }
 import ./edits { live_corrections, withdrawn_corrections }
 import ./hours { Hour, last_hour }
 import ./live_heights
+import ./matching {
+  Method, OutlineId, Tracking, corrections_to_judge, outline_id, outlines_in_use, outlines_to_match,
+}
 import ./notices { is_ended_by, is_over_a_day_after }
 import ./outlines { Outline }
 import ./surf { Calculation, Height, Surf }
@@ -96,8 +99,8 @@ pub spec fn Page.mends(self, other: Page) -> Bool {
 
 // Returns the page that should replace this one.
 pub fn Page.refreshed(self, calculation: Calculation, now: Hour, method: Method) -> Page {
-  spec judged = @corrections_to_judge(method)
-  spec tracked = @tracking(calculation, method)
+  spec judged = corrections_to_judge(self, method)
+  spec tracked = matching.track(self, calculation, method)
   spec valid = corrections.still_fit(judged, calculation, now, tracked)
 
   claim every hour: Hour { result.heights.has(hour) == calculation.covers(hour) }
@@ -174,13 +177,13 @@ pub fn Page.refreshed(self, calculation: Calculation, now: Hour, method: Method)
 
   // A published correction keeps its outline, by either method, and no other outline is kept.
   claim result.last_upload is some(saved) and every placed in saved.corrections {
-    if placed.outline_id() is some(id) {
-      saved.outlines.get(id) == @outlines_to_match(method).get(id)
+    if outline_id(placed) is some(id) {
+      saved.outlines.get(id) == outlines_to_match(self, method).get(id)
     }
   }
 
   claim result.last_upload is some(saved)
-    and every id, _ in saved.outlines { saved.corrections.any(placed => placed.outline_id() == id) }
+    and every id, _ in saved.outlines { saved.corrections.any(placed => outline_id(placed) == id) }
 
   // Only matching puts one before the hour that it was made for, or over 48 hours after it.
   claim result.last_upload is some(saved) and every placed in saved.corrections {
@@ -218,8 +221,8 @@ pub fn Page.refreshed(self, calculation: Calculation, now: Hour, method: Method)
   var ended = notices.endings_before_judging(self, calculation, now)
   spec notice_count = outdated.size + ended.size
 
-  tracking = @tracking(calculation, method)
-  standing = @corrections_to_judge(method)
+  tracking = matching.track(self, calculation, method)
+  standing = corrections_to_judge(self, method)
   fit = corrections.still_fit(standing, calculation, now, tracking)
   caught_up = catching_up.find(fit, calculation, tracking)
   prove every each in standing {
@@ -299,7 +302,7 @@ pub fn Page.refreshed(self, calculation: Calculation, now: Hour, method: Method)
     hours: calculation.hours,
     corrections: live,
     ended,
-    outlines: outlines_in_use(@outlines_to_match(method), live),
+    outlines: outlines_in_use(outlines_to_match(self, method), live),
   }
 
   Page { ..self, heights, outdated, last_upload: upload }
@@ -309,125 +312,6 @@ fn Page.revision_for(self, calculation: Calculation) -> Int {
   upload = @last_upload else return 0
   if upload.computed_at != calculation.computed_at { return 0 }
   if upload.hours == calculation.hours { upload.revision } else { upload.revision + 1 }
-}
-
-// Returns the live corrections. To judge them by shape, any that has a swell and no anchor gets
-// one, at its own place in the last upload's swell.
-pub fn Page.corrections_to_judge(self, method: Method) -> List<Correction> {
-  claim result.size == live_corrections(self).size
-  claim every index, correction in live_corrections(self) {
-    Correction { ..result[index], anchor: correction.anchor } == correction
-      and if method == :by_shape
-          and correction.anchor is none
-          and correction.made_for is some(made_for)
-          and made_for.main_swell() is some(was)
-          and @last_upload is some(upload)
-          and upload.arrivals().get(was.name) is some(arrives)
-          and 0 <= arrives.number + made_for.at.number - was.arrives.number <= last_hour.number {
-            result[index].anchor is some(anchor)
-              and anchor.computed_at == upload.computed_at
-              and anchor.revision == upload.revision
-              and anchor.at.number - arrives.number == made_for.at.number - was.arrives.number
-          } else {
-            result[index].anchor == correction.anchor
-          }
-  }
-
-  if method == :by_shape and @last_upload is some(upload) {
-    arrivals = upload.arrivals()
-    live_corrections(self).map(each => each.anchored(upload.computed_at, upload.revision, arrivals))
-  } else {
-    live_corrections(self)
-  }
-}
-
-// Returns the arrival of each swell that runs during its hours, by name.
-fn Upload.arrivals(self) -> Map<Text, Hour> {
-  claim every surf in @hours {
-    every reading in surf.swells { result.has(reading.name) }
-  }
-
-  claim every name, arrives in result {
-    @hours.any(surf => surf.swells.any(each => each.name == name and each.arrives == arrives))
-  }
-
-  var arrivals = Map<Text, Hour>()
-  for surf in @hours {
-    for reading in surf.swells { arrivals[reading.name] = reading.arrives }
-  }
-
-  arrivals
-}
-
-// Returns the outlines that were saved, and one for each correction that's only now been anchored.
-fn Page.outlines_to_match(self, method: Method) -> Map<OutlineId, Outline> {
-  claim every id, outline in result {
-    @last_upload is some(upload)
-      and (upload.outlines.get(id) == outline or upload.outline_of(id) == outline)
-  }
-
-  // A saved outline is never updated, and a new one is the last upload's.
-  claim if @last_upload is some(upload) {
-    every id, outline in upload.outlines { result.get(id) == outline }
-      and every correction in @corrections_to_judge(method) {
-        if method == :by_shape
-            and correction.outline_id() is some(id)
-            and id.computed_at == upload.computed_at
-            and id.revision == upload.revision
-            and not upload.outlines.has(id) {
-          result.get(id) == outlines.trace_swell(id.name, id.direction, id.period, upload.hours)
-        }
-      }
-  }
-
-  upload = @last_upload else return Map()
-  var known = copy upload.outlines
-  if method == :by_name { return known }
-
-  ids = @corrections_to_judge(method).filter_map(correction => correction.outline_id())
-  for index, id in ids {
-    invariant every saved, outline in upload.outlines { known.get(saved) == outline }
-    invariant every each, outline in known {
-      upload.outlines.has(each) or upload.outline_of(each) == outline
-    }
-
-    invariant every done in ids[..index] { known.has(done) or upload.outline_of(done) is none }
-
-    if not known.has(id) and upload.outline_of(id) is some(outline) { known[id] = outline }
-  }
-
-  known
-}
-
-// Returns none if the outline isn't from this upload.
-fn Upload.outline_of(self, id: OutlineId) -> Outline? {
-  if id.computed_at != @computed_at or id.revision != @revision { return none }
-  outlines.trace_swell(id.name, id.direction, id.period, @hours)
-}
-
-pub fn Page.tracking(self, calculation: Calculation, method: Method) -> Tracking {
-  claim match result {
-    :by_name => method == :by_name
-    :by_shape(matches) => method == :by_shape
-      and corrections.are_matches_of(
-        matches,
-        @outlines_to_match(method),
-        outlines.trace_all(calculation),
-      )
-  }
-
-  corrections.track(method, @outlines_to_match(method), calculation)
-}
-
-fn outlines_in_use(known: Map<OutlineId, Outline>, live: [Correction]) -> Map<OutlineId, Outline> {
-  claim every placed in live {
-    if placed.outline_id() is some(id) { result.get(id) == known.get(id) }
-  }
-
-  claim every id, _ in result { live.any(placed => placed.outline_id() == id) }
-
-  in_use = Set.of(live.filter_map(placed => placed.outline_id()))
-  known.filter((id, _) => in_use.has(id))
 }
 
 fn corrected_heights(calculation: Calculation, live: [Correction]) -> Map<Hour, Height> {
@@ -486,56 +370,13 @@ pub proof fn flag_waits_for_the_surf(
   claim if page.refreshed(first, now, method) returns next
       and next.last_upload is some(saved)
       and next.refreshed(second, later, later_method) returns after {
-    every correction in page.corrections_to_judge(method) {
+    every correction in corrections_to_judge(page, method) {
       saved.corrections.any(placed => continues(placed, correction))
-        or max(correction.at.number, correction.destination(first, page.tracking(first, method)))
-          < later.number
+        or max(
+          correction.at.number,
+          correction.destination(first, matching.track(page, first, method)),
+        ) < later.number
         or after.outdated.any(flag => flag.at == correction.at and flag.height == correction.height)
-    }
-  }
-}
-
-// No saved outline can pass for one from the page's own upload, or from an upload to come.
-spec fn Page.has_true_outlines(self) -> Bool {
-  upload = @last_upload else return true
-  every id, outline in upload.outlines { upload.is_true_outline(id, outline) }
-}
-
-spec fn Upload.is_true_outline(self, id: OutlineId, outline: Outline) -> Bool {
-  if id.computed_at != @computed_at { return id.computed_at < @computed_at }
-  if id.revision != @revision { return id.revision < @revision }
-  outlines.trace_swell(id.name, id.direction, id.period, @hours) == outline
-}
-
-// That's true of a page with no outlines, and every save keeps it so.
-pub proof fn outlines_stay_true(page: Page, calculation: Calculation, now: Hour, method: Method) {
-  require page.has_true_outlines()
-  require if page.last_upload is some(upload) { upload.computed_at <= calculation.computed_at }
-
-  // The merge makes the second call itself.
-  claim if page.refreshed(calculation, now, method) returns next
-      and page.outlines_to_match(method) returns _ {
-    next.has_true_outlines()
-  }
-
-  if page.refreshed(calculation, now, method) returns next
-      and next.last_upload is some(saved)
-      and page.outlines_to_match(method) returns known {
-    prove every id, outline in known { saved.is_true_outline(id, outline) }
-  }
-}
-
-// So a correction that's matched for the first time goes by the upload that it stood on, and never
-// by an earlier one with the same computed_at.
-pub proof fn first_match_goes_by_the_last_upload(page: Page) {
-  require page.has_true_outlines()
-
-  claim every index, correction in live_corrections(page) {
-    if correction.anchor is none
-        and page.corrections_to_judge(:by_shape)[index].outline_id() is some(id)
-        and page.last_upload is some(upload) {
-      page.outlines_to_match(:by_shape).get(id)
-        == outlines.trace_swell(id.name, id.direction, id.period, upload.hours)
     }
   }
 }

@@ -1,8 +1,8 @@
 // Brings one beach's page up to date, while forecasters and other runs may be changing it.
 import error
 import json
-import ./corrections { Method }
 import ./hours { Hour }
+import ./matching { Method }
 import ./pages { Page }
 import ./site { Site }
 import ./surf { Calculation }
