@@ -9,7 +9,7 @@ import ./corrections { Correction }
 import ./edits { live_corrections }
 import ./hours { Hour, HourNumber, last_hour }
 import ./outlines { Match, Outline }
-import ./pages { Page, Upload }
+import ./pages { Page, Upload, UploadId }
 import ./surf { Calculation }
 import ./swells { Bearing, Period, Reading }
 import ./tolerances { is_within_limits, period_or_direction_change }
@@ -23,9 +23,7 @@ pub type Tracking = by_name | by_shape(matches: Map<OutlineId, Match>)
 // ## Anchors
 
 // The upload that a correction's outline is from, and the hour that its shifts count from.
-pub data Anchor { computed_at: Moment, revision: Int = 0, at: Hour }
-
-pub Anchor is Json { omits_defaults = true }
+pub data Anchor { upload: UploadId, at: Hour }
 
 // Returns the live corrections. To judge them by shape, any that has a swell and no anchor gets
 // one, at its own place in the last upload's swell.
@@ -41,8 +39,7 @@ pub fn corrections_to_judge(page: Page, method: Method) -> List<Correction> {
           and arrivals_in(upload).get(was.name) is some(arrives)
           and 0 <= arrives.number + made_for.at.number - was.arrives.number <= last_hour.number {
             result[index].anchor is some(anchor)
-              and anchor.computed_at == upload.computed_at
-              and anchor.revision == upload.revision
+              and anchor.upload == upload.id()
               and anchor.at.number - arrives.number == made_for.at.number - was.arrives.number
           } else {
             result[index].anchor == correction.anchor
@@ -51,8 +48,7 @@ pub fn corrections_to_judge(page: Page, method: Method) -> List<Correction> {
 
   if method == :by_shape and page.last_upload is some(upload) {
     arrivals = arrivals_in(upload)
-    live_corrections(page)
-      .map(each => anchored(each, upload.computed_at, upload.revision, arrivals))
+    live_corrections(page).map(each => anchored(each, upload.id(), arrivals))
   } else {
     live_corrections(page)
   }
@@ -78,14 +74,9 @@ fn arrivals_in(upload: Upload) -> Map<Text, Hour> {
 
 // Gives it an anchor at its own place in its swell, unless it has one. The arguments are those of
 // the upload that it stands on.
-fn anchored(
-  correction: Correction,
-  computed_at: Moment,
-  revision: Int,
-  arrivals: Map<Text, Hour>,
-) -> Correction {
+fn anchored(correction: Correction, upload: UploadId, arrivals: Map<Text, Hour>) -> Correction {
   if correction.anchor is none and place_in_swell(correction, arrivals) is some(at) {
-    Correction { ..correction, anchor: Anchor { computed_at, revision, at } }
+    Correction { ..correction, anchor: Anchor { upload, at } }
   } else {
     correction
   }
@@ -105,15 +96,7 @@ fn place_in_swell(correction: Correction, arrivals: Map<Text, Hour>) -> Hour? {
 
 // Corrections with the same id share an outline, which makes them move together. The name is the
 // swell's in that upload, and the direction and the period are those that they were made for.
-pub data OutlineId {
-  computed_at: Moment,
-  revision: Int = 0,
-  name: Text,
-  direction: Bearing,
-  period: Period,
-}
-
-pub OutlineId is Json { omits_defaults = true }
+pub data OutlineId { upload: UploadId, name: Text, direction: Bearing, period: Period }
 
 // Returns none if it has no outline.
 pub fn outline_id(correction: Correction) -> OutlineId? {
@@ -121,16 +104,15 @@ pub fn outline_id(correction: Correction) -> OutlineId? {
       and correction.made_for is some(before)
       and before.main_swell() is some(was) {
     result is some(id)
-      and (id.computed_at, id.revision, id.direction, id.period)
-        == (anchor.computed_at, anchor.revision, was.direction, was.period)
+      and (id.upload, id.direction, id.period) == (anchor.upload, was.direction, was.period)
       and id.name == was.name
   } else {
     result is none
   }
 
-  Anchor { computed_at, revision, .. } = try correction.anchor
+  Anchor { upload, .. } = try correction.anchor
   Reading { name, direction, period, .. } = try (try correction.made_for).main_swell()
-  OutlineId { computed_at, revision, name, direction, period }
+  OutlineId { upload, name, direction, period }
 }
 
 // Returns the outlines that were saved, and one for each correction that's only now been anchored.
@@ -146,8 +128,7 @@ pub fn outlines_to_match(page: Page, method: Method) -> Map<OutlineId, Outline> 
       and every correction in corrections_to_judge(page, method) {
         if method == :by_shape
             and outline_id(correction) is some(id)
-            and id.computed_at == upload.computed_at
-            and id.revision == upload.revision
+            and id.upload == upload.id()
             and not upload.outlines.has(id) {
           result.get(id) == outlines.trace_swell(id.name, id.direction, id.period, upload.hours)
         }
@@ -175,7 +156,7 @@ pub fn outlines_to_match(page: Page, method: Method) -> Map<OutlineId, Outline> 
 
 // Returns none if the outline isn't from this upload.
 fn outline_from(upload: Upload, id: OutlineId) -> Outline? {
-  if id.computed_at != upload.computed_at or id.revision != upload.revision { return none }
+  if id.upload != upload.id() { return none }
   outlines.trace_swell(id.name, id.direction, id.period, upload.hours)
 }
 
@@ -239,6 +220,46 @@ pub fn match_for(correction: Correction, matches: Map<OutlineId, Match>) -> read
   matches.get(try outline_id(correction))
 }
 
+// ## How a page writes anchors and outline ids
+// Each has its upload's two fields among its own. `format.Flat` would write the same text, but it
+// reads those two last, which changes the fault that's reported for some damaged pages.
+
+pub data SavedAnchor { computed_at: Moment, revision: Int = 0, at: Hour }
+
+pub data SavedOutlineId {
+  computed_at: Moment,
+  revision: Int = 0,
+  name: Text,
+  direction: Bearing,
+  period: Period,
+}
+
+pub SavedAnchor is Json { omits_defaults = true }
+pub SavedOutlineId is Json { omits_defaults = true }
+
+pub Anchor is StandIn {
+  fn stand_in(self) -> SavedAnchor {
+    SavedAnchor { computed_at: @upload.computed_at, revision: @upload.revision, at: @at }
+  }
+
+  fn from_stand_in(take saved: SavedAnchor) -> Anchor? {
+    SavedAnchor { computed_at, revision, at } = saved
+    Anchor { upload: UploadId { computed_at, revision }, at }
+  }
+}
+
+pub OutlineId is StandIn {
+  fn stand_in(self) -> SavedOutlineId {
+    UploadId { computed_at, revision } = @upload
+    SavedOutlineId { computed_at, revision, name: @name, direction: @direction, period: @period }
+  }
+
+  fn from_stand_in(take saved: SavedOutlineId) -> OutlineId? {
+    SavedOutlineId { computed_at, revision, name, direction, period } = take saved
+    OutlineId { upload: UploadId { computed_at, revision }, name, direction, period }
+  }
+}
+
 // ## Proofs
 
 // Each outline has its best match among the swells that are within the limits, and no other has
@@ -264,8 +285,11 @@ spec fn has_true_outlines(page: Page) -> Bool {
 }
 
 spec fn is_true_outline(upload: Upload, id: OutlineId, outline: Outline) -> Bool {
-  if id.computed_at != upload.computed_at { return id.computed_at < upload.computed_at }
-  if id.revision != upload.revision { return id.revision < upload.revision }
+  if id.upload.computed_at != upload.computed_at {
+    return id.upload.computed_at < upload.computed_at
+  }
+
+  if id.upload.revision != upload.revision { return id.upload.revision < upload.revision }
   outlines.trace_swell(id.name, id.direction, id.period, upload.hours) == outline
 }
 
@@ -310,8 +334,7 @@ spec fn are_in_step(a: Correction, b: Correction) -> Bool {
     and a.at.number - a_for.at.number == b.at.number - b_for.at.number
     and match (a.anchor, b.anchor) {
       (none, none) => true
-      (some(ours), some(theirs)) => ours.computed_at == theirs.computed_at
-        and ours.revision == theirs.revision
+      (some(ours), some(theirs)) => ours.upload == theirs.upload
         and ours.at.number - a_for.at.number == theirs.at.number - b_for.at.number
       else => false
     }
@@ -322,8 +345,7 @@ spec fn are_in_step(a: Correction, b: Correction) -> Bool {
 pub proof fn corrections_move_together(
   a: Correction,
   b: Correction,
-  computed_at: Moment,
-  revision: Int,
+  upload: UploadId,
   arrivals: Map<Text, Hour>,
   calculation: Calculation,
   now: Hour,
@@ -331,8 +353,8 @@ pub proof fn corrections_move_together(
 ) {
   require are_in_step(a, b)
 
-  spec a_anchored = anchored(a, computed_at, revision, arrivals)
-  spec b_anchored = anchored(b, computed_at, revision, arrivals)
+  spec a_anchored = anchored(a, upload, arrivals)
+  spec b_anchored = anchored(b, upload, arrivals)
   claim if tracking is :by_shape(_)
       and a_anchored.fate(calculation, now, tracking) is :live(_)
       and b_anchored.fate(calculation, now, tracking) is :live(_) {

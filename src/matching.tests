@@ -7,7 +7,7 @@ const swell = southerly(11, [1, 2, 1])
 // Judges a correction to this hour of `swell`, whose outline is from the calculation that it's for.
 fn fate_by_shape(named: [(Str, Swell)], at: Int = 12, start: Int = 10) -> Fate {
   forecast = calculation([("a", swell)]).hours
-  anchor = Anchor { computed_at: moment(0), at: hour(at) }
+  anchor = Anchor { upload: UploadId { computed_at: moment(0), revision: 0 }, at: hour(at) }
   correction = Correction { at: hour(at), height: 2.5, made_for: forecast[at - 10], anchor }
 
   var saved = Map<OutlineId, Outline>()

@@ -32,6 +32,11 @@ pub data Upload {
   outlines: Map<OutlineId, Outline> = Map(),  // those of its corrections
 }
 
+// Tells apart all the calculations that a page has had.
+pub data UploadId { computed_at: Moment, revision: Int }
+
+pub fn Upload.id(self) -> UploadId { UploadId { computed_at: @computed_at, revision: @revision } }
+
 // A correction that was taken off the site as OUTDATED, for a forecaster to look at.
 pub data Flag {
   at: Hour,  // where it stood
