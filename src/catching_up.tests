@@ -1,6 +1,7 @@
 import ./corrections { Reason }
 import ./edits { live_corrections }
 import ./matching { Method }
+import ./merging { refreshed }
 import ./pages { Page }
 import ./samples { calculation, hour, southerly }
 import ./surf { Exposure }
@@ -8,7 +9,7 @@ import ./swells { Metres, Swell, SwellHeight }
 
 // Saves a forecast of 24 hours from hour 0.
 fn saved(page: Page, named: [(Str, Swell)], method: Method = :by_name) -> Page {
-  page.refreshed(calculation(named, start: 0, count: 24), hour(0), method)
+  refreshed(page, calculation(named, start: 0, count: 24), hour(0), method)
 }
 
 type Tenths = Int where 5 <= it <= 30
@@ -70,9 +71,9 @@ fn from_north(late_by: Int) -> Calculation {
 }
 
 test "swells from 0° and from 360° have the same direction" {
-  var page = Page {}.refreshed(from_north(0), hour(0), :by_name)
+  var page = refreshed(Page {}, from_north(0), hour(0), :by_name)
   for stood in 10..13 { page.heights[hour(stood)] = 0 }
-  page = page.refreshed(from_north(3), hour(0), :by_name)
+  page = refreshed(page, from_north(3), hour(0), :by_name)
   expect reasons(page) == [:caught_up, :caught_up, :caught_up]
 }
 

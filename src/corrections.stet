@@ -135,11 +135,6 @@ fn delay_of(was: Reading, calculation: Calculation) -> Int? {
   if delay <= max_delay { delay } else { none }
 }
 
-// Of two corrections that need one hour, the one with the lower rank gets it.
-pub fn Correction.rank(self, calculation: Calculation, tracking: Tracking) -> (Int, Int) {
-  ((@destination(calculation, tracking) - @at.number).abs(), @at.number)
-}
-
 // Returns whether this computed height is far from both the correction and the one that it
 // corrected. That can happen with no change in the swell, as when the beach's exposure is mended.
 pub fn Correction.is_left_behind(self, computed: Height) -> Bool {

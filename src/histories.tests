@@ -5,6 +5,7 @@ import random
 import ./corrections { Reason }
 import ./hours { Hour }
 import ./matching { Method }
+import ./merging { refreshed }
 import ./pages { Page }
 import ./review
 import ./samples { calculation, hour, southerly }
@@ -421,7 +422,7 @@ fn History.remove_flag(edit self, choice: Int) -> Note? {
 fn History.refresh(edit self, sea: Sea) {
   @check_list()  // This is what a run that saves nothing would print.
   @model.refresh(sea, @now, @method)
-  merged = @page.refreshed(sea.calculated(), hour(@now), @method)
+  merged = refreshed(@page, sea.calculated(), hour(@now), @method)
   @page = json.try_decode<Page>(json.encode(merged)) else panic("a saved page can be read")
   expect @page.heights.map((at, height) => (at, height)) == @model.heights()
   @check_list()
@@ -543,7 +544,7 @@ test "any long history with forced saves matches the model" (seed: Int) {
 
 fn History.matched(self, swells: [(Text, Swell)], start: Int) -> Page {
   named = swells.map(((name, swell)) => (name[..], swell))
-  @page.refreshed(calculation(named, @sea.computed_at + 1, start), hour(@now), :by_shape)
+  refreshed(@page, calculation(named, @sea.computed_at + 1, start), hour(@now), :by_shape)
 }
 
 test "with --match, a page is the same whatever its swells are called, or do outside the forecast" (

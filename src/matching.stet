@@ -8,6 +8,7 @@ import json { Json }
 import ./corrections { Correction }
 import ./edits { live_corrections }
 import ./hours { Hour, HourNumber, last_hour }
+import ./merging { refreshed }
 import ./outlines { Match, Outline }
 import ./pages { Page, Upload, UploadId }
 import ./surf { Calculation }
@@ -165,11 +166,7 @@ pub fn outlines_in_use(
   known: Map<OutlineId, Outline>,
   live: [Correction],
 ) -> Map<OutlineId, Outline> {
-  claim every placed in live {
-    if outline_id(placed) is some(id) { result.get(id) == known.get(id) }
-  }
-
-  claim every id, _ in result { live.any(placed => outline_id(placed) == id) }
+  claim keeps_outlines(known, result, live)
 
   in_use = Set.of(live.filter_map(placed => outline_id(placed)))
   known.filter((id, _) => in_use.has(id))
@@ -262,6 +259,17 @@ pub OutlineId is StandIn {
 
 // ## Proofs
 
+// A live correction keeps its outline, by either method, and no other outline is kept.
+pub spec fn keeps_outlines(
+  known: Map<OutlineId, Outline>,
+  kept: Map<OutlineId, Outline>,
+  live: [Correction],
+) -> Bool {
+  every placed in live {
+    if outline_id(placed) is some(id) { kept.get(id) == known.get(id) }
+  } and every id, _ in kept { live.any(placed => outline_id(placed) == id) }
+}
+
 // Each outline has its best match among the swells that are within the limits, and no other has
 // one.
 spec fn are_matches_of(
@@ -299,12 +307,12 @@ pub proof fn outlines_stay_true(page: Page, calculation: Calculation, now: Hour,
   require if page.last_upload is some(upload) { upload.computed_at <= calculation.computed_at }
 
   // The merge makes the second call itself.
-  claim if page.refreshed(calculation, now, method) returns next
+  claim if refreshed(page, calculation, now, method) returns next
       and outlines_to_match(page, method) returns _ {
     has_true_outlines(next)
   }
 
-  if page.refreshed(calculation, now, method) returns next
+  if refreshed(page, calculation, now, method) returns next
       and next.last_upload is some(saved)
       and outlines_to_match(page, method) returns known {
     prove every id, outline in known { is_true_outline(saved, id, outline) }

@@ -44,9 +44,8 @@ pub fn endings_before_judging(page: Page, calculation: Calculation, now: Hour) -
     == page.outdated.size
       + withdrawn_corrections(page).size
       + lasting_ending_count(page, calculation)
-  claim every flag in page.outdated {
-    not has_passed(flag, now) or is_ended_by(calculation, result, flag.at, flag.height)
-  }
+  claim keeps_flags(page.outdated, lasting_flags(page, now), result, calculation, now)
+  claim keeps_endings(page, withdrawn_corrections(page), result, calculation)
 
   proof each_flag_is_passed_or_not(page.outdated, now)
   new = withdrawn_corrections(page) + passed_flags(page, now)
@@ -84,6 +83,44 @@ pub fn date_of(ending: Ending, upload: Upload) -> Moment { ending.ended_by else 
 
 // ## Proofs
 
+// A flag stays just as it is until both of its hours are over, and is then recorded as ended.
+pub spec fn keeps_flags(
+  before: [Flag],
+  outdated: [Flag],
+  ended: [Ending],
+  calculation: Calculation,
+  now: Hour,
+) -> Bool {
+  every flag in before {
+    if flag.at.number < now.number and (flag.belonged_at else flag.at).number < now.number {
+      is_ended_by(calculation, ended, flag.at, flag.height)
+    } else {
+      outdated.has(flag)
+    }
+  }
+}
+
+// A correction doesn't vanish unremarked when a forecaster has withdrawn it. And since an ending
+// may not have been printed, it stays, with its date, until a calculation over 24 hours newer is
+// saved.
+pub spec fn keeps_endings(
+  page: Page,
+  withdrawn: [Ending],
+  ended: [Ending],
+  calculation: Calculation,
+) -> Bool {
+  every each in withdrawn { is_ended_by(calculation, ended, each.at, each.height) }
+    and every each in ended {
+      each.ended_by is some(ended_by) and not is_over_a_day_after(calculation, ended_by)
+    }
+    and if page.last_upload is some(replaced) {
+      every each in replaced.ended {
+        ended_by = each.ended_by else replaced.computed_at
+        is_over_a_day_after(calculation, ended_by) or ended.has(Ending { ..each, ended_by })
+      }
+    }
+}
+
 pub spec fn is_ended_by(
   calculation: Calculation,
   ended: [Ending],
@@ -95,7 +132,7 @@ pub spec fn is_ended_by(
   )
 }
 
-pub spec fn is_over_a_day_after(calculation: Calculation, moment: Moment) -> Bool {
+spec fn is_over_a_day_after(calculation: Calculation, moment: Moment) -> Bool {
   calculation.computed_at.micros() - moment.micros() > 24 * 3600 * 1_000_000
 }
 

@@ -3,6 +3,7 @@ import error
 import json
 import ./hours { Hour }
 import ./matching { Method }
+import ./merging { refreshed }
 import ./pages { Page }
 import ./site { Site }
 import ./surf { Calculation }
@@ -38,7 +39,7 @@ pub fn publish(
   }
 
   claim before Site.save(_, seen, page) {
-    last Page.refreshed(live, merged_with, merged_at, merged_by) returned merged
+    last refreshed(live, merged_with, merged_at, merged_by) returned merged
       and identical(live, seen.page)
       and identical(merged_with, calculation)
       and merged_at == now
@@ -114,7 +115,7 @@ pub fn publish(
       return if may_have_saved and outcome is :up_to_date(ours) { :saved(ours) } else { outcome }
     }
 
-    page = seen.page.refreshed(calculation, now, method)
+    page = refreshed(seen.page, calculation, now, method)
     is_saved = live_site.save(seen, page) catch e {
       reason = e.operator_message()
       if e.had_no_effect() { break }
@@ -147,7 +148,7 @@ fn outcome_without_saving(page: Page, calculation: Calculation, is_forced: Bool)
 
 // So `publish` never saves a calculation over the page that it has just saved.
 pub proof fn one_save_is_enough(page: Page, calculation: Calculation, now: Hour, method: Method) {
-  claim if page.refreshed(calculation, now, method) returns next { has_all_of(next, calculation) }
+  claim if refreshed(page, calculation, now, method) returns next { has_all_of(next, calculation) }
 }
 
 spec fn was_accepted(page: Page) -> Bool {

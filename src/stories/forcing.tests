@@ -3,6 +3,7 @@ import json
 import sim
 import tasks
 import server/scenarios { CommandResult, Peers, set_peer }
+import ../merging { refreshed }
 import ../samples { hour }
 import ../surf { Share }
 import ./fake_site { FakeSite, Mishap }
@@ -219,7 +220,7 @@ test "a forced save whose reply is lost is confirmed, or made again if a rival's
   with_site(() => {
     start_with([(17, 2.6)])
     rival = samples.calculation(low(15), computed_at: 12, start: 12, count: 14)
-    rival_page = json.encode(Peers.page("bondi").refreshed(rival, hour(12), :by_name))
+    rival_page = json.encode(refreshed(Peers.page("bondi"), rival, hour(12), :by_name))
     Peers.plan(each(Mishap.reply_lost, :stored_then_failed(after: 1s), :lost_to(rival_page)))
     expect refresh(low(16), "--force", noon) == [moved(19, "later")]
     expect Peers.heights() == heights_from(16, [0.5, 1, 1.5, 2.6, 1.5, 1, 0.5])

@@ -3,6 +3,7 @@ import json
 import sim
 import tasks
 import server/scenarios { CommandResult, Peers, set_peer }
+import ../merging { refreshed }
 import ../pages { Page }
 import ../samples { hour }
 import ../surf { Height }
@@ -102,7 +103,7 @@ test "a refused save is told apart from one that's in doubt" {
 test "a save that's in doubt isn't taken for a rival's with the same computed_at" {
   with_site(() => {
     rival = samples.calculation(low(15), computed_at: 12, start: 12, count: 14)
-    Peers.plan(:lost_to(json.encode(Page {}.refreshed(rival, hour(12), :by_name))))
+    Peers.plan(:lost_to(json.encode(refreshed(Page {}, rival, hour(12), :by_name))))
     write_swells(low(14), noon)
     ran = run()
     expect ran.exit_code == 1 and ran.stdout == rival_refused.stdout
