@@ -1,4 +1,4 @@
-import ./samples { calculation, hour, moment, southerly }
+import ./samples { calculation, hour, southerly }
 import ./surf { Exposure }
 import ./swells { Swell }
 

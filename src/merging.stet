@@ -2,7 +2,7 @@
 import ./corrections { Correction, still_fit }
 import ./edits { live_corrections, withdrawn_corrections }
 import ./hours { Hour }
-import ./matching { Method, corrections_to_judge, outline_id, outlines_to_match, track }
+import ./matching { Method, corrections_to_judge, outlines_to_match, track }
 import ./notices
 import ./pages { Page, Upload }
 import ./placing {
@@ -47,6 +47,7 @@ pub fn refreshed(page: Page, calculation: Calculation, now: Hour, method: Method
         + withdrawn.size
         + notices.lasting_ending_count(page, calculation)
 
+  // Flags, endings and outlines each stay for just as long as they should.
   claim result.last_upload is some(saved)
     and notices.keeps_flags(page.outdated, result.outdated, saved.ended, calculation, now)
     and notices.keeps_endings(page, withdrawn, saved.ended, calculation)

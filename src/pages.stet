@@ -30,7 +30,11 @@ pub data Upload {
 // Tells apart all the calculations that a page has had.
 pub data UploadId { computed_at: Moment, revision: Int }
 
-pub fn Upload.id(self) -> UploadId { UploadId { computed_at: @computed_at, revision: @revision } }
+pub fn Upload.id(self) -> UploadId {
+  claim result.computed_at == @computed_at and result.revision == @revision
+
+  UploadId { computed_at: @computed_at, revision: @revision }
+}
 
 // A correction that was taken off the site as OUTDATED, for a forecaster to look at.
 pub data Flag {
@@ -38,7 +42,8 @@ pub data Flag {
   height: Height,
   reason: Reason,
   belonged_at: Hour? = none,  // Earlier releases didn't save this.
-  // The command never sets this. If `rest` held one that was put there, its ending would have two.
+  // This is an `ended_by` that someone else has put on a flag. It means nothing, but it's kept out
+  // of `rest`, or the flag's ending would have that field twice.
   stray_date: Moment? = none,
   rest: json.Unknown = json.Unknown.empty(),
 }

@@ -10,7 +10,7 @@ import ./lines {
   up_to_date, withdrawn,
 }
 import ./steps {
-  expose, grown, lines_under, live_height, low, noon, refresh, run, start_with, steady, tomorrow,
+  expose, grown, lines_under, live_height, low, noon, refresh, run, start_with, tomorrow,
   wait_until, with_site, write_swells,
 }
 

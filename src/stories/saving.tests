@@ -7,8 +7,8 @@ import ./lines {
   withdrawn,
 }
 import ./steps {
-  grown, heights_from, lines_under, live_height, low, noon, peaked, refresh, run, start_with,
-  with_site, write_beaches, write_swells,
+  grown, heights_from, lines_under, live_height, low, noon, refresh, run, start_with, with_site,
+  write_beaches, write_swells,
 }
 
 with scenarios
