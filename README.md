@@ -1,28 +1,54 @@
 # Surf Forecast Refresh
-A command that works out hourly wave heights for each beach, merges them with the forecasters'
-corrections on the live site, saves each beach conditionally, and prints a review list.
+This command keeps a surf service's website up to date, without losing its forecasters' work.
+
+The site has a page for each beach, with a wave height for each hour. Those heights are computed from
+data about the swells offshore, and are computed again whenever new data comes. In between, a local
+forecaster who knows better may type another height on the site. That's called a *correction*.
+
+Each time you run the command, it computes the new heights and publishes them. It keeps a correction
+if the swell behind it is much the same, moves it if that swell is now late, and takes it down and
+*flags* it as outdated if the swell has really changed. Then it prints a *review list*, which tells
+the forecasters what became of each one. It only saves a page if nobody has changed it since it was
+read, and otherwise reads it again, so forecasters can go on working while it runs.
 
 ## Running it
-This builds it, and runs it against a stand-in for the site. Run one line at a time.
+The command takes a file of swell data and a file of beaches. `SITE_URL` is the site's address, and
+`SITE_TOKEN` is its token. This example uses a stand-in for the site, which needs Python 3. Run it in
+one shell, from the top of the project.
+
+First build the command, and start the stand-in.
 
     stet build
-    python3 example/demo_site.py 8080 &
-    SITE_URL=http://127.0.0.1:8080 SITE_TOKEN=demo tmp/main example/swells.json example/beaches.json
-    kill $!
+    python3 example/demo_site.py 8080 & sleep 1
+    export SITE_URL=http://127.0.0.1:8080 SITE_TOKEN=demo
 
-That prints `bondi: saved` and `manly: saved`. Once there are corrections, the list looks like this:
+Publish a forecast for two beaches. This prints `bondi: saved` and `manly: saved`.
+
+    tmp/main example/swells.json example/beaches.json
+
+Bondi's surf is forecast to peak at 2.3 m at 06:00. Correct that to 2.6 m, as a forecaster would.
+
+    python3 example/correct.py bondi 2027-01-08T06:00:00Z 2.6
+
+Refresh the site with newer data, in which that swell arrives two hours later.
+
+    tmp/main example/later-swells.json example/beaches.json
+
+That prints this review list. The correction has moved with its swell, so 2.6 m is now live at 08:00.
+[Corrections](#corrections) explains the other lines that a list can have.
 
     bondi: saved
-      2027-01-08T01:00:00Z  0.60 m  kept      its swell is much the same
-      2027-01-08T06:00:00Z  2.60 m  OUTDATED  its swell's height has changed
-      2027-01-08T06:00:00Z  1.80 m  moved     made for 2027-01-08T04:00:00Z, but its swell is later
+      2027-01-08T08:00:00Z  2.60 m  moved     made for 2027-01-08T06:00:00Z, but its swell is later
     manly: saved
 
-It exits with 0 if every beach has this calculation or a newer one, with 1 if any is `NOT SAVED` or
-`NOT CONFIRMED`, and with 2 for bad input, before anything is sent. It's safe to run again. If the
-list can't be written, as on a full disk or a closed pipe, it fails after the beaches are saved. Run
-it again to get the list. The limit on recovering a lost list is 24 hours: its `ended` lines go once
-a calculation is saved that's over 24 hours newer.
+When you've finished, stop the stand-in with `kill $!`.
+
+### Exit codes
+The command exits with 0 if every beach now has these heights or newer ones, with 1 if any is
+`NOT SAVED` or `NOT CONFIRMED`, and with 2 for bad input, before anything is sent. It's safe to run
+again. If the list can't be written, as on a full disk or a closed pipe, it fails after the beaches are
+saved. Run it again to get the list. The limit on recovering a lost list is 24 hours: its `ended` lines
+go once a calculation is saved that's over 24 hours newer.
 
 ## Input
 - [The swell data](example/swells.json) says when it was computed, which hours to publish, and each
@@ -36,7 +62,8 @@ a calculation is saved that's over 24 hours newer.
 
 An hour's height is √Σ (height × share)² × period / 10 over its swells. It's rounded once, to the
 nearest 0.1 m, and an exact half goes up. The strongest swell is the one with the largest term in
-that sum, or the first by name on a tie.
+that sum, or the first by name on a tie. The heights that one file of swell data gives for a beach are
+a *calculation*. Of two calculations, the newer is the one with the later `computed_at`.
 
 ### If you supply the swell data
 A swell is known by its name, and `arrives` is its real arrival. So keep its name from one
@@ -68,11 +95,11 @@ typed. Rounding alone is no reason to save. `null` is read as a deleted hour. A 
 the page unreadable, so its beach is `NOT SAVED`.
 
 ## Corrections
-A live height that differs from the last upload is a correction. The swell behind it is the one that
-was strongest at that beach and hour. It belongs at the hour that it was made for, plus however late
-that swell is now, compared with when it was made. So it comes back when a delay shrinks, but without
-`--match` it doesn't follow an early swell to before that hour, or a late one for over 48 hours. Each
-refresh judges it where it belongs:
+The *last upload* is what the command last saved on a page. A live height that differs from that is a
+correction. The swell behind it is the one that was strongest at that beach and hour. It belongs at the
+hour that it was made for, plus however late that swell is now, compared with when it was made. So it
+comes back when a delay shrinks, but without `--match` it doesn't follow an early swell to before that
+hour, or a late one for over 48 hours. Each refresh judges it where it belongs:
 - **kept**, at the hour that it was made for, and exactly the height that was typed.
 - **moved**, to as many hours after that as its swell is late, or with `--match`, to an earlier hour.
 - **CHECK**, in place of either, while the computed height has left it behind, as after a beach's
@@ -117,7 +144,7 @@ count the delay twice. So with or without `--match`:
   is any other in their group, even for another swell with the same direction, period and shift.
 
 ## Matching swells by their shape
-    SITE_URL=http://127.0.0.1:8080 SITE_TOKEN=demo tmp/main --match example/swells.json example/beaches.json
+    tmp/main --match example/swells.json example/beaches.json
 
 Use `--match` if your swell data comes straight from a wave model that numbers its swells afresh each
 run or leaves out the hours that have passed, or if corrections should follow swells that come early.
@@ -154,7 +181,7 @@ save without it keeps the outlines, but judges every correction by name. So if n
 option every time, even to fill in a deleted hour, or the corrections are `OUTDATED`.
 
 ## Publishing a mended calculation
-    SITE_URL=http://127.0.0.1:8080 SITE_TOKEN=demo tmp/main --force example/swells.json example/beaches.json
+    tmp/main --force example/swells.json example/beaches.json
 
 Use `--force` when you've mended a beach's exposure or a slip in the swell data, and a run says
 `NOT SAVED: the site has a different calculation with the same computed_at`. Each such beach is then
@@ -180,6 +207,27 @@ other save, so if you use `--match`, give that too.
 - **A slow site is sent repeated saves,** and nothing is printed until every beach is done.
 
 ## What's proved, and what's tested
+*Proved* means that the compiler has checked a rule for every possible input. *Tested* means that it has
+been tried on many examples.
+
+### In short
+These are proved of every save:
+- Your correction isn't silently dropped. It stays live, or it's flagged or listed as ended.
+- It's published as the height that you typed, and at one hour only.
+- It stays live only while its swell is much the same, and it moves only by the delay in the swell
+  data, or by the shift that `--match` finds.
+- Every hour of the forecast has one height, which is either a correction or the formula's.
+- An older calculation never replaces a newer one, and hazard warnings are kept.
+
+Reading and writing the files and pages is only tested. So is what happens over many runs, or when
+several people and runs act at once.
+
+The proofs trust the site to store pages properly, and to refuse a save if the page has changed. And
+nothing can check that the swell that the command follows is the one that you meant, so read the `moved`
+and `OUTDATED` lines.
+
+The rest of this part gives the details.
+
 ### Proved
 Of every calculation:
 - It's made from the swell data that was read, the beach's own region and its own exposure.
@@ -271,6 +319,7 @@ Of the review list:
 - They rely on Stet's libraries for JSON, HTTP and tasks.
 
 ### Only tested
+These are tested, and not proved:
 - Reading and writing JSON, including how live heights are rounded and `null` is read, and that
   warnings and unknown fields come back as they were; the text of an hour; the address of a beach's
   page; and reading the command line.
@@ -290,4 +339,26 @@ Of the review list:
   differ outside the forecast.
 
 ### Checked as it runs
-The ranges of the input and of each page, and that `computed_at` isn't in the future.
+Each run checks the ranges of the input and of each page, and that `computed_at` isn't in the future.
+
+## Finding your way in the code
+NOTES.md has the rules that must always hold. A run goes through these modules in src/:
+
+| Module | What it does |
+|-|-|
+| `main`, `swells` | They read the command line and the input. |
+| `surf` | It computes a beach's heights. |
+| `publishing`, `site` | They read a page and save it, and try again if someone else has changed it. |
+| `pages`, `live_heights` | They give a page's format. |
+| `merging` | It makes the next page from the live one and a calculation, using the next five rows. |
+| `edits` | It finds the corrections that forecasters have made or withdrawn. |
+| `matching`, `outlines` | They follow a swell by its shape, for `--match`. |
+| `corrections`, `tolerances` | They judge one correction by itself. |
+| `placing`, `catching_up` | They settle what depends on the other corrections. |
+| `notices` | It keeps flags and `ended` lines for as long as they last. |
+| `review` | It writes the list. |
+
+A module's tests are beside it. Those that run the whole command are in src/stories/, by topic, and
+src/main.tests says how to add one. src/histories.tests has the model, and test/run.py runs the built
+command on the example above and at the largest sizes. To check a change, run `stet prove --thorough`
+and then `stet test --thorough --scripts`.

@@ -39,6 +39,21 @@ def edit(beach, heights, **fields):
     demo_site.pages[f"/beaches/{beach}"] = (version + 1, json.dumps(edited).encode())
 
 
+# Runs the commands of README.md's example, which have to end with the list that it shows.
+def test_readme():
+    section = (example.parent / "README.md").read_text().split("## Running it")[1].split("\n#")[0]
+    shown = [line[4:] for line in section.splitlines() if line.startswith("    ")]
+    commands = [line for line in shown if line.startswith(("tmp/main ", "python3 example/correct.py "))]
+    assert len(commands) == 3, commands
+
+    for command in commands:
+        words = [os.environ["PROGRAM"] if word == "tmp/main" else word for word in command.split()]
+        printed = subprocess.check_output(words, cwd=example.parent, env={**os.environ, **settings}, text=True)
+
+    assert printed.splitlines() == shown[shown.index(commands[-1]) + 1:], printed
+    demo_site.pages.clear()
+
+
 def test_example():
     swells = json.loads((example / "swells.json").read_text())
     beaches = json.loads((example / "beaches.json").read_text())
@@ -180,6 +195,7 @@ def test_typed_delay_size(*options):
     assert list(page(beach)["heights"].values()) == [0, *heights[:-1]]
 
 
+test_readme()
 test_example()
 test_odd_names()
 test_size(beach_count=200, hours=240, swell_count=3)
