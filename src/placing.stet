@@ -14,15 +14,16 @@ pub data Placement {
   endings: List<Ending> = [],
 }
 
+// It takes the corrections, since each holds all of its hour's swells and is slow to copy.
 pub fn place(
-  judged: [Correction],
+  take judged: List<Correction>,
   calculation: Calculation,
   now: Hour,
   tracking: Tracking,
 ) -> Placement {
   proved require judged.all_distinct(each => each.at)
-  spec fit = still_fit(judged, calculation, now, tracking)
-  claim is_placement_of(result, judged, judged, fit, calculation, now, tracking)
+  spec fit = still_fit(old judged, calculation, now, tracking)
+  claim is_placement_of(result, old judged, old judged, fit, calculation, now, tracking)
 
   caught_up = catching_up.find(still_fit(judged, calculation, now, tracking), calculation, tracking)
   prove every each in judged {
@@ -32,7 +33,15 @@ pub fn place(
   in_turn = judged.sorted_by(each => rank(each, calculation, tracking))
   var placement = Placement {}
   for index, correction in in_turn {
-    invariant is_placement_of(placement, in_turn[..index], judged, fit, calculation, now, tracking)
+    invariant is_placement_of(
+      placement,
+      in_turn[..index],
+      old judged,
+      fit,
+      calculation,
+      now,
+      tracking,
+    )
 
     proof first_to_need_an_hour_is_nearest(
       in_turn, index, placement, fit, calculation, now, tracking,
@@ -45,7 +54,7 @@ pub fn place(
 
 fn Placement.add(
   edit self,
-  correction: Correction,
+  take correction: Correction,
   caught_up: Set<Hour>,
   calculation: Calculation,
   now: Hour,
